@@ -1,0 +1,3 @@
+# Parallel Count Reconciliation
+
+An HTTP service on Postgres for election observers. SPEC.md says what it's for.
