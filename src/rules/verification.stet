@@ -1,0 +1,85 @@
+// Decides whether a station counts, from what the clerks entered.
+import json { Json }
+
+// A number of voters or ballots at one station. The limit is far above any real station's.
+pub type Count = Int where 0 <= it <= 1_000_000
+
+// Every figure on a sheet. `votes` has a row for each candidate, in the order of the ballot.
+pub data Figures { votes: List<Count>, rejected: Count }
+
+// One clerk's reading of one sheet.
+pub data Entry { sheet_id: Int, clerk_id: Int, figures: Figures }
+
+pub type Standing = verified(Figures) | unverified(Reason)
+
+pub type Reason =
+  | no_sheet
+  | awaiting_entries
+  | clerks_disagree
+  | sheets_conflict
+  | more_ballots_than_voters
+
+pub Reason is Json
+
+// Returns true if another clerk read the same figures from the same sheet.
+pub fn is_confirmed(entry: Entry, entries: [Entry]) -> Bool {
+  entries.any(other => {
+    other.sheet_id == entry.sheet_id
+      and other.clerk_id != entry.clerk_id
+      and other.figures == entry.figures
+  })
+}
+
+pub spec fn two_clerks_agree(entries: [Entry], figures: Figures) -> Bool {
+  any first in entries {
+    any second in entries {
+      first.clerk_id != second.clerk_id
+        and first.sheet_id == second.sheet_id
+        and first.figures == figures
+        and second.figures == figures
+    }
+  }
+}
+
+// `entries` are those of all the station's sheets that haven't been set aside.
+pub fn standing(registered: Count, has_sheet: Bool, entries: [Entry]) -> Standing {
+  claim if result is :verified(figures) { two_clerks_agree(entries, figures) }
+
+  // It never picks between two sets of agreed figures, or counts more ballots than there are
+  // voters.
+  claim if result is :verified(figures) {
+    every entry in entries {
+      if two_clerks_agree(entries, entry.figures) { entry.figures == figures }
+    }
+  }
+
+  claim if result is :verified(figures) { figures.votes.sum() + figures.rejected <= registered }
+
+  // Nothing else keeps agreed figures out of the count.
+  claim every entry in entries {
+    if two_clerks_agree(entries, entry.figures) and result is :unverified(_) {
+      entry.figures.votes.sum() + entry.figures.rejected > registered or any other in entries {
+        two_clerks_agree(entries, other.figures) and other.figures != entry.figures
+      }
+    }
+  }
+
+  agreed = entries.first_where(entry => is_confirmed(entry, entries))
+    else return :unverified(why_not_agreed(has_sheet, entries))
+
+  if entries.any(entry => entry.figures != agreed.figures and is_confirmed(entry, entries)) {
+    return :unverified(:sheets_conflict)
+  }
+
+  if agreed.figures.votes.sum() + agreed.figures.rejected > registered {
+    return :unverified(:more_ballots_than_voters)
+  }
+
+  :verified(agreed.figures)
+}
+
+fn why_not_agreed(has_sheet: Bool, entries: [Entry]) -> Reason {
+  if not has_sheet { return :no_sheet }
+  entered_sheets = Set.of(entries.map(entry => entry.sheet_id))
+  if entered_sheets.size < entries.size { :clerks_disagree } else { :awaiting_entries }
+}

@@ -1,0 +1,43 @@
+fn entry(sheet_id: Int, clerk_id: Int, take votes: List<Count>, rejected: Count = 2) -> Entry {
+  Entry { sheet_id, clerk_id, figures: Figures { votes, rejected } }
+}
+
+fn with_100_voters(entries: [Entry]) -> Standing { standing(100, true, entries) }
+
+const counted = Standing.verified(Figures { votes: [60, 30], rejected: 2 })
+
+test "a station waits for a sheet, and then for two clerks" {
+  expect standing(100, false, []) == :unverified(:no_sheet)
+  expect with_100_voters([]) == :unverified(:awaiting_entries)
+  expect with_100_voters([entry(1, 1, [60, 30])]) == :unverified(:awaiting_entries)
+  expect with_100_voters([entry(1, 1, [60, 30]), entry(1, 2, [60, 30])]) == counted
+}
+
+test "a clerk can't confirm their own entry" {
+  expect with_100_voters([entry(1, 1, [60, 30]), entry(1, 1, [60, 30])]) is :unverified(_)
+}
+
+test "the two clerks have to read the same sheet" {
+  entries = [entry(1, 1, [60, 30]), entry(2, 2, [60, 30])]
+  expect with_100_voters(entries) == :unverified(:awaiting_entries)
+}
+
+test "any one figure is a disagreement, which a third clerk can settle" {
+  wrong = each(entry(1, 1, [61, 30]), entry(1, 1, [30, 60]), entry(1, 1, [60, 30], rejected: 3))
+  expect with_100_voters([wrong, entry(1, 2, [60, 30])]) == :unverified(:clerks_disagree)
+  expect with_100_voters([wrong, entry(1, 2, [60, 30]), entry(1, 3, [60, 30])]) == counted
+}
+
+test "a second agreed sheet changes nothing, unless its figures differ" {
+  first: List<Entry> = [entry(1, 1, [60, 30]), entry(1, 2, [60, 30])]
+  expect with_100_voters(first + [entry(2, 1, [60, 30]), entry(2, 3, [60, 30])]) == counted
+  expect with_100_voters(first + [entry(2, 1, [50, 40])]) == counted
+  expect with_100_voters(first + [entry(2, 1, [50, 40]), entry(2, 3, [50, 40])])
+    == :unverified(:sheets_conflict)
+}
+
+test "every voter may vote, but there can't be one ballot more" {
+  entries = [entry(1, 1, [60, 30]), entry(1, 2, [60, 30])]
+  expect standing(92, true, entries) == counted
+  expect standing(91, true, entries) == :unverified(:more_ballots_than_voters)
+}
