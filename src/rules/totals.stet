@@ -1,0 +1,133 @@
+// Adds up the verified stations, and says whether the others could change the lead.
+import ./verification { Count, Standing }
+
+pub data Station { code: Text, name: Text, registered: Count, standing: Standing }
+
+// A candidate is known by their row on the ballot. An unverified station has no votes.
+pub spec fn votes_at(station: Station, row: Int) -> Int {
+  if station.standing is :verified(figures) { figures.votes.get(row) else 0 } else { 0 }
+}
+
+pub spec fn verified_votes(stations: [Station], row: Int) -> Int {
+  stations.sum(station => votes_at(station, row))
+}
+
+pub spec fn unverified_voters(stations: [Station]) -> Int {
+  stations.sum(station => if station.standing is :unverified(_) { station.registered } else { 0 })
+}
+
+pub data Totals { votes: List<Int>, unverified_stations: Int, unverified_voters: Int }
+
+pub fn add_up(stations: [Station], rows: Size) -> Totals {
+  claim result.votes.size == rows
+  claim every row in 0..rows { result.votes[row] == verified_votes(stations, row) }
+  claim result.unverified_stations == stations.count(station => station.standing is :unverified(_))
+  claim result.unverified_voters == unverified_voters(stations)
+
+  Totals {
+    votes: List.filled_by(rows, row => add_up_row(stations, row)),
+    unverified_stations: stations.count(station => station.standing is :unverified(_)),
+    unverified_voters: stations.sum(station => {
+      if station.standing is :verified(_) { 0 } else { Int(station.registered) }
+    }),
+  }
+}
+
+fn add_up_row(stations: [Station], row: Size) -> Int {
+  claim result == verified_votes(stations, row)
+
+  var total = 0
+  for station in stations {
+    if station.standing is :verified(figures) { total += figures.votes[row] }
+  }
+
+  total
+}
+
+// `leader` is none in a tie for first place. `margin` is the lead over the nearest rival.
+pub data Lead { leader: Size?, margin: Int, is_safe: Bool }
+
+pub fn Totals.lead(self) -> Lead {
+  require @votes.size >= 2 and @unverified_voters >= 0
+
+  claim result.is_safe == (result.margin > @unverified_voters)
+  claim if result.leader is some(leader) {
+    leader < @votes.size
+      and result.margin > 0
+      and every row in 0..@votes.size {
+        row == leader or @votes[leader] - @votes[row] >= result.margin
+      }
+      and any row in 0..@votes.size { @votes[leader] - @votes[row] == result.margin }
+  }
+
+  claim if result.leader is none {
+    result.margin == 0 and every row in 0..@votes.size {
+      any other in 0..@votes.size { other != row and @votes[other] >= @votes[row] }
+    }
+  }
+
+  var first: Size = 0, second: Size = 1
+  if @votes[1] > @votes[0] { swap(edit first, edit second) }
+  for row in 2..@votes.size {
+    invariant first < row and second < row and first != second and @votes[first] >= @votes[second]
+    invariant every seen in 0..row { seen == first or @votes[seen] <= @votes[second] }
+
+    if @votes[row] > @votes[first] {
+      second = first
+      first = row
+    } else if @votes[row] > @votes[second] {
+      second = row
+    }
+  }
+
+  margin = @votes[first] - @votes[second]
+  Lead {
+    leader: if margin > 0 { first } else { none },
+    margin,
+    is_safe: margin > @unverified_voters,
+  }
+}
+
+// `later` is the same stations after more results have come in. Those that were verified are
+// unchanged, and no other gives the rival more votes than it has voters.
+pub spec fn could_follow(now: [Station], later: [Station], rival: Int) -> Bool {
+  now.size == later.size and every at in 0..now.size {
+    if now[at].standing is :verified(_) {
+      later[at] == now[at]
+    } else {
+      votes_at(later[at], rival) <= now[at].registered
+    }
+  }
+}
+
+// The harm to rule out: the group calls a lead safe, and then the missing stations undo it.
+pub proof fn safe_lead_is_never_lost(
+  now: [Station],
+  later: [Station],
+  rows: Size,
+  lead: Lead,
+  rival: Size,
+) {
+  require rows >= 2 and lead == add_up(now, rows).lead() and lead.is_safe
+  require rival < rows and lead.leader != rival and could_follow(now, later, rival)
+
+  claim lead.leader is some(row) and verified_votes(later, row) > verified_votes(later, rival)
+
+  prove every row in 0..rows {
+    verified_votes(later, row) - verified_votes(later, rival)
+      >= verified_votes(now, row) - verified_votes(now, rival) - unverified_voters(now)
+  } by {
+    gain_is_limited(now, later, row, rival)
+  }
+}
+
+proof fn gain_is_limited(now: [Station], later: [Station], row: Int, rival: Int) {
+  require could_follow(now, later, rival)
+
+  claim verified_votes(later, row) >= verified_votes(now, row)
+  claim verified_votes(later, rival) <= verified_votes(now, rival) + unverified_voters(now)
+
+  if not now.is_empty() {
+    gain_is_limited(now[..now.size - 1], later[..later.size - 1], row, rival)
+  }
+}
