@@ -1,0 +1,112 @@
+// Compares an official announcement with the stations that it covers, candidate by candidate.
+import json { Json }
+import ./slips { Slip, Suggestion }
+import ./totals { Station, Totals, unverified_voters, verified_votes }
+
+pub type Verdict =
+  | matches
+  | incomplete              // The unverified stations could make up the differences.
+  | possible_copying_error  // Slips account for every difference.
+  | unexplained
+
+pub Verdict is Json
+
+pub data Comparison {
+  verified: Totals,
+  differences: List<Int>,
+  verdict: Verdict,
+  suggestions: List<Suggestion>,
+  // For each row, whether it has a difference that nothing accounts for.
+  is_gap: List<Bool>,
+  // How many of the extra votes the unverified stations have no voters for. It's none if all the
+  // stations are verified.
+  excess_votes: Int?,
+}
+
+// Returns true if more votes at the unverified stations could bring us to the announced figures.
+pub spec fn is_reachable(announced: [Int], stations: [Station], differences: [Int]) -> Bool {
+  every row in 0..announced.size { announced[row] >= verified_votes(stations, row) }
+    and differences.sum(difference => max(difference, 0)) <= unverified_voters(stations)
+}
+
+pub fn compare(announced: [Int], stations: [Station]) -> Comparison {
+  // The figures that are reported are the recorded ones, whatever is suggested.
+  claim result.differences.size == announced.size and result.verified.votes.size == announced.size
+  claim every row in 0..announced.size {
+    result.verified.votes[row] == verified_votes(stations, row)
+      and result.differences[row] == announced[row] - verified_votes(stations, row)
+  }
+
+  claim (result.verdict == :matches)
+    == (stations.all(station => station.standing is :verified(_))
+      and every row in 0..announced.size { announced[row] == verified_votes(stations, row) })
+
+  // A missing station is no excuse for votes that have vanished, or that it has no voters for.
+  claim (result.verdict == :incomplete)
+    == (stations.any(station => station.standing is :unverified(_))
+      and is_reachable(announced, stations, result.differences))
+
+  verified = totals.add_up(stations, announced.size)
+  differences = List.filled_by(announced.size, row => announced[row] - verified.votes[row])
+  if verified.unverified_stations > 0 {
+    compare_partial(verified, differences)
+  } else {
+    compare_complete(verified, differences, stations)
+  }
+}
+
+// The true differences aren't known yet, so they can't be tested for slips.
+fn compare_partial(take verified: Totals, take differences: List<Int>) -> Comparison {
+  voters = verified.unverified_voters
+  excess_votes = max(differences.sum(difference => max(difference, 0)) - voters, 0)
+  is_possible = excess_votes == 0 and differences.all(difference => difference >= 0)
+  is_gap = differences.map(difference => difference < 0 or difference > voters)
+  Comparison {
+    verified,
+    differences,
+    verdict: if is_possible { :incomplete } else { :unexplained },
+    suggestions: [],
+    is_gap,
+    excess_votes,
+  }
+}
+
+fn compare_complete(
+  take verified: Totals,
+  take differences: List<Int>,
+  stations: [Station],
+) -> Comparison {
+  suggestions = slips.suggest(stations, verified.votes, differences)
+  chosen = choose_slips(suggestions, differences.size)
+  is_gap =
+    List.filled_by(differences.size, row => differences[row] != 0 and not covers(chosen, row))
+  verdict: Verdict = if differences.all(difference => difference == 0) {
+    :matches
+  } else if is_gap.has(true) {
+    :unexplained
+  } else {
+    :possible_copying_error
+  }
+
+  Comparison { verified, differences, verdict, suggestions, is_gap, excess_votes: none }
+}
+
+fn covers(chosen: [Slip], row: Int) -> Bool { chosen.any(slip => slip.covers(row)) }
+
+// Each slip accounts for the whole of a row's difference, so two that share a row can't both have
+// happened. This keeps the earlier one.
+fn choose_slips(suggestions: [Suggestion], rows: Size) -> List<Slip> {
+  var chosen = List<Slip>()
+  for suggestion in suggestions {
+    overlaps = any row in 0..rows { suggestion.slip.covers(row) and covers(chosen, row) }
+    if not overlaps { chosen.push(suggestion.slip) }
+  }
+
+  chosen
+}
+
+// Returns true if the announced figures are just those of the verified stations, as they would be
+// if the others had been left out.
+pub fn Comparison.may_omit_unverified(self) -> Bool {
+  @verdict == :incomplete and @differences.all(difference => difference == 0)
+}

@@ -1,0 +1,86 @@
+import ./samples { missing, verified }
+import ./verification { Count }
+
+// The subtotal is 563, 398, 17.
+fn batch() -> List<Station> { [verified("A", [152, 98, 4]), verified("B", [411, 300, 13])] }
+
+test "the same total doesn't match if the candidates' figures differ" {
+  expect compare([563, 398, 17], batch()).verdict == :matches
+  moved = compare([513, 448, 17], batch())
+  expect moved.verdict == :unexplained and moved.differences == [-50, 50, 0]
+  expect moved.is_gap == [true, true, false]
+}
+
+test "slips in different rows explain an announcement together" {
+  found = compare([398, 563, 71], batch())
+  expect found.verdict == :possible_copying_error and found.differences == [-165, 165, 54]
+  expect found.suggestions.map(each => each.slip) == [:swapped_rows(0, 1), :swapped_digits(2)]
+}
+
+test "a slip in one row doesn't excuse a gap in another" {
+  found = compare([653, 398, 18], batch())
+  expect found.verdict == :unexplained and found.is_gap == [false, false, true]
+}
+
+test "one row can't have been swapped with two others" {
+  found = compare([15, 10, 10], [verified("A", [10, 15, 15])])
+  expect found.suggestions.map(each => each.slip) == [:swapped_rows(0, 1), :swapped_rows(0, 2)]
+  expect found.verdict == :unexplained
+}
+
+test "an unverified station can supply as many votes as it has voters, and no more" {
+  stations = batch() + [missing("C", 100)]
+  expect compare([623, 438, 17], stations).verdict == :incomplete
+  found = compare([623, 438, 18], stations)
+  expect found.verdict == :unexplained and found.excess_votes == 1
+  expect compare([664, 498, 17], stations).is_gap == [true, false, false]
+}
+
+test "an unverified station can't take votes away" {
+  found = compare([562, 420, 17], batch() + [missing("C", 100)])
+  expect found.verdict == :unexplained and found.is_gap == [true, false, false]
+}
+
+test "an announcement that adds nothing for an unverified station may have omitted it" {
+  stations = batch() + [missing("C", 100)]
+  expect compare([563, 398, 17], stations).may_omit_unverified()
+  expect not compare([564, 398, 17], stations).may_omit_unverified()
+  expect not compare([563, 398, 17], batch()).may_omit_unverified()
+}
+
+type Votes = Int where 0 <= it <= 999
+type Position = Int where 0 <= it < 3
+type Mistake = omit | swap_rows(Position, Position) | swap_last_digits(Position)
+
+test "an official's one mistake is traced to its station" (
+  sheets: [[Votes; 3]; 3],
+  at: Position,
+  mistake: Mistake,
+) {
+  var copied = sheets.map(sheet => sheet.map(votes => Int(votes)))
+  slip: Slip = match mistake {
+    :omit => {
+      copied[at] = [0, 0, 0]
+      :omitted_station
+    }
+    :swap_rows(first, second) => {
+      copied[at].swap(first, second)
+      :swapped_rows(min(first, second), max(first, second))
+    }
+    :swap_last_digits(row) => {
+      var digits = copied[at][row].zero_pad(3).into_bytes()
+      digits.swap(1, 2)
+      copied[at][row] = digits.to_int() else panic("it has only digits")
+      :swapped_digits(row)
+    }
+  }
+
+  stations = sheets.map(sheet => verified("A", sheet.map(votes => Count(votes))))
+  found = compare(List.filled_by(3, row => copied.sum(sheet => sheet[row])), stations)
+  if every row in 0..3 { copied[at][row] == sheets[at][row] } {
+    expect found.verdict == :matches and found.suggestions.is_empty()
+  } else {
+    expect found.verdict == :possible_copying_error
+    expect found.suggestions.any(each => each.slip == slip and each.examples.has(at))
+  }
+}
