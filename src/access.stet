@@ -5,7 +5,7 @@ import json { Json }
 import keys
 import sql { Row }
 import server/auth
-import server/http { Staff }
+import server/http { SignedIn, Staff }
 import server/tables
 
 // ## Callers
@@ -57,6 +57,21 @@ Contests is tables.Shared {
   fixed = ["candidates"]
 }
 
+pub fn contests() -> sql.Rows<Contests> { Contests.rows().read_only() }
+
 pub fn contests_to_manage(_: Staff<Text>) -> sql.Writable<Contests, sql.Everyone> {
   Contests.rows()
+}
+
+pub type Stations {}
+
+Stations is tables.Shared {
+  name = "station"
+  fixed = ["contest_id", "code"]
+}
+
+pub fn stations() -> sql.Rows<Stations> { Stations.rows().read_only() }
+
+pub fn stations_to_manage(_: Staff<Text>) -> sql.Writable<Stations, sql.Everyone> {
+  Stations.rows()
 }

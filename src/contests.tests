@@ -5,8 +5,14 @@ import ./scenes { admin, test_keys, with_server }
 with scenarios
 with Keys, keys.KeyChecks = test_keys()
 
-fn contest_of(candidates: [Str]) -> Text {
-  json.object().put("name", "Ho West").put("candidates", candidates).finish()
+fn contest_of(candidates: [Str], codes: [Str] = ["A"], voters: Int = 500) -> Text {
+  stations = codes.map(code => {
+    json.object().put("code", code).put("name", "Chapel").put("registered_voters", voters).finish()
+  })
+
+  """
+    \{"name": "Ho West", "candidates": {json.encode(candidates)}, "stations": [{stations.join(",")}]}
+    """
 }
 
 test "a contest needs a name of its own, and at least two different candidates" {
@@ -16,5 +22,33 @@ test "a contest needs a name of its own, and at least two different candidates" 
     expect admin().post("/contests", contest_of(["Ama", "AMA"])).text_at("field") == "candidates[1]"
     expect admin().post("/contests", contest_of(["Ama", "Kofi"])).status() == 201
     expect admin().post("/contests", contest_of(["Ama", "Yaw"])).text_at("code") == "name_taken"
+  })
+}
+
+test "a register with a mistake in it is refused whole" {
+  with_server(() => {
+    names: List<Str> = ["Ama", "Kofi"]
+    expect admin().post("/contests", contest_of(names, [])).status() == 400
+    expect admin().post("/contests", contest_of(names, ["A", "a"])).status() == 400
+    expect admin().post("/contests", contest_of(names, ["A", "A"])).text_at("field")
+      == "stations[1]"
+    expect admin().post("/contests", contest_of(names, voters: -1)).status() == 400
+    expect admin().get("/contests").int_at("items.size") == 0
+  })
+}
+
+test "an admin can correct one contest's register, and add to it" {
+  with_server(() => {
+    scenes.add_contest()
+    scenes.add_contest("President")
+    clinic = `{"name": "Clinic", "registered_voters": 70}`
+    expect admin().put("/contests/1/stations/A", clinic).status() == 204
+    expect admin().put("/contests/1/stations/D", clinic).status() == 204
+    expect admin().put("/contests/3/stations/D", clinic).status() == 404
+
+    register = admin().get("/contests/1/stations")
+    expect register.int_at("items.size") == 4 and register.int_at("items.0.registered_voters") == 70
+    expect admin().get("/contests/2/stations").int_at("items.0.registered_voters") == 1000
+    expect admin().get("/contests/2").json_at("candidates") == `["Ama","Kofi","Yaw"]`
   })
 }

@@ -33,5 +33,16 @@ pub Migrations is db.Schema {
           candidates text[] not null check (cardinality(candidates) >= 2))
         """,
     ),
+    db.step(
+      "create_station",
+      """
+        create table station (
+          contest_id bigint not null references contest,
+          code text not null,
+          name text not null,
+          registered_voters integer not null check (registered_voters >= 0),
+          primary key (contest_id, code))
+        """,
+    ),
   ]
 }

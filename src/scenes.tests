@@ -28,3 +28,14 @@ pub fn add_person(name: Str, role: Role) -> TestClient {
   id = admin().post("/accounts", body).int_at("id")
   with_token(name, admin().post("/accounts/{id}/token", "").text_at("token"))
 }
+
+// Adds a contest whose three stations have 1,000, 800 and 100 voters.
+pub fn add_contest(name: Str = "Ho West") {
+  body = """
+    \{"name": "{name}", "candidates": ["Ama", "Kofi", "Yaw"], "stations": [
+      \{"code": "A", "name": "Chapel", "registered_voters": 1000},
+      \{"code": "B", "name": "School", "registered_voters": 800},
+      \{"code": "C", "name": "Market", "registered_voters": 100}]}
+    """
+  expect admin().post("/contests", body).status() == 201
+}
