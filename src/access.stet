@@ -1,12 +1,14 @@
 // Who is calling, and which rows they may reach. A statement takes each table from one of these
 // functions, which ask for the kind of caller that may reach it.
 
+import error
 import json { Json }
 import keys
 import sql { Row }
 import server/auth
 import server/http { SignedIn, Staff }
 import server/tables
+import server/verbs { NoDatabase }
 
 // ## Callers
 
@@ -35,6 +37,37 @@ pub fn sign_in(request: http.SignInRequest, admin_token: keys.Key) -> auth.SignI
     owner = Accounts.whole().find_by_token<TokenOwner>("token_hash", hash) else return :unknown
     :found("{owner.id}", Int(owner.role))
   })
+}
+
+fn account_id(caller: SignedIn<Text>) -> Int {
+  caller.id.to_int() else panic("sign_in only gives numbers as ids")
+}
+
+fn role_of(caller: SignedIn<Text>) -> Role { Role.all[caller.role] }
+
+// Returns the caller's account, or fails with 403 if their role isn't one of those allowed.
+fn admit_as(caller: SignedIn<Text>, allowed: [Role]) -> Int {
+  if not allowed.has(role_of(caller)) { fail error.forbidden() }
+  account_id(caller)
+}
+
+pub check Observer { pub id: Int }
+
+pub Observer is verbs.Caller<Text> {
+  checks = ["observer"]
+  fn admit(take by: SignedIn<Text>, _: (), edit _tx: NoDatabase) -> Observer {
+    Observer { id: admit_as(by, [:observer]) }
+  }
+}
+
+// An admin may do an analyst's work too.
+pub check Analyst { pub id: Int }
+
+pub Analyst is verbs.Caller<Text> {
+  checks = ["analyst"]
+  fn admit(take by: SignedIn<Text>, _: (), edit _tx: NoDatabase) -> Analyst {
+    Analyst { id: admit_as(by, [:analyst, :admin]) }
+  }
 }
 
 // ## Tables
@@ -75,3 +108,24 @@ pub fn stations() -> sql.Rows<Stations> { Stations.rows().read_only() }
 pub fn stations_to_manage(_: Staff<Text>) -> sql.Writable<Stations, sql.Everyone> {
   Stations.rows()
 }
+
+pub type Sheets {}
+
+Sheets is tables.Shared {
+  name = "sheet"
+  fixed = ["contest_id", "station", "observer_id", "submitted_at", "media_type", "picture"]
+}
+
+// An observer sees only the sheets that they submitted.
+pub fn visible_sheets(caller: SignedIn<Text>) -> sql.Rows<Sheets> {
+  match role_of(caller) {
+    :observer => Sheets.rows().where("observer_id = {account_id(caller)}").read_only()
+    :clerk | :analyst | :admin => Sheets.rows().read_only()
+  }
+}
+
+pub fn own_sheets(observer: Observer) -> sql.Writable<Sheets, sql.Everyone> {
+  Sheets.rows().restrict_to("observer_id = {observer.id}")
+}
+
+pub fn sheets_to_review(_: Analyst) -> sql.Writable<Sheets, sql.Everyone> { Sheets.rows() }

@@ -44,5 +44,26 @@ pub Migrations is db.Schema {
           primary key (contest_id, code))
         """,
     ),
+    db.step(
+      "create_sheet",
+      """
+        create table sheet (
+          id bigserial primary key,
+          contest_id bigint not null,
+          station text not null,
+          observer_id bigint not null references account,
+          submitted_at timestamptz not null default now(),
+          media_type text not null,
+          picture bytea not null,
+          status text not null default 'open' check (status in ('open', 'agreed', 'set_aside')),
+          set_aside_by bigint references account,
+          set_aside_reason text,
+          foreign key (contest_id, station) references station);
+        create unique index picture_filed_once on sheet (contest_id, sha256(picture))
+          where set_aside_by is null;
+        create index sheet_by_station on sheet (contest_id, station);
+        create index sheet_by_status on sheet (contest_id, status, id)
+        """,
+    ),
   ]
 }

@@ -9,6 +9,9 @@ import server/owned
 pub type Name = Text
   where it.char_count() <= 200 and not unicode.trim(it).is_empty(), "must have 1 to 200 characters"
 
+// Why an analyst took something out of the count or the comparison.
+pub data Justification is Json { reason: Name }
+
 // There's one way to spell each code, so that no station can be listed twice.
 pub type StationCode = Text
   where 1 <= it.size <= 32 and it.bytes.all(byte => byte is 'A'..='Z' | '0'..='9' | '-'),

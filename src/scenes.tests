@@ -2,7 +2,7 @@
 import json
 import keys { FakeKeys }
 import server/db { Schema }
-import server/scenarios { TestClient, as_user }
+import server/scenarios { Reply, TestClient, as_user }
 import server/test_db
 import ./access { Role }
 import ./database
@@ -38,4 +38,14 @@ pub fn add_contest(name: Str = "Ho West") {
       \{"code": "C", "name": "Market", "registered_voters": 100}]}
     """
   expect admin().post("/contests", body).status() == 201
+}
+
+// `content` tells one picture from another.
+pub fn submit(observer: TestClient, station: Str, content: Str, contest_id: Int = 1) -> Reply {
+  path = "/contests/{contest_id}/stations/{station}/sheets"
+  observer.call_with_bytes("POST", path, "%PDF-{content}")
+}
+
+pub fn set_aside(analyst: TestClient, sheet_id: Int) -> Reply {
+  analyst.post("/sheets/{sheet_id}/set-aside", `{"reason": "It's another station's."}`)
 }

@@ -1,0 +1,126 @@
+// A sheet is an observer's copy of the results that were posted at a station, as a photo or a scan.
+import error
+import json { Json }
+import sql { Row }
+import server/db { Page, Tx }
+import server/http { Created, SignedIn }
+import server/row
+import server/verbs { Verbs }
+import ./access { Analyst, Observer }
+import ./contests
+import ./fields { Added, Justification, Paging, StationCode }
+
+pub fn add_routes(edit router: http.Router<Text>) {
+  router.with(http.Options { max_body: 20 << 20 }, group => {
+    group.change("POST /contests/:contest_id/stations/:code/sheets", submit)
+  })
+
+  router.query("GET /contests/:contest_id/sheets", list_sheets)
+  router.read("GET /sheets/:id/picture", show_picture)
+  router.change("POST /sheets/:id/set-aside", set_aside)
+}
+
+// A sheet is open to entries until two clerks have agreed on it.
+pub type Status = open | agreed | set_aside
+pub Status is Json
+pub Status is Row
+
+pub data Sheet is Json, Row {
+  id: Int,
+  contest_id: Int,
+  station: Text,
+  observer_id: Int,
+  submitted_at: Moment,
+  status: Status,
+  set_aside_by: Int?,
+  set_aside_reason: Text?,
+}
+
+fn media_type_of(file: [u8]) -> Str? {
+  match file {
+    [0xff, 0xd8, 0xff, ..] => "image/jpeg"
+    [0x89, 'P', 'N', 'G', ..] => "image/png"
+    ['R', 'I', 'F', 'F', _, _, _, _, 'W', 'E', 'B', 'P', ..] => "image/webp"
+    ['%', 'P', 'D', 'F', '-', ..] => "application/pdf"
+    else => none
+  }
+}
+
+// One observer's quota at one station.
+const max_copies = 20
+
+fn submit(
+  observer: Observer,
+  edit tx: Tx,
+  contest_id: Int,
+  code: StationCode,
+  picture: http.Body,
+) -> Created<Added> {
+  _ = error.found(
+    tx.one<Text>(
+      "select code from {access.stations()} where contest_id = {contest_id} and code = {code}"
+    )
+  )
+  media_type =
+    media_type_of(picture.bytes) else fail error.new(415, "send a JPEG, PNG, WebP or PDF")
+
+  sheets = access.own_sheets(observer)
+  copies = row.required(tx.one<Int>("""
+    select count(*) from {sheets}
+    where contest_id = {contest_id} and station = {code} and status <> 'set_aside'
+    """))
+  if copies >= max_copies {
+    fail error.conflict(
+      "you've already sent {copies} copies for this station",
+      code: "too_many_copies",
+    )
+  }
+
+  // If one picture were filed under two stations, its votes would count twice.
+  added = tx.execute_one<Added>("""
+    insert into {sheets} (contest_id, station, observer_id, media_type, picture)
+    values ({contest_id}, {code}, {observer.id}, {media_type}, {picture.bytes})
+    on conflict do nothing returning id
+    """)
+    else fail error.conflict("this contest already has that picture", code: "duplicate_picture")
+
+  Created(added)
+}
+
+data Filter is http.Query { station: StationCode? = none, status: Status? = none }
+
+fn list_sheets(
+  caller: SignedIn<Text>,
+  edit tx: Tx,
+  contest_id: Int,
+  filter: Filter,
+  paging: Paging,
+) -> Page<Sheet> {
+  contest = contests.find(edit tx, contest_id)
+  var rows = access.visible_sheets(caller).where("contest_id = {contest.id}")
+  if filter.station is some(code) { rows = rows.where("station = {code}") }
+  if filter.status is some(status) { rows = rows.where("status = {status}") }
+  tx.page<Sheet>(rows, "id", paging.page())
+}
+
+data Picture is Row { id: Int, media_type: Text, picture: List<u8> }
+
+fn show_picture(caller: SignedIn<Text>, id: Int) -> http.Response {
+  found = error.found(db.find<Picture>(access.visible_sheets(caller), id))
+  http.user_file(found.media_type, found.picture)
+}
+
+// This is for a sheet that's illegible, misfiled or superseded. It's kept, but no longer counts.
+fn set_aside(analyst: Analyst, edit tx: Tx, id: Int, given: Justification) {
+  sheets = access.sheets_to_review(analyst)
+  sheet = error.found(tx.find<Sheet>(sheets, id))
+  if sheet.status == :set_aside {
+    fail error.conflict("it's already set aside", code: "already_set_aside")
+  }
+
+  tx.must_change("""
+    update {sheets}
+    set status = 'set_aside', set_aside_by = {analyst.id}, set_aside_reason = {given.reason}
+    where id = {id}
+    """)
+}
