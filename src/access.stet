@@ -6,7 +6,9 @@ import json { Json }
 import keys
 import sql { Row }
 import server/auth
+import server/db { Tx }
 import server/http { SignedIn, Staff }
+import server/row
 import server/tables
 import server/verbs { NoDatabase }
 
@@ -57,6 +59,15 @@ pub Observer is verbs.Caller<Text> {
   checks = ["observer"]
   fn admit(take by: SignedIn<Text>, _: (), edit _tx: NoDatabase) -> Observer {
     Observer { id: admit_as(by, [:observer]) }
+  }
+}
+
+pub check Clerk { pub id: Int }
+
+pub Clerk is verbs.Caller<Text> {
+  checks = ["clerk"]
+  fn admit(take by: SignedIn<Text>, _: (), edit _tx: NoDatabase) -> Clerk {
+    Clerk { id: admit_as(by, [:clerk]) }
   }
 }
 
@@ -129,3 +140,24 @@ pub fn own_sheets(observer: Observer) -> sql.Writable<Sheets, sql.Everyone> {
 }
 
 pub fn sheets_to_review(_: Analyst) -> sql.Writable<Sheets, sql.Everyone> { Sheets.rows() }
+
+pub fn sheets_to_enter(_: Clerk) -> sql.Writable<Sheets, sql.Everyone> { Sheets.rows() }
+
+pub type Entries {}
+Entries is tables.Shared { name = "entry" }
+
+pub fn own_entries(clerk: Clerk) -> sql.Writable<Entries, sql.Everyone> {
+  Entries.rows().restrict_to("clerk_id = {clerk.id}")
+}
+
+// A clerk's request can ask whether a colleague agreed with them, but can't read what they entered.
+pub fn is_entry_confirmed(edit tx: Tx, clerk: Clerk, entry_id: Int) -> Bool {
+  row.required(tx.one<Bool>("""
+    select exists (
+      select 1 from {own_entries(clerk)} own join {Entries.rows()} other
+        on (other.sheet_id, other.votes, other.rejected) = (own.sheet_id, own.votes, own.rejected)
+      where own.id = {entry_id} and other.clerk_id <> own.clerk_id)
+    """))
+}
+
+pub fn all_entries(_: Analyst) -> sql.Rows<Entries> { Entries.rows().read_only() }

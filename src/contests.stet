@@ -22,6 +22,25 @@ pub fn add_routes(edit router: http.Router<Text>) {
 // `candidates` is in the order of the ballot, which is that of every stored list of votes.
 pub data Contest is Json, Row { id: Int, name: Text, candidates: List<Text> }
 
+// Votes are sent and shown by name, so that our own clients can't swap two rows.
+pub fn Contest.in_ballot_order<T: Plain>(self, votes: Map<Text, T>) -> List<T> {
+  ordered = @candidates.filter_map(name => votes.get(name))
+  if ordered.size != @candidates.size or ordered.size != votes.size {
+    fail fields.invalid(
+      "votes",
+      "give a figure for each of the contest's candidates, and no others",
+    )
+  }
+
+  ordered
+}
+
+pub fn Contest.by_name(self, votes: [Int]) -> Map<Text, Int> {
+  var named = Map<Text, Int>()
+  for row, name in @candidates { named[name] = votes[row] }
+  named
+}
+
 pub fn find(edit tx: Tx, id: Int) -> Contest {
   error.found(tx.find<Contest>(access.contests(), id))
 }

@@ -1,5 +1,6 @@
 // The tables. `stet test` checks every statement in the program against them.
 import server/db
+import server/db_rules
 import server/idempotency_sql
 
 pub type Migrations {}
@@ -65,5 +66,20 @@ pub Migrations is db.Schema {
         create index sheet_by_status on sheet (contest_id, status, id)
         """,
     ),
+    db.step(
+      "create_entry",
+      """
+        create table entry (
+          id bigserial primary key,
+          sheet_id bigint not null references sheet,
+          clerk_id bigint not null references account,
+          entered_at timestamptz not null default now(),
+          votes bigint[] not null,
+          rejected bigint not null,
+          constraint entered_once unique (sheet_id, clerk_id))
+        """,
+    ),
+    db_rules.on_update("entry_is_final", "entry", "false"),
+    db_rules.on_delete("entry_is_kept", "entry", "false"),
   ]
 }

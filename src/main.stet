@@ -13,12 +13,14 @@ import ./access { Role }
 import ./accounts
 import ./contests
 import ./database
+import ./entries
 import ./sheets
 
 fn add_routes(edit router: http.Router<Text>) {
   accounts.add_routes(edit router)
   contests.add_routes(edit router)
   sheets.add_routes(edit router)
+  entries.add_routes(edit router)
   router.health("/healthz", () => true)
 }
 

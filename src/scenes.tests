@@ -49,3 +49,23 @@ pub fn submit(observer: TestClient, station: Str, content: Str, contest_id: Int 
 pub fn set_aside(analyst: TestClient, sheet_id: Int) -> Reply {
   analyst.post("/sheets/{sheet_id}/set-aside", `{"reason": "It's another station's."}`)
 }
+
+pub fn named(votes: [Int; 3]) -> Text {
+  json.object().put("Ama", votes[0]).put("Kofi", votes[1]).put("Yaw", votes[2]).finish()
+}
+
+pub fn enter(clerk: TestClient, sheet_id: Int, votes: [Int; 3], rejected: Int = 2) -> Reply {
+  clerk.post("/sheets/{sheet_id}/entries", "\{\"votes\": {named(votes)}, \"rejected\": {rejected}}")
+}
+
+pub data Team { observer: TestClient, clerks: List<TestClient>, analyst: TestClient }
+
+// Adds contest 1, and the people who work on it.
+pub fn set_up() -> Team {
+  add_contest()
+  Team {
+    observer: add_person("abena", :observer),
+    clerks: ["efua", "kwame", "adjoa"].map(name => add_person(name, :clerk)),
+    analyst: add_person("esi", :analyst),
+  }
+}

@@ -1,0 +1,107 @@
+import keys
+import tasks
+import server/scenarios
+import server/test_db
+import ./scenes { set_up, test_keys, with_server }
+
+with scenarios
+with Keys, keys.KeyChecks = test_keys()
+
+// Runs a scene in which sheet 1 is waiting to be entered.
+fn with_sheet(scene: fn(scenes.Team)) {
+  with_server(() => {
+    team = set_up()
+    expect scenes.submit(team.observer, "A", "chapel").int_at("id") == 1
+    scene(team)
+  })
+}
+
+fn queue_size(clerk: scenarios.TestClient) -> Int {
+  clerk.get("/contests/1/queue").int_at("items.size")
+}
+
+test "a sheet stays open until two different clerks agree on every figure" {
+  with_sheet(team => {
+    [efua, kwame, adjoa] = team.clerks else panic("there are three clerks")
+    expect scenes.enter(efua, 1, [152, 98, 4]).text_at("sheet_status") == "open"
+    expect scenes.enter(efua, 1, [152, 98, 4]).text_at("code") == "already_entered"
+    expect queue_size(efua) == 0 and queue_size(kwame) == 1
+
+    expect scenes.enter(kwame, 1, [152, 98, 4], rejected: 3).text_at("sheet_status") == "open"
+    expect scenes.enter(adjoa, 1, [152, 98, 4]).text_at("sheet_status") == "agreed"
+
+    late = scenes.add_person("yaa", :clerk)
+    expect queue_size(late) == 0
+    expect scenes.enter(late, 1, [152, 98, 4], rejected: 3).text_at("code") == "sheet_closed"
+
+    kept = team.analyst.get("/sheets/1/entries")
+    expect kept.int_at("entries.size") == 3 and kept.int_at("entries.1.rejected") == 3
+    expect efua.get("/sheets/1/entries").status() == 403
+  })
+}
+
+test "an entry gives each candidate one figure, in any order" {
+  with_sheet(team => {
+    for body in [
+      `{"votes": {"Ama": 1, "Kofi": 2}, "rejected": 0}`,
+      `{"votes": {"Ama": 1, "Kofi": 2, "Yao": 3}, "rejected": 0}`,
+      `{"votes": {"Ama": 1, "Kofi": 2, "Yaw": 3, "Yao": 4}, "rejected": 0}`,
+      `{"votes": {"Ama": 1, "Kofi": 2, "Yaw": 3, "Yaw": 4}, "rejected": 0}`,
+      `{"votes": {"Ama": 1, "Kofi": 2, "Yaw": -3}, "rejected": 0}`,
+      `{"votes": {"Ama": 1, "Kofi": 2, "Yaw": 1000001}, "rejected": 0}`,
+      `{"votes": {"Ama": 1, "Kofi": 2, "Yaw": 3}}`,
+    ] {
+      expect team.clerks[0].post("/sheets/1/entries", body).status() == 400
+    }
+
+    reordered = `{"votes": {"Yaw": 3, "Ama": 1, "Kofi": 2}, "rejected": 0}`
+    expect team.clerks[0].post("/sheets/1/entries", reordered).status() == 201
+    expect team.analyst.get("/sheets/1/entries").json_at("entries.0.votes")
+      == scenes.named([1, 2, 3])
+  })
+}
+
+test "a sheet that's set aside takes no entries" {
+  with_sheet(team => {
+    expect scenes.set_aside(team.analyst, 1).status() == 204
+    expect queue_size(team.clerks[0]) == 0
+    expect scenes.enter(team.clerks[0], 1, [1, 2, 3]).text_at("code") == "sheet_closed"
+  })
+}
+
+test "when three clerks each send an entry twice at once, two entries close the sheet" {
+  with_sheet(team => {
+    statuses = tasks.map_index(6, i => scenes.enter(team.clerks[i / 2], 1, [152, 98, 4]).status())
+    expect statuses.sorted() == [201, 201, 409, 409, 409, 409]
+
+    kept = team.analyst.get("/sheets/1/entries")
+    expect kept.text_at("sheet.status") == "agreed" and kept.int_at("entries.size") == 2
+    expect kept.int_at("entries.0.clerk_id") != kept.int_at("entries.1.clerk_id")
+  })
+}
+
+test "a clerk's retry is one entry, even if a reply is lost" {
+  with_sheet(team => {
+    efua = team.clerks[0].with_header("idempotency-key", "k")
+    _ = simulate(only: [:lost_reply], () => scenes.enter(efua, 1, [152, 98, 4]))
+    expect scenes.enter(efua, 1, [152, 98, 4]).text_at("sheet_status") == "open"
+    expect team.analyst.get("/sheets/1/entries").int_at("entries.size") == 1
+  })
+}
+
+test "the database refuses to change or delete an entry" {
+  with_sheet(team => {
+    _ = scenes.enter(team.clerks[0], 1, [152, 98, 4])
+    with db.Pool = db.new_pool(), db.Db = test_db.of_scene() {
+      expect db.execute(db.unchecked("delete from entry where id = 2")) == 0
+      expect db.execute(db.unchecked("update entry set rejected = 0")) fails error.Error {
+        status: 500,
+        ..,
+      }
+
+      expect db.execute(db.unchecked("delete from entry")) fails error.Error { status: 500, .. }
+    }
+
+    expect team.analyst.get("/sheets/1/entries").int_at("entries.0.rejected") == 2
+  })
+}
