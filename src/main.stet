@@ -13,6 +13,7 @@ import ./access { Role }
 import ./accounts
 import ./contests
 import ./database
+import ./reports
 import ./entries
 import ./sheets
 
@@ -21,6 +22,7 @@ fn add_routes(edit router: http.Router<Text>) {
   contests.add_routes(edit router)
   sheets.add_routes(edit router)
   entries.add_routes(edit router)
+  reports.add_routes(edit router)
   router.health("/healthz", () => true)
 }
 

@@ -69,3 +69,10 @@ pub fn set_up() -> Team {
     analyst: add_person("esi", :analyst),
   }
 }
+
+// Submits a sheet that two clerks then agree on, and returns its id.
+pub fn Team.agree(self, station: Str, votes: [Int; 3], contest_id: Int = 1) -> Int {
+  id = submit(@observer, station, "{station} {votes}", contest_id).int_at("id")
+  for clerk in @clerks[..2] { expect enter(clerk, id, votes).status() == 201 }
+  id
+}

@@ -1,0 +1,57 @@
+// Loads stations with their standing. That's worked out from the entries each time, and never
+// stored, so it can't be left behind when a sheet is set aside or the register is amended.
+import sql { Row }
+import server/db { Tx }
+import ./access { Analyst, Stations }
+import ./contests { Contest }
+import ./rules/totals { Station }
+import ./rules/verification { Count, Entry, Figures }
+
+// Returns each of the contest's stations once, in the order of their codes.
+pub fn load_all(edit tx: Tx, analyst: Analyst, contest: Contest) -> List<Station> {
+  load(edit tx, analyst, access.stations().where("contest_id = {contest.id}"))
+}
+
+// Like `load_all`, for just the stations with these codes.
+pub fn load_some(edit tx: Tx, analyst: Analyst, contest: Contest, codes: [Text]) -> List<Station> {
+  load(
+    edit tx,
+    analyst,
+    access.stations().where("contest_id = {contest.id} and code = any({codes})"),
+  )
+}
+
+data StoredStation is Row { code: Text, name: Text, registered_voters: Count }
+
+data StoredEntry is Row {
+  station: Text,
+  sheet_id: Int,
+  clerk_id: Int,
+  votes: List<Count>,
+  rejected: Count,
+}
+
+fn load(edit tx: Tx, analyst: Analyst, wanted: sql.Rows<Stations>) -> List<Station> {
+  sheets = access.sheets_to_review(analyst).where("""
+    status <> 'set_aside'
+    and (contest_id, station) in (select wanted.contest_id, wanted.code from {wanted} wanted)
+    """)
+  with_sheet = Set.of(tx.all<Text>("select station from {sheets}"))
+  stored_entries = tx.all<StoredEntry>("""
+    select station, sheet_id, clerk_id, votes, rejected
+    from {access.all_entries(analyst)} join {sheets} on sheet.id = entry.sheet_id
+    """)
+
+  var entries = Map<Text, List<Entry>>()
+  for stored in take stored_entries {
+    StoredEntry { station, sheet_id, clerk_id, votes, rejected } = take stored
+    entries.get_or_insert(station, [])
+      .push(Entry { sheet_id, clerk_id, figures: Figures { votes, rejected } })
+  }
+
+  tx.all<StoredStation>("select * from {wanted} order by code").map(stored => {
+    StoredStation { code, name, registered_voters: registered } = stored
+    standing = verification.standing(registered, with_sheet.has(code), entries.get(code) else [])
+    Station { code, name, registered, standing }
+  })
+}
