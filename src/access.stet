@@ -161,3 +161,10 @@ pub fn is_entry_confirmed(edit tx: Tx, clerk: Clerk, entry_id: Int) -> Bool {
 }
 
 pub fn all_entries(_: Analyst) -> sql.Rows<Entries> { Entries.rows().read_only() }
+
+pub type Announcements {}
+Announcements is tables.Shared { name = "announcement" }
+
+pub fn announcements(_: Analyst) -> sql.Writable<Announcements, sql.Everyone> {
+  Announcements.rows()
+}

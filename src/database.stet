@@ -81,5 +81,27 @@ pub Migrations is db.Schema {
     ),
     db_rules.on_update("entry_is_final", "entry", "false"),
     db_rules.on_delete("entry_is_kept", "entry", "false"),
+    db.step(
+      "create_announcement",
+      """
+        create table announcement (
+          id bigserial primary key,
+          contest_id bigint not null references contest,
+          analyst_id bigint not null references account,
+          added_at timestamptz not null default now(),
+          source text not null,
+          stations text[] not null,
+          votes bigint[] not null,
+          withdrawn_by bigint references account,
+          withdrawn_reason text);
+        create index announcement_by_contest on announcement (contest_id, id)
+        """,
+    ),
+    db_rules.on_update(
+      "announcement_is_final",
+      "announcement",
+      "new.contest_id = old.contest_id and new.stations = old.stations and new.votes = old.votes",
+    ),
+    db_rules.on_delete("announcement_is_kept", "announcement", "false"),
   ]
 }

@@ -13,6 +13,7 @@ import ./access { Role }
 import ./accounts
 import ./contests
 import ./database
+import ./announcements
 import ./reports
 import ./entries
 import ./sheets
@@ -23,6 +24,7 @@ fn add_routes(edit router: http.Router<Text>) {
   sheets.add_routes(edit router)
   entries.add_routes(edit router)
   reports.add_routes(edit router)
+  announcements.add_routes(edit router)
   router.health("/healthz", () => true)
 }
 

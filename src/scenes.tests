@@ -76,3 +76,16 @@ pub fn Team.agree(self, station: Str, votes: [Int; 3], contest_id: Int = 1) -> I
   for clerk in @clerks[..2] { expect enter(clerk, id, votes).status() == 201 }
   id
 }
+
+pub fn Team.announce(self, stations: [Str], votes: [Int; 3]) -> Reply {
+  @analyst.post(
+    "/contests/1/announcements",
+    """
+      \{"source": "Returning officer", "stations": {json.encode(stations)}, "votes": {named(votes)}}
+      """,
+  )
+}
+
+pub fn Team.withdraw(self, announcement_id: Int) -> Reply {
+  @analyst.post("/announcements/{announcement_id}/withdraw", `{"reason": "I mistyped it."}`)
+}
