@@ -13,6 +13,7 @@ import ./access { Role }
 import ./accounts
 import ./contests
 import ./database
+import ./reconciliation
 import ./announcements
 import ./reports
 import ./entries
@@ -25,6 +26,7 @@ fn add_routes(edit router: http.Router<Text>) {
   entries.add_routes(edit router)
   reports.add_routes(edit router)
   announcements.add_routes(edit router)
+  reconciliation.add_routes(edit router)
   router.health("/healthz", () => true)
 }
 

@@ -1,0 +1,93 @@
+// Sets announcements beside the verified sheets. These routes are queries, which can't write, so a
+// suggestion can't alter anything that's recorded.
+import json { Json }
+import server/db { Tx }
+import server/http
+import server/verbs { Verbs }
+import ./access { Analyst }
+import ./announcements
+import ./contests { Contest }
+import ./fields
+import ./reports { StationView }
+import ./rules/comparison { Comparison, Verdict }
+import ./rules/slips { Suggestion }
+import ./rules/totals { Station }
+import ./stations
+
+pub fn add_routes(edit router: http.Router<Text>) {
+  router.with(fields.nationwide, group => {
+    group.query("GET /announcements/:id/comparison", show_comparison)
+  })
+}
+
+data RowView is Json {
+  candidate: Text,
+  announced: Int,
+  verified: Int,
+  difference: Int,
+  is_gap: Bool,
+}
+
+fn view_rows(contest: Contest, announced: [Int], found: Comparison) -> List<RowView> {
+  List.filled_by(contest.candidates.size, row => RowView {
+    candidate: contest.candidates[row],
+    announced: announced[row],
+    verified: found.verified.votes[row],
+    difference: found.differences[row],
+    is_gap: found.is_gap[row],
+  })
+}
+
+data SuggestionView is Json {
+  kind: Literal,
+  candidates: List<Text>,
+  fits_subtotal: Bool,
+  station_count: Int,
+  stations: List<Text>,
+}
+
+fn view_suggestion(contest: Contest, batch: [Station], suggestion: Suggestion) -> SuggestionView {
+  names = contest.candidates
+  SuggestionView {
+    kind: match suggestion.slip {
+      :omitted_station => "omitted_station"
+      :swapped_rows(_, _) => "swapped_rows"
+      :swapped_digits(_) => "swapped_digits"
+    },
+    candidates: match suggestion.slip {
+      :omitted_station => names
+      :swapped_rows(first, second) => [names[first], names[second]]
+      :swapped_digits(row) => [names[row]]
+    },
+    fits_subtotal: suggestion.fits_subtotal,
+    station_count: suggestion.station_count,
+    stations: suggestion.examples.map(at => batch[at].code),
+  }
+}
+
+data ComparisonView is Json {
+  announcement: announcements.Heading,
+  verdict: Verdict,
+  rows: List<RowView>,
+  suggestions: List<SuggestionView>,
+  unverified_voters: Int,
+  excess_votes: Int?,
+  may_omit_unverified: Bool,
+  unverified: List<StationView>,
+}
+
+fn show_comparison(analyst: Analyst, edit tx: Tx, id: Int) -> ComparisonView {
+  (contest, announcement) = announcements.find(edit tx, analyst, id)
+  batch = stations.load_some(edit tx, analyst, contest, announcement.stations)
+  found = comparison.compare(announcement.votes, batch)
+  ComparisonView {
+    announcement: announcement.heading,
+    verdict: found.verdict,
+    rows: view_rows(contest, announcement.votes, found),
+    suggestions: found.suggestions.map(suggestion => view_suggestion(contest, batch, suggestion)),
+    unverified_voters: found.verified.unverified_voters,
+    excess_votes: found.excess_votes,
+    may_omit_unverified: found.may_omit_unverified(),
+    unverified: reports.unverified_among(contest, batch),
+  }
+}

@@ -1,0 +1,76 @@
+import keys
+import server/scenarios { Reply }
+import server/test_db
+import ./scenes { Team, named, set_up, test_keys, with_server }
+
+with scenarios
+with Keys, keys.KeyChecks = test_keys()
+
+// Runs a scene in which stations A and B are verified, and add up to 563, 398, 17.
+fn with_two_verified(scene: fn(Team)) {
+  with_server(() => {
+    team = set_up()
+    _ = team.agree("A", [152, 98, 4])
+    _ = team.agree("B", [411, 300, 13])
+    scene(team)
+  })
+}
+
+fn announce_and_compare(team: Team, codes: [Str], votes: [Int; 3]) -> Reply {
+  team.analyst.get("/announcements/{team.announce(codes, votes).int_at("id")}/comparison")
+}
+
+test "an announcement is compared with just the stations that it covers" {
+  with_two_verified(team => {
+    expect announce_and_compare(team, ["A"], [152, 98, 4]).text_at("verdict") == "matches"
+    expect announce_and_compare(team, ["A", "B"], [563, 398, 17]).text_at("verdict") == "matches"
+
+    padded = announce_and_compare(team, ["B"], [411, 350, 13])
+    expect padded.text_at("verdict") == "unexplained"
+    expect padded.json_at("rows.1")
+      == `{"candidate":"Kofi","announced":350,"verified":300,"difference":50,"is_gap":true}`
+  })
+}
+
+test "a suggestion names its candidates, and where the slip could have been made" {
+  with_two_verified(team => {
+    expect announce_and_compare(team, ["B", "A"], [563, 938, 17]).json_at("suggestions")
+      == `[{"kind":"swapped_digits","candidates":["Kofi"],`
+        + `"fits_subtotal":true,"station_count":0,"stations":[]}]`
+    expect announce_and_compare(team, ["B", "A"], [452, 509, 17]).json_at("suggestions")
+      == `[{"kind":"swapped_rows","candidates":["Ama","Kofi"],`
+        + `"fits_subtotal":false,"station_count":1,"stations":["B"]}]`
+    expect announce_and_compare(team, ["B", "A"], [411, 300, 13]).json_at("suggestions")
+      == `[{"kind":"omitted_station","candidates":["Ama","Kofi","Yaw"],`
+        + `"fits_subtotal":false,"station_count":1,"stations":["A"]}]`
+  })
+}
+
+test "a comparison is incomplete until its last station is verified" {
+  with_two_verified(team => {
+    early = announce_and_compare(team, ["A", "B", "C"], [563, 398, 17])
+    expect early.text_at("verdict") == "incomplete" and early.text_at("unverified.0.code") == "C"
+    expect early.json_at("may_omit_unverified") == "true"
+
+    _ = team.agree("C", [40, 31, 1])
+    later = team.analyst.get("/announcements/1/comparison")
+    expect later.text_at("verdict") == "possible_copying_error"
+    expect later.json_at("suggestions.0.stations") == `["C"]`
+  })
+}
+
+fn recorded() -> List<List<Text?>> {
+  test_db.rows("select * from entry order by id") + test_db.rows("select * from announcement")
+}
+
+test "a suggestion alters no recorded number" {
+  with_two_verified(team => {
+    id = team.announce(["A"], [125, 98, 4]).int_at("id")
+    before = recorded()
+    found = team.analyst.get("/announcements/{id}/comparison")
+    expect found.text_at("suggestions.0.kind") == "swapped_digits"
+    expect found.int_at("rows.0.announced") == 125 and found.int_at("rows.0.verified") == 152
+    expect team.analyst.get("/contests/1/report").json_at("verified_votes") == named([563, 398, 17])
+    expect recorded() == before
+  })
+}
