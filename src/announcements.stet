@@ -84,6 +84,21 @@ pub fn find(edit tx: Tx, analyst: Analyst, id: Int) -> (Contest, Announcement) {
   (contests.find(edit tx, announcement.contest_id), announcement)
 }
 
+// Calls `visit` on each announcement that hasn't been withdrawn, oldest first. They're read a few
+// at a time, since each may list every station in the country.
+pub fn each_current(edit tx: Tx, analyst: Analyst, contest: Contest, visit: fn(Announcement)) {
+  rows = access.announcements(analyst).where("contest_id = {contest.id} and withdrawn_by is null")
+  var last_id = 0
+  loop {
+    (next, _) = tx.all_up_to_bytes<Announcement>(
+      "select * from {rows} where id > {last_id} order by id limit 200",
+      16 << 20,
+    )
+    last_id = (next.last() else return).heading.id
+    for announcement in next { visit(announcement) }
+  }
+}
+
 data AnnouncementView is Json {
   heading: format.Flat<Heading>,
   stations: List<Text>,

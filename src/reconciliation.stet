@@ -5,7 +5,7 @@ import server/db { Tx }
 import server/http
 import server/verbs { Verbs }
 import ./access { Analyst }
-import ./announcements
+import ./announcements { Announcement }
 import ./contests { Contest }
 import ./fields
 import ./reports { StationView }
@@ -17,6 +17,7 @@ import ./stations
 pub fn add_routes(edit router: http.Router<Text>) {
   router.with(fields.nationwide, group => {
     group.query("GET /announcements/:id/comparison", show_comparison)
+    group.query("GET /contests/:contest_id/gaps", show_gaps)
   })
 }
 
@@ -90,4 +91,49 @@ fn show_comparison(analyst: Analyst, edit tx: Tx, id: Int) -> ComparisonView {
     may_omit_unverified: found.may_omit_unverified(),
     unverified: reports.unverified_among(contest, batch),
   }
+}
+
+// `rows` has only the candidates whose figures differ.
+data Finding is Json { announcement_id: Int, source: Text, rows: List<RowView>, excess_votes: Int? }
+
+data Gaps is Json {
+  matching_count: Int = 0,
+  unexplained: List<Finding> = [],
+  possible_copying_errors: List<Finding> = [],
+  incomplete_ids: List<Int> = [],
+  unannounced_stations: List<Text> = [],
+}
+
+fn Gaps.add(edit self, contest: Contest, announcement: Announcement, found: Comparison) {
+  finding = Finding {
+    announcement_id: announcement.heading.id,
+    source: announcement.heading.source,
+    rows: view_rows(contest, announcement.votes, found).filter(row => row.difference != 0),
+    excess_votes: found.excess_votes,
+  }
+
+  match found.verdict {
+    :matches => @matching_count += 1
+    :incomplete => @incomplete_ids.push(announcement.heading.id)
+    :possible_copying_error => @possible_copying_errors.push(finding)
+    :unexplained => @unexplained.push(finding)
+  }
+}
+
+fn show_gaps(analyst: Analyst, edit tx: Tx, contest_id: Int) -> Gaps {
+  contest = contests.find(edit tx, contest_id)
+  register =
+    Map.of(stations.load_all(edit tx, analyst, contest), station => (station.code, station))
+
+  var gaps = Gaps {}, announced = Set<Text>()
+  announcements.each_current(edit tx, analyst, contest, announcement => {
+    batch: List<Station> = announcement.stations.map(code => {
+      register.get(code) else panic("a station never leaves the register")
+    })
+
+    gaps.add(contest, announcement, comparison.compare(announcement.votes, batch))
+    announced.extend(announcement.stations)
+  })
+
+  Gaps { ..gaps, unannounced_stations: register.keys().filter(code => not announced.has(code)) }
 }

@@ -74,3 +74,34 @@ test "a suggestion alters no recorded number" {
     expect recorded() == before
   })
 }
+
+test "the gaps report sorts every announcement by its verdict" {
+  with_two_verified(team => {
+    _ = team.announce(["A"], [152, 98, 4])
+    _ = team.announce(["B"], [141, 300, 13])
+    _ = team.announce(["A", "B"], [563, 448, 17])
+    _ = team.announce(["A", "B", "C"], [600, 420, 20])
+    _ = team.announce(["A", "B", "C"], [633, 468, 17])
+
+    gaps = team.analyst.get("/contests/1/gaps")
+    expect gaps.int_at("matching_count") == 1 and gaps.json_at("incomplete_ids") == "[4]"
+    expect gaps.int_at("possible_copying_errors.size") == 1 and gaps.int_at("unexplained.size") == 2
+    expect gaps.int_at("possible_copying_errors.0.rows.0.difference") == -270
+    expect gaps.json_at("unexplained.0.rows")
+      == `[{"candidate":"Kofi","announced":448,"verified":398,"difference":50,"is_gap":true}]`
+    expect gaps.int_at("unexplained.1.excess_votes") == 40
+  })
+}
+
+test "the gaps report leaves out what's withdrawn, and what belongs to another contest" {
+  with_two_verified(team => {
+    scenes.add_contest("President")
+    id = team.announce(["A"], [999, 98, 4]).int_at("id")
+    expect team.analyst.get("/contests/1/gaps").json_at("unannounced_stations") == `["B","C"]`
+    expect team.analyst.get("/contests/2/gaps").json_at("unannounced_stations") == `["A","B","C"]`
+
+    _ = team.withdraw(id)
+    gaps = team.analyst.get("/contests/1/gaps")
+    expect gaps.json_at("unexplained") == "[]" and gaps.int_at("unannounced_stations.size") == 3
+  })
+}
