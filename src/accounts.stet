@@ -1,15 +1,18 @@
 // Admins add accounts, and hand out their tokens.
 import json { Json }
+import sql { Row }
 import server/auth
-import server/db { Tx }
+import server/db { Page, Tx }
 import server/http { Created, Staff }
 import server/row
 import server/verbs { Verbs }
 import ./access { Role }
-import ./fields { Added, Name }
+import ./fields { Added, Name, Paging }
 
 pub fn add_routes(edit router: http.Router<Text>) {
   router.change("POST /accounts", add_account)
+  router.read("GET /accounts", list_accounts)
+  router.change("DELETE /accounts/:id/token", revoke_token)
 
   // A token is never stored, so a retry can't be sent the same one. It gets a new one.
   router.change("POST /accounts/:id/token", replace_token, key: :ignored)
@@ -29,4 +32,15 @@ fn replace_token(admin: Staff<Text>, edit tx: Tx, id: Int) -> http.Response {
   token = auth.new_token()
   tx.must_change("update {access.accounts(admin)} set token_hash = {token.hash} where id = {id}")
   http.json_with_token(201, "token", token)
+}
+
+// This is for someone who has left. The work that they did still stands.
+fn revoke_token(admin: Staff<Text>, edit tx: Tx, id: Int) {
+  tx.must_change("update {access.accounts(admin)} set token_hash = null where id = {id}")
+}
+
+data Account is Json, Row { id: Int, name: Text, role: Role }
+
+fn list_accounts(admin: Staff<Text>, paging: Paging) -> Page<Account> {
+  db.page<Account>(access.accounts(admin), "id", paging.page())
 }

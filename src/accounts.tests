@@ -14,3 +14,14 @@ test "only admins hand out tokens, and a new token ends the last one" {
     expect esi.post("/accounts/2/token", "").status() == 401
   })
 }
+
+test "a clerk whose token is revoked is locked out, and their entries still count" {
+  with_server(() => {
+    team = scenes.set_up()
+    _ = team.agree("A", [152, 98, 4])
+    expect admin().get("/accounts").json_at("items.2") == `{"id":3,"name":"efua","role":"clerk"}`
+    expect admin().delete("/accounts/3/token").status() == 204
+    expect team.clerks[0].get("/contests/1/queue").status() == 401
+    expect admin().get("/contests/1/report").int_at("verified_stations") == 1
+  })
+}

@@ -39,8 +39,8 @@ test "a register with a mistake in it is refused whole" {
 
 test "an admin can correct one contest's register, and add to it" {
   with_server(() => {
-    scenes.add_contest()
-    scenes.add_contest("President")
+    _ = scenes.add_contest()
+    _ = scenes.add_contest("President")
     clinic = `{"name": "Clinic", "registered_voters": 70}`
     expect admin().put("/contests/1/stations/A", clinic).status() == 204
     expect admin().put("/contests/1/stations/D", clinic).status() == 204

@@ -95,7 +95,7 @@ test "the gaps report sorts every announcement by its verdict" {
 
 test "the gaps report leaves out what's withdrawn, and what belongs to another contest" {
   with_two_verified(team => {
-    scenes.add_contest("President")
+    _ = scenes.add_contest("President")
     id = team.announce(["A"], [999, 98, 4]).int_at("id")
     expect team.analyst.get("/contests/1/gaps").json_at("unannounced_stations") == `["B","C"]`
     expect team.analyst.get("/contests/2/gaps").json_at("unannounced_stations") == `["A","B","C"]`

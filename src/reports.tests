@@ -74,7 +74,7 @@ test "a sheet with more ballots than voters can't make a lead safe" {
 test "a sheet counts only in its own contest" {
   with_server(() => {
     team = set_up()
-    scenes.add_contest("President")
+    _ = scenes.add_contest("President")
     _ = team.agree("A", [152, 98, 4], contest_id: 2)
     expect reason_at("A") == "no_sheet" and get_report().int_at("unverified_stations") == 3
     expect admin().get("/contests/2/report").json_at("verified_votes") == named([152, 98, 4])

@@ -29,15 +29,15 @@ pub fn add_person(name: Str, role: Role) -> TestClient {
   with_token(name, admin().post("/accounts/{id}/token", "").text_at("token"))
 }
 
-// Adds a contest whose three stations have 1,000, 800 and 100 voters.
-pub fn add_contest(name: Str = "Ho West") {
+// Adds a contest whose three stations have 1,000, 800 and 100 voters, and returns its id.
+pub fn add_contest(name: Str = "Ho West") -> Int {
   body = """
     \{"name": "{name}", "candidates": ["Ama", "Kofi", "Yaw"], "stations": [
       \{"code": "A", "name": "Chapel", "registered_voters": 1000},
       \{"code": "B", "name": "School", "registered_voters": 800},
       \{"code": "C", "name": "Market", "registered_voters": 100}]}
     """
-  expect admin().post("/contests", body).status() == 201
+  admin().post("/contests", body).int_at("id")
 }
 
 // `content` tells one picture from another.
@@ -62,7 +62,7 @@ pub data Team { observer: TestClient, clerks: List<TestClient>, analyst: TestCli
 
 // Adds contest 1, and the people who work on it.
 pub fn set_up() -> Team {
-  add_contest()
+  _ = add_contest()
   Team {
     observer: add_person("abena", :observer),
     clerks: ["efua", "kwame", "adjoa"].map(name => add_person(name, :clerk)),
@@ -77,9 +77,9 @@ pub fn Team.agree(self, station: Str, votes: [Int; 3], contest_id: Int = 1) -> I
   id
 }
 
-pub fn Team.announce(self, stations: [Str], votes: [Int; 3]) -> Reply {
+pub fn Team.announce(self, stations: [Str], votes: [Int; 3], contest_id: Int = 1) -> Reply {
   @analyst.post(
-    "/contests/1/announcements",
+    "/contests/{contest_id}/announcements",
     """
       \{"source": "Returning officer", "stations": {json.encode(stations)}, "votes": {named(votes)}}
       """,

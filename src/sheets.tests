@@ -12,7 +12,7 @@ expect media_type_of("RIFF1234WAVE") is none
 
 test "a clerk can see a sheet, but another observer can't" {
   with_server(() => {
-    add_contest()
+    _ = add_contest()
     (abena, kojo) = (add_person("abena", :observer), add_person("kojo", :observer))
     id = scenes.submit(abena, "A", "chapel").int_at("id")
 
@@ -26,7 +26,7 @@ test "a clerk can see a sheet, but another observer can't" {
 
 test "a sheet has to be a picture, for a station in the register, and within the quota" {
   with_server(() => {
-    add_contest()
+    _ = add_contest()
     abena = add_person("abena", :observer)
     expect abena.post("/contests/1/stations/A/sheets", "<script>", :text).status() == 415
     expect scenes.submit(abena, "D", "clinic").status() == 404
@@ -37,7 +37,7 @@ test "a sheet has to be a picture, for a station in the register, and within the
 
 test "a picture can't be filed under a second station until the first is set aside" {
   with_server(() => {
-    add_contest()
+    _ = add_contest()
     (abena, kojo) = (add_person("abena", :observer), add_person("kojo", :observer))
     id = scenes.submit(abena, "A", "school").int_at("id")
     expect scenes.submit(kojo, "B", "school").text_at("code") == "duplicate_picture"
