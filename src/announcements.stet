@@ -87,15 +87,13 @@ pub fn find(edit tx: Tx, analyst: Analyst, id: Int) -> (Contest, Announcement) {
 // Calls `visit` on each announcement that hasn't been withdrawn, oldest first. They're read a few
 // at a time, since each may list every station in the country.
 pub fn each_current(edit tx: Tx, analyst: Analyst, contest: Contest, visit: fn(Announcement)) {
-  rows = access.announcements(analyst).where("contest_id = {contest.id} and withdrawn_by is null")
-  var last_id = 0
-  loop {
-    (next, _) = tx.all_up_to_bytes<Announcement>(
-      "select * from {rows} where id > {last_id} order by id limit 200",
-      16 << 20,
-    )
-    last_id = (next.last() else return).heading.id
-    for announcement in next { visit(announcement) }
+  rows = access.announcements(analyst)
+  ids = tx.all<Int>(
+    "select id from {rows} where contest_id = {contest.id} and withdrawn_by is null order by id"
+  )
+  for few in ids.chunks(50) {
+    loaded = tx.all<Announcement>("select * from {rows} where id = any({few}) order by id")
+    for announcement in loaded { visit(announcement) }
   }
 }
 
