@@ -17,3 +17,23 @@
 5. A lead is called safe only when it exceeds the registered voters at all unverified stations.
 6. No difference is hidden. An announcement matches only if all of its stations are verified, and
    every candidate's figure is the same as ours.
+
+## Other rules
+- Two clerks are two accounts. Admins are trusted to give each person one, and to keep the register
+  right. Each amendment of the register is logged, and a station can't be removed from it.
+- A contest's candidates and an account's role never change. Work stands after a token is revoked.
+- A sheet's figures are each candidate's votes and the rejected ballots. Announcements are compared
+  on votes alone.
+- The two clerks have to agree on the same sheet, which then takes no more entries.
+- A later copy that clerks haven't yet agreed on doesn't stop a verified station from counting.
+- A team with only two clerks settles a disagreement by setting the sheet aside and submitting it
+  again.
+- A contest refuses a file that it already has, even for another station, unless that was set aside.
+- Setting a sheet aside and withdrawing an announcement each need a reason, and can't be undone.
+- Announcements may overlap. They never add to the verified totals, and never verify a station.
+- Copying errors are only looked for once all of an announcement's stations are verified.
+- A swap may be of any two digits. A figure under ten is read with a zero in front, so 7 can be 70.
+- Slips in different rows can explain an announcement together. Two slips in one row, such as two
+  omitted stations, are left unexplained. Of suggestions that share a row, only the first counts
+  toward the verdict.
+- A tie for first place has no leader, and is never safe.

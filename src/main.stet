@@ -1,6 +1,7 @@
 // An election observers' service, which matches polling station sheets to official announcements.
 // Any number of copies can share the database. database.stet has the tables, and access.stet says
-// who may do what.
+// who may do what. The decisions are pure functions in rules/, and each other module has one
+// subject's routes. NOTES.md lists the rules that must always hold.
 
 import cores
 import keys
