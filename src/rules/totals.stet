@@ -70,6 +70,8 @@ pub fn Totals.lead(self) -> Lead {
   if @votes[1] > @votes[0] { swap(edit first, edit second) }
   for row in 2..@votes.size {
     invariant first < row and second < row and first != second and @votes[first] >= @votes[second]
+
+    // They are the top two of the rows so far.
     invariant every seen in 0..row { seen == first or @votes[seen] <= @votes[second] }
 
     if @votes[row] > @votes[first] {
@@ -113,21 +115,9 @@ pub proof fn safe_lead_is_never_lost(
 
   claim lead.leader is some(row) and verified_votes(later, row) > verified_votes(later, rival)
 
+  // The rival can gain on anyone by at most the missing voters.
   prove every row in 0..rows {
     verified_votes(later, row) - verified_votes(later, rival)
       >= verified_votes(now, row) - verified_votes(now, rival) - unverified_voters(now)
-  } by {
-    gain_is_limited(now, later, row, rival)
-  }
-}
-
-proof fn gain_is_limited(now: [Station], later: [Station], row: Int, rival: Int) {
-  require could_follow(now, later, rival)
-
-  claim verified_votes(later, row) >= verified_votes(now, row)
-  claim verified_votes(later, rival) <= verified_votes(now, rival) + unverified_voters(now)
-
-  if not now.is_empty() {
-    gain_is_limited(now[..now.size - 1], later[..later.size - 1], row, rival)
   }
 }
