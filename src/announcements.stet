@@ -10,6 +10,7 @@ import server/row
 import server/verbs { Verbs }
 import ./access { Analyst }
 import ./contests { Contest }
+import ./database
 import ./fields { Added, Justification, Name, Paging, StationCode, max_stations }
 
 pub fn add_routes(edit router: http.Router<Text>) {
@@ -37,6 +38,7 @@ fn add_announcement(
   contest = contests.find(edit tx, contest_id)
   votes = contest.in_ballot_order(new.votes)
   fields.refuse_repeats("stations", new.stations)
+  database.plan_for_values(edit tx)
   registered = Set.of(tx.all<Text>("""
     select code from {access.stations()}
     where contest_id = {contest.id} and code = any({new.stations})

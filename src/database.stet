@@ -1,5 +1,5 @@
 // The tables. `stet test` checks every statement in the program against them.
-import server/db
+import server/db { Tx }
 import server/db_rules
 import server/idempotency_sql
 
@@ -104,4 +104,11 @@ pub Migrations is db.Schema {
     ),
     db_rules.on_delete("announcement_is_kept", "announcement", "false"),
   ]
+}
+
+// Has Postgres plan the rest of this transaction's statements for the values that they're given.
+// Call it before sending a long list to `= any(…)`, which such a plan looks up by hash. A plan that
+// was kept from smaller contests may search the whole list for each row.
+pub fn plan_for_values(edit tx: Tx) {
+  _ = tx.one<Text>("select set_config('plan_cache_mode', 'force_custom_plan', true)")
 }

@@ -2,23 +2,20 @@
 // stored, so it can't be left behind when a sheet is set aside or the register is amended.
 import sql { Row }
 import server/db { Tx }
-import ./access { Analyst, Stations }
+import ./access { Analyst }
 import ./contests { Contest }
+import ./database
 import ./rules/totals { Station }
 import ./rules/verification { Count, Entry, Figures }
 
 // Returns each of the contest's stations once, in the order of their codes.
 pub fn load_all(edit tx: Tx, analyst: Analyst, contest: Contest) -> List<Station> {
-  load(edit tx, analyst, access.stations().where("contest_id = {contest.id}"))
+  load(edit tx, analyst, contest, none)
 }
 
 // Like `load_all`, for just the stations with these codes.
 pub fn load_some(edit tx: Tx, analyst: Analyst, contest: Contest, codes: [Text]) -> List<Station> {
-  load(
-    edit tx,
-    analyst,
-    access.stations().where("contest_id = {contest.id} and code = any({codes})"),
-  )
+  load(edit tx, analyst, contest, codes)
 }
 
 data StoredStation is Row { code: Text, name: Text, registered_voters: Count }
@@ -31,11 +28,18 @@ data StoredEntry is Row {
   rejected: Count,
 }
 
-fn load(edit tx: Tx, analyst: Analyst, wanted: sql.Rows<Stations>) -> List<Station> {
-  sheets = access.sheets_to_review(analyst).where("""
-    status <> 'set_aside'
-    and (contest_id, station) in (select wanted.contest_id, wanted.code from {wanted} wanted)
-    """)
+fn load(edit tx: Tx, analyst: Analyst, contest: Contest, only: [Text]?) -> List<Station> {
+  // Each table has its own filter. Postgres may expect a new contest to be as small as the others,
+  // and would then join its stations to its sheets by trying every pair.
+  var wanted = access.stations().where("contest_id = {contest.id}")
+  var sheets =
+    access.sheets_to_review(analyst).where("contest_id = {contest.id} and status <> 'set_aside'")
+  if only is some(codes) {
+    wanted = wanted.where("code = any({codes})")
+    sheets = sheets.where("station = any({codes})")
+  }
+
+  database.plan_for_values(edit tx)
   with_sheet = Set.of(tx.all<Text>("select station from {sheets}"))
   stored_entries = tx.all<StoredEntry>("""
     select station, sheet_id, clerk_id, votes, rejected

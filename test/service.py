@@ -39,6 +39,34 @@ def add_person(role, port=PORT):
     return Client(admin.ok("POST", f"/accounts/{account}/token")["token"], port)
 
 
+def timed(method, path, body=None, client=admin, limit=float("inf")):
+    """Like `ok`, but it prints how long the call took, and fails if that's over `limit` seconds."""
+    began = time.monotonic()
+    reply = client.ok(method, path, body)
+    took = time.monotonic() - began
+    print(f"{took:5.2f} s  {method} {path}")
+    assert took <= limit, f"that's over {limit:.1f} s"
+    return reply
+
+
+def run_sql(statements):
+    subprocess.run(["psql", "-Xq", os.environ["DATABASE_URL"], "-c", statements], check=True)
+
+
+def verify_and_announce_every_station(contest, votes):
+    """This would take many minutes by HTTP. Account 2 is an observer, and 3 and 4 are clerks."""
+    run_sql(f"""
+        insert into sheet (contest_id, station, observer_id, media_type, picture, status)
+          select contest_id, code, 2, 'application/pdf', code::bytea, 'agreed'
+          from station where contest_id = {contest};
+        insert into entry (sheet_id, clerk_id, votes, rejected)
+          select id, clerk, array{votes}, 2
+          from sheet, generate_series(3, 4) clerk where contest_id = {contest};
+        insert into announcement (contest_id, analyst_id, source, stations, votes)
+          select contest_id, 1, 'Presiding officer', array[code], array{votes}
+          from station where contest_id = {contest}""")
+
+
 @contextlib.contextmanager
 def running(port=PORT):
     settings = {**os.environ, "ADMIN_TOKEN": ADMIN_TOKEN, "PORT": str(port)}
