@@ -8,9 +8,9 @@ import sql { Row }
 import server/auth
 import server/db { Tx }
 import server/http { SignedIn, Staff }
-import server/row
 import server/tables
 import server/verbs { NoDatabase }
+import ./rules/verification { Entry }
 
 // ## Callers
 
@@ -150,14 +150,11 @@ pub fn own_entries(clerk: Clerk) -> sql.Writable<Entries, sql.Everyone> {
   Entries.rows().restrict_to("clerk_id = {clerk.id}")
 }
 
-// A clerk's request can ask whether a colleague agreed with them, but can't read what they entered.
-pub fn is_entry_confirmed(edit tx: Tx, clerk: Clerk, entry_id: Int) -> Bool {
-  row.required(tx.one<Bool>("""
-    select exists (
-      select 1 from {own_entries(clerk)} own join {Entries.rows()} other
-        on (other.sheet_id, other.votes, other.rejected) = (own.sheet_id, own.votes, own.rejected)
-      where own.id = {entry_id} and other.clerk_id <> own.clerk_id)
-    """))
+// A clerk's request can ask whether two clerks agree on a sheet, but can't read what they entered.
+pub fn is_sheet_agreed(edit tx: Tx, _: Clerk, sheet_id: Int) -> Bool {
+  verification.closes_sheet(
+    tx.all<Entry>("select * from {Entries.rows()} where sheet_id = {sheet_id}")
+  )
 }
 
 pub fn all_entries(_: Analyst) -> sql.Rows<Entries> { Entries.rows().read_only() }

@@ -44,7 +44,7 @@ fn enter(clerk: Clerk, edit tx: Tx, id: Int, new: NewEntry) -> Created<Entered> 
     """)
     else fail error.conflict("you've already entered this sheet", code: "already_entered")
 
-  if not access.is_entry_confirmed(edit tx, clerk, entry_id) {
+  if not access.is_sheet_agreed(edit tx, clerk, id) {
     return Created(Entered { id: entry_id, sheet_status: :open })
   }
 

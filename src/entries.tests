@@ -40,6 +40,25 @@ test "a sheet stays open until two different clerks agree on every figure" {
   })
 }
 
+test "a sheet closes just when its station comes to count" {
+  with_sheet(team => {
+    // The same figures on another copy confirm nothing.
+    other_copy = scenes.submit(team.observer, "A", "another photo").int_at("id")
+    _ = scenes.enter(team.clerks[2], other_copy, [152, 98, 4])
+    expect scenes.enter(team.clerks[0], 1, [152, 98, 4]).text_at("sheet_status") == "open"
+
+    (votes, rejected, agrees) = each(
+      ([152, 98, 4], 2, true),
+      ([152, 98, 4], 3, false),
+      ([152, 98, 5], 2, false),
+      ([98, 152, 4], 2, false),
+    )
+    status = scenes.enter(team.clerks[1], 1, votes, rejected).text_at("sheet_status")
+    expect status == if agrees { "agreed" } else { "open" }
+    expect team.analyst.get("/contests/1/stations/A").json_at("is_verified") == "{agrees}"
+  })
+}
+
 test "an entry gives each candidate one figure, in any order" {
   with_sheet(team => {
     for body in [

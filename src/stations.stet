@@ -6,7 +6,7 @@ import ./access { Analyst }
 import ./contests { Contest }
 import ./database
 import ./rules/totals { Station }
-import ./rules/verification { Count, Entry, Figures }
+import ./rules/verification { Count, Entry }
 
 // Returns each of the contest's stations once, in the order of their codes.
 pub fn load_all(edit tx: Tx, analyst: Analyst, contest: Contest) -> List<Station> {
@@ -20,13 +20,7 @@ pub fn load_some(edit tx: Tx, analyst: Analyst, contest: Contest, codes: [Text])
 
 data StoredStation is Row { code: Text, name: Text, registered_voters: Count }
 
-data StoredEntry is Row {
-  station: Text,
-  sheet_id: Int,
-  clerk_id: Int,
-  votes: List<Count>,
-  rejected: Count,
-}
+data StoredEntry is Row { station: Text, entry: Entry }
 
 fn load(edit tx: Tx, analyst: Analyst, contest: Contest, only: [Text]?) -> List<Station> {
   // Each table has its own filter. Postgres may expect a new contest to be as small as the others,
@@ -48,9 +42,8 @@ fn load(edit tx: Tx, analyst: Analyst, contest: Contest, only: [Text]?) -> List<
 
   var entries = Map<Text, List<Entry>>()
   for stored in take stored_entries {
-    StoredEntry { station, sheet_id, clerk_id, votes, rejected } = take stored
-    entries.get_or_insert(station, [])
-      .push(Entry { sheet_id, clerk_id, figures: Figures { votes, rejected } })
+    StoredEntry { station, entry } = take stored
+    entries.get_or_insert(station, []).push(entry)
   }
 
   tx.all<StoredStation>("select * from {wanted} order by code").map(stored => {

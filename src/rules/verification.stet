@@ -1,5 +1,6 @@
 // Decides whether a station counts, from what the clerks entered.
 import json { Json }
+import sql { Row }
 
 // A number of voters or ballots at one station. The limit is far above any real station's.
 pub type Count = Int where 0 <= it <= 1_000_000
@@ -9,6 +10,7 @@ pub data Figures { votes: List<Count>, rejected: Count }
 
 // One clerk's reading of one sheet.
 pub data Entry { sheet_id: Int, clerk_id: Int, figures: Figures }
+pub Entry is Row
 
 pub type Standing = verified(Figures) | unverified(Reason)
 
@@ -22,7 +24,7 @@ pub type Reason =
 pub Reason is Json
 
 // Returns true if another clerk read the same figures from the same sheet.
-pub fn is_confirmed(entry: Entry, entries: [Entry]) -> Bool {
+fn is_confirmed(entry: Entry, entries: [Entry]) -> Bool {
   entries.any(other => {
     other.sheet_id == entry.sheet_id
       and other.clerk_id != entry.clerk_id
@@ -39,6 +41,36 @@ pub spec fn two_clerks_agree(entries: [Entry], figures: Figures) -> Bool {
         and second.figures == figures
     }
   }
+}
+
+// Returns true if an analyst who's given this reason would find that it's so.
+pub spec fn is_true_reason(
+  reason: Reason,
+  registered: Int,
+  has_sheet: Bool,
+  entries: [Entry],
+) -> Bool {
+  is_agreed = any entry in entries { two_clerks_agree(entries, entry.figures) }
+  match reason {
+    :no_sheet => not is_agreed and not has_sheet
+    :awaiting_entries | :clerks_disagree => not is_agreed and has_sheet
+    :sheets_conflict => any first in entries {
+      two_clerks_agree(entries, first.figures) and any second in entries {
+        two_clerks_agree(entries, second.figures) and first.figures != second.figures
+      }
+    }
+    :more_ballots_than_voters => any entry in entries {
+      two_clerks_agree(entries, entry.figures)
+        and entry.figures.votes.sum() + entry.figures.rejected > registered
+    }
+  }
+}
+
+// Returns true if a sheet with these entries needs no more.
+pub fn closes_sheet(entries: [Entry]) -> Bool {
+  claim result == any entry in entries { two_clerks_agree(entries, entry.figures) }
+
+  entries.any(entry => is_confirmed(entry, entries))
 }
 
 // `entries` are those of all the station's sheets that haven't been set aside.
@@ -64,6 +96,8 @@ pub fn standing(registered: Count, has_sheet: Bool, entries: [Entry]) -> Standin
     }
   }
 
+  claim if result is :unverified(reason) { is_true_reason(reason, registered, has_sheet, entries) }
+
   agreed = entries.first_where(entry => is_confirmed(entry, entries))
     else return :unverified(why_not_agreed(has_sheet, entries))
 
@@ -82,4 +116,19 @@ fn why_not_agreed(has_sheet: Bool, entries: [Entry]) -> Reason {
   if not has_sheet { return :no_sheet }
   entered_sheets = Set.of(entries.map(entry => entry.sheet_id))
   if entered_sheets.size < entries.size { :clerks_disagree } else { :awaiting_entries }
+}
+
+// The harm to rule out: a sheet leaves the clerks' queue, and its station waits for them forever.
+// Its figures count, or else the reason is one that an analyst or an admin can act on.
+pub proof fn closed_sheet_is_never_left_waiting(
+  on_sheet: [Entry],
+  at_station: [Entry],
+  registered: Count,
+) {
+  require closes_sheet(on_sheet) and every entry in on_sheet { at_station.has(entry) }
+
+  claim match standing(registered, true, at_station) {
+    :verified(figures) => two_clerks_agree(on_sheet, figures)
+    :unverified(reason) => reason is :sheets_conflict | :more_ballots_than_voters
+  }
 }
