@@ -79,7 +79,7 @@ data ComparisonView is Json {
 
 fn show_comparison(analyst: Analyst, edit tx: Tx, id: Int) -> ComparisonView {
   (contest, announcement) = announcements.find(edit tx, analyst, id)
-  batch = stations.load_some(edit tx, analyst, contest, announcement.stations)
+  batch = stations.load_some(edit tx, analyst, contest, announcement.stations).stations
   found = comparison.compare(announcement.votes, batch)
   ComparisonView {
     announcement: announcement.heading,
@@ -122,18 +122,15 @@ fn Gaps.add(edit self, contest: Contest, announcement: Announcement, found: Comp
 
 fn show_gaps(analyst: Analyst, edit tx: Tx, contest_id: Int) -> Gaps {
   contest = contests.find(edit tx, contest_id)
-  register =
-    Map.of(stations.load_all(edit tx, analyst, contest), station => (station.code, station))
+  register = stations.load_all(edit tx, analyst, contest)
 
   var gaps = Gaps {}, announced = Set<Text>()
   announcements.each_current(edit tx, analyst, contest, announcement => {
-    batch: List<Station> = announcement.stations.map(code => {
-      register.get(code) else panic("a station never leaves the register")
-    })
-
+    batch = register.batch(announcement.stations)
     gaps.add(contest, announcement, comparison.compare(announcement.votes, batch))
     announced.extend(announcement.stations)
   })
 
-  Gaps { ..gaps, unannounced_stations: register.keys().filter(code => not announced.has(code)) }
+  codes = register.stations.map(station => station.code)
+  Gaps { ..gaps, unannounced_stations: codes.filter(code => not announced.has(code)) }
 }

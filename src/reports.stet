@@ -31,6 +31,8 @@ data Report is Json {
 }
 
 fn report(contest: Contest, register: [Station]) -> Report {
+  proved require totals.is_each_once(register)
+
   claim result.unverified_voters == totals.unverified_voters(register)
 
   // The one who's named is ahead of every rival by more than the missing voters.
@@ -59,7 +61,7 @@ fn report(contest: Contest, register: [Station]) -> Report {
 
 fn show_report(analyst: Analyst, edit tx: Tx, contest_id: Int) -> Report {
   contest = contests.find(edit tx, contest_id)
-  report(contest, stations.load_all(edit tx, analyst, contest))
+  report(contest, stations.load_all(edit tx, analyst, contest).stations)
 }
 
 // A verified station has figures, and any other has a reason.
@@ -93,7 +95,8 @@ fn view(contest: Contest, station: Station) -> StationView {
 
 fn show_station(analyst: Analyst, edit tx: Tx, contest_id: Int, code: StationCode) -> StationView {
   contest = contests.find(edit tx, contest_id)
-  [station] = stations.load_some(edit tx, analyst, contest, [code]) else fail error.not_found()
+  register = stations.load_some(edit tx, analyst, contest, [code])
+  [station] = register.stations else fail error.not_found()
   view(contest, station)
 }
 
@@ -105,5 +108,6 @@ data Unverified is Json { stations: List<StationView> }
 
 fn list_unverified(analyst: Analyst, edit tx: Tx, contest_id: Int) -> Unverified {
   contest = contests.find(edit tx, contest_id)
-  Unverified { stations: unverified_among(contest, stations.load_all(edit tx, analyst, contest)) }
+  register = stations.load_all(edit tx, analyst, contest)
+  Unverified { stations: unverified_among(contest, register.stations) }
 }

@@ -1,28 +1,22 @@
 // Loads stations with their standing. That's worked out from the entries each time, and never
 // stored, so it can't be left behind when a sheet is set aside or the register is amended.
-import sql { Row }
 import server/db { Tx }
 import ./access { Analyst }
 import ./contests { Contest }
 import ./database
-import ./rules/totals { Station }
-import ./rules/verification { Count, Entry }
+import ./rules/register { Filed, Listed, Register }
 
 // Returns each of the contest's stations once, in the order of their codes.
-pub fn load_all(edit tx: Tx, analyst: Analyst, contest: Contest) -> List<Station> {
+pub fn load_all(edit tx: Tx, analyst: Analyst, contest: Contest) -> Register {
   load(edit tx, analyst, contest, none)
 }
 
 // Like `load_all`, for just the stations with these codes.
-pub fn load_some(edit tx: Tx, analyst: Analyst, contest: Contest, codes: [Text]) -> List<Station> {
+pub fn load_some(edit tx: Tx, analyst: Analyst, contest: Contest, codes: [Text]) -> Register {
   load(edit tx, analyst, contest, codes)
 }
 
-data StoredStation is Row { code: Text, name: Text, registered_voters: Count }
-
-data StoredEntry is Row { station: Text, entry: Entry }
-
-fn load(edit tx: Tx, analyst: Analyst, contest: Contest, only: [Text]?) -> List<Station> {
+fn load(edit tx: Tx, analyst: Analyst, contest: Contest, only: [Text]?) -> Register {
   // Each table has its own filter. Postgres may expect a new contest to be as small as the others,
   // and would then join its stations to its sheets by trying every pair.
   var wanted = access.stations().where("contest_id = {contest.id}")
@@ -34,21 +28,12 @@ fn load(edit tx: Tx, analyst: Analyst, contest: Contest, only: [Text]?) -> List<
   }
 
   database.plan_for_values(edit tx)
-  with_sheet = Set.of(tx.all<Text>("select station from {sheets}"))
-  stored_entries = tx.all<StoredEntry>("""
-    select station, sheet_id, clerk_id, votes, rejected
-    from {access.all_entries(analyst)} join {sheets} on sheet.id = entry.sheet_id
-    """)
-
-  var entries = Map<Text, List<Entry>>()
-  for stored in take stored_entries {
-    StoredEntry { station, entry } = take stored
-    entries.get_or_insert(station, []).push(entry)
-  }
-
-  tx.all<StoredStation>("select * from {wanted} order by code").map(stored => {
-    StoredStation { code, name, registered_voters: registered } = stored
-    standing = verification.standing(registered, with_sheet.has(code), entries.get(code) else [])
-    Station { code, name, registered, standing }
-  })
+  Register(
+    tx.all<Listed>("select * from {wanted} order by code"),
+    tx.all<Text>("select station from {sheets}"),
+    tx.all<Filed>("""
+      select station, sheet_id, clerk_id, votes, rejected
+      from {access.all_entries(analyst)} join {sheets} on sheet.id = entry.sheet_id
+      """),
+  )
 }

@@ -30,6 +30,8 @@ pub spec fn is_reachable(announced: [Int], stations: [Station], differences: [In
 }
 
 pub fn compare(announced: [Int], stations: [Station]) -> Comparison {
+  proved require totals.is_each_once(stations)
+
   // The figures that are reported are the recorded ones, whatever is suggested.
   claim result.differences.size == announced.size and result.verified.votes.size == announced.size
   claim every row in 0..announced.size {

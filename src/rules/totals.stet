@@ -3,6 +3,12 @@ import ./verification { Count, Standing }
 
 pub data Station { code: Text, name: Text, registered: Count, standing: Standing }
 
+pub spec fn is_each_once(stations: [Station]) -> Bool {
+  every at in 0..stations.size {
+    every earlier in 0..at { stations[earlier].code != stations[at].code }
+  }
+}
+
 // A candidate is known by their row on the ballot. An unverified station has no votes.
 pub spec fn votes_at(station: Station, row: Int) -> Int {
   if station.standing is :verified(figures) { figures.votes.get(row) else 0 } else { 0 }
@@ -18,7 +24,10 @@ pub spec fn unverified_voters(stations: [Station]) -> Int {
 
 pub data Totals { votes: List<Int>, unverified_stations: Int, unverified_voters: Int }
 
+// Every total comes from here, so each route has to prove that it counts a station once.
 pub fn add_up(stations: [Station], rows: Size) -> Totals {
+  proved require is_each_once(stations)
+
   claim result.votes.size == rows
   claim every row in 0..rows { result.votes[row] == verified_votes(stations, row) }
   claim result.unverified_stations == stations.count(station => station.standing is :unverified(_))
@@ -110,6 +119,7 @@ pub proof fn safe_lead_is_never_lost(
   lead: Lead,
   rival: Size,
 ) {
+  require is_each_once(now)
   require rows >= 2 and lead == add_up(now, rows).lead() and lead.is_safe
   require rival < rows and lead.leader != rival and could_follow(now, later, rival)
 

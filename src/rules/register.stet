@@ -1,0 +1,85 @@
+// Puts a contest's stored rows together, so that each station is there once with its own standing.
+import sql { Row }
+import ./totals { Station, is_each_once }
+import ./verification { Count, Entry }
+
+pub data Listed is Row { code: Text, name: Text, registered_voters: Count }
+
+// An entry, and the station that its sheet was filed under.
+pub data Filed is Row { station: Text, entry: Entry }
+
+pub spec fn entries_at(code: Str, filed: [Filed]) -> [Entry] {
+  filed.filter(each => each.station == code).map(each => each.entry)
+}
+
+pub type Register { pub readonly stations: List<Station>, positions: Map<Text, Size> }
+  claim is_each_once(@stations)
+  claim every code, at in @positions { at < @stations.size and @stations[at].code == code }
+
+// `with_sheet` has the station of each sheet that isn't set aside, and `filed` has those sheets'
+// entries. Any of the lists may be in any order, and may name a station many times.
+pub fn Register.new(listed: [Listed], with_sheet: [Text], take filed: List<Filed>) -> Register {
+  // No station is lost, since its voters would no longer stand in the way of a safe lead.
+  claim every row in listed {
+    any station in result.stations { station.code == row.code }
+  }
+
+  claim every station in result.stations {
+    any row in listed {
+      row.code == station.code
+        and row.name == station.name
+        and row.registered_voters == station.registered
+    }
+  }
+
+  // A station is judged by all of its own entries, and no others.
+  claim every station in result.stations {
+    station.standing == verification.standing(
+      station.registered,
+      with_sheet.has(station.code),
+      entries_at(station.code, old filed),
+    )
+  }
+
+  entries = by_station(filed)
+  has_sheet = Set.of(with_sheet)
+  var stations = List<Station>(), positions = Map<Text, Size>()
+  for row in listed {
+    Listed { code, name, registered_voters: registered } = row
+    if positions.has(code) { continue }
+    standing = verification.standing(registered, has_sheet.has(code), entries.get(code) else [])
+    positions[code] = stations.size
+    stations.push(Station { code, name, registered, standing })
+  }
+
+  Register { stations, positions }
+}
+
+fn by_station(take filed: List<Filed>) -> Map<Text, List<Entry>> {
+  claim every code: Text { (result.get(code) else []) == entries_at(code, old filed) }
+
+  var entries = Map<Text, List<Entry>>()
+  for at, each in take filed {
+    invariant every code: Text {
+      (entries.get(code) else []) == entries_at(code, (old filed)[..at])
+    }
+
+    Filed { station, entry } = take each
+    entries.get_or_insert(station, []).push(entry)
+  }
+
+  entries
+}
+
+// Returns the stations that have these codes, all of which have to be in the register.
+pub fn Register.batch(self, codes: [Text]) -> List<Station> {
+  claim is_each_once(result)
+  claim every station in result { codes.has(station.code) and @stations.has(station) }
+  claim every code in codes {
+    any station in result { station.code == code }
+  }
+
+  Set.of(codes).keys().map(code => {
+    @stations[@positions.get(code) else panic("a station never leaves the register")]
+  })
+}
