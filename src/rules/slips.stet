@@ -1,5 +1,7 @@
 // Looks for the copying errors that would account for a difference. A difference is an announced
 // figure less the verified one, and there's one for each row of the ballot.
+part proofs/slips
+
 import ./totals { Station }
 
 pub type Slip = omitted_station | swapped_rows(Size, Size) | swapped_digits(Size)
@@ -13,9 +15,68 @@ pub fn Slip.covers(self, row: Int) -> Bool {
   }
 }
 
-// Returns true if making this slip while copying `votes` gives exactly the differences in the rows
-// that it covers.
-pub fn Slip.fits(self, votes: [Int], differences: [Int]) -> Bool {
+// Returns true for 1, 10, 100 and so on.
+pub spec fn is_place(value: Int) -> Bool {
+  value == 1 or (value >= 10 and value % 10 == 0 and is_place(value / 10))
+}
+
+// Takes the digits out of these two places, and puts each back in the other's.
+pub spec fn with_digits_swapped(figure: Int, high: Int, low: Int) -> Int {
+  if high < 1 or low < 1 { return figure }
+  (high_digit, low_digit) = (figure / high % 10, figure / low % 10)
+  figure - high_digit * high - low_digit * low + low_digit * high + high_digit * low
+}
+
+// A figure under ten may have been written with a zero in front, so 7 can become 70, as 70 can
+// become 7.
+pub spec fn has_digits_swapped(recorded: Int, copied: Int) -> Bool {
+  copied != recorded and any high: Int {
+    is_place(high) and high <= max(recorded, 10) and any low: Int {
+      is_place(low) and low < high and copied == with_digits_swapped(recorded, high, low)
+    }
+  }
+}
+
+pub spec fn figure(figures: [Int], row: Int) -> Int { figures.get(row) else 0 }
+
+// Returns true if making this slip while copying `votes` changes something, and gives exactly the
+// differences in the rows that it covers.
+pub spec fn Slip.accounts_for(self, votes: [Int], differences: [Int]) -> Bool {
+  match self {
+    :omitted_station => differences.any(difference => difference != 0)
+      and every row in 0..differences.size { differences[row] == -figure(votes, row) }
+    :swapped_rows(first, second) => first < second < differences.size
+      and figure(votes, first) != figure(votes, second)
+      and differences[first] == figure(votes, second) - figure(votes, first)
+      and differences[second] == figure(votes, first) - figure(votes, second)
+    :swapped_digits(row) => row < differences.size
+      and has_digits_swapped(figure(votes, row), figure(votes, row) + differences[row])
+  }
+}
+
+pub spec fn Slip.accounts_at(self, station: Station, differences: [Int]) -> Bool {
+  station.standing is :verified(figures) and @accounts_for(figures.votes, differences)
+}
+
+// A subtotal isn't a station, so it can't be the one that was omitted.
+pub spec fn Slip.accounts_in_subtotal(self, subtotal: [Int], differences: [Int]) -> Bool {
+  self is not :omitted_station and @accounts_for(subtotal, differences)
+}
+
+// What the differences have to be like for a slip to account for them, whatever the votes were.
+spec fn Slip.is_worth_trying(self, differences: [Int]) -> Bool {
+  match self {
+    :omitted_station => differences.any(difference => difference != 0)
+    :swapped_rows(first, second) => first < second < differences.size
+      and differences[first] != 0
+      and differences[first] == -differences[second]
+    :swapped_digits(row) => row < differences.size and differences[row] != 0
+  }
+}
+
+fn Slip.fits(self, votes: [Int], differences: [Int]) -> Bool {
+  claim if @is_worth_trying(differences) { result == @accounts_for(votes, differences) }
+
   match self {
     :omitted_station => every row in 0..differences.size { votes[row] + differences[row] == 0 }
     :swapped_rows(first, second) => {
@@ -26,26 +87,38 @@ pub fn Slip.fits(self, votes: [Int], differences: [Int]) -> Bool {
   }
 }
 
-pub fn Slip.fits_at(self, station: Station, differences: [Int]) -> Bool {
+fn Slip.fits_at(self, station: Station, differences: [Int]) -> Bool {
+  claim if @is_worth_trying(differences) { result == @accounts_at(station, differences) }
+
   station.standing is :verified(figures) and @fits(figures.votes, differences)
 }
 
-// Returns true if exchanging two digits of `recorded` gives `copied`. A figure under ten may have
-// been written with a zero in front, so 7 can become 70, as 70 can become 7.
 fn is_digit_swap(recorded: Int, copied: Int) -> Bool {
+  claim result == has_digits_swapped(recorded, copied)
+
   // Moving digits always changes a number by a multiple of nine, which rules most pairs out at
   // once.
+  proof swap_moves_by_nines(recorded, copied)
   if recorded == copied or (recorded - copied) % 9 != 0 { return false }
 
   var high = 10
   while high <= max(recorded, 10) {
+    invariant is_place(high) and high >= 10
+    invariant every tried: Int {
+      if is_place(tried) and tried < high { no_swap_below(recorded, copied, tried, tried) }
+    }
+
     var low = 1
     while low < high {
+      invariant is_place(low) and no_swap_below(recorded, copied, high, low)
+
       (high_digit, low_digit) = (recorded / high % 10, recorded / low % 10)
       if copied - recorded == (low_digit - high_digit) * (high - low) { return true }
+      proof no_place_between(low)
       low *= 10
     }
 
+    proof no_place_between(high)
     high *= 10
   }
 
@@ -59,32 +132,93 @@ const max_examples = 20
 // `station_count` stations. `examples` has the positions of the first of those.
 pub data Suggestion { slip: Slip, fits_subtotal: Bool, station_count: Int, examples: List<Size> }
 
+// Returns true if the slip fits somewhere, and just where the suggestion says that it does.
+pub spec fn Suggestion.is_true(
+  self,
+  stations: [Station],
+  subtotal: [Int],
+  differences: [Int],
+) -> Bool {
+  (@fits_subtotal or @examples.size > 0) and @is_located(stations, subtotal, differences)
+}
+
+pub spec fn Suggestion.is_located(
+  self,
+  stations: [Station],
+  subtotal: [Int],
+  differences: [Int],
+) -> Bool {
+  @fits_subtotal == @slip.accounts_in_subtotal(subtotal, differences)
+    and @station_count == stations.count(station => @slip.accounts_at(station, differences))
+    and @examples.size == min(@station_count, 20)
+    and every at in @examples {
+      at < stations.size and @slip.accounts_at(stations[at], differences)
+    }
+}
+
+pub spec fn Slip.fits_somewhere(
+  self,
+  stations: [Station],
+  subtotal: [Int],
+  differences: [Int],
+) -> Bool {
+  @accounts_in_subtotal(subtotal, differences)
+    or stations.any(station => @accounts_at(station, differences))
+}
+
 // `subtotal` is the sum of the stations' votes. Slips that cover more rows come first.
 pub fn suggest(stations: [Station], subtotal: [Int], differences: [Int]) -> List<Suggestion> {
+  claim every found in result { found.is_true(stations, subtotal, differences) }
+  claim every slip: Slip {
+    if slip.fits_somewhere(stations, subtotal, differences) {
+      result.any(found => found.slip == slip)
+    }
+  }
+
   slips_to_try(differences)
     .map(slip => locate(slip, stations, subtotal, differences))
     .filter(found => found.fits_subtotal or found.station_count > 0)
 }
 
 fn slips_to_try(differences: [Int]) -> List<Slip> {
-  var rows = List<Size>()
-  for row, difference in differences {
-    if difference != 0 { rows.push(row) }
-  }
+  claim every slip: Slip { result.has(slip) == slip.is_worth_trying(differences) }
 
-  if rows.is_empty() { return [] }
+  if differences.all(difference => difference == 0) { return [] }
 
   var slips: List<Slip> = [:omitted_station]
-  for at, first in rows {
-    for second in rows[at + 1..] {
-      if differences[first] == -differences[second] { slips.push(:swapped_rows(first, second)) }
+  for first, difference in differences {
+    invariant every slip: Slip {
+      slips.has(slip) == (slip.is_worth_trying(differences) and slip.is_listed_before(first, 0))
+    }
+
+    if difference == 0 { continue }
+    for second in first + 1..differences.size {
+      invariant every slip: Slip {
+        slips.has(slip)
+          == (slip.is_worth_trying(differences) and slip.is_listed_before(first, second))
+      }
+
+      if difference == -differences[second] { slips.push(:swapped_rows(first, second)) }
     }
   }
 
-  slips + rows.map(row => Slip.swapped_digits(row))
+  for row, difference in differences {
+    invariant every slip: Slip {
+      slips.has(slip)
+        == (slip.is_worth_trying(differences)
+          and not (slip is :swapped_digits(later) and later >= row))
+    }
+
+    if difference != 0 { slips.push(:swapped_digits(row)) }
+  }
+
+  slips
 }
 
 fn locate(slip: Slip, stations: [Station], subtotal: [Int], differences: [Int]) -> Suggestion {
+  claim result.slip == slip
+  claim if slip.is_worth_trying(differences) { result.is_located(stations, subtotal, differences) }
+
   var station_count = 0, examples = List<Size>()
   for at, station in stations {
     if not slip.fits_at(station, differences) { continue }
