@@ -16,6 +16,8 @@ pub data Comparison {
   differences: List<Int>,
   verdict: Verdict,
   suggestions: List<Suggestion>,
+  // The suggested slips that the verdict rests on, no two of which share a row.
+  chosen: List<Slip>,
   // For each row, whether it has a difference that nothing accounts for.
   is_gap: List<Bool>,
   // How many of the extra votes the unverified stations have no voters for. It's none if all the
@@ -27,6 +29,22 @@ pub data Comparison {
 pub spec fn is_reachable(announced: [Int], stations: [Station], differences: [Int]) -> Bool {
   every row in 0..announced.size { announced[row] >= verified_votes(stations, row) }
     and differences.sum(difference => max(difference, 0)) <= unverified_voters(stations)
+}
+
+pub spec fn share_a_row(one: Slip, other: Slip, rows: Int) -> Bool {
+  any row in 0..rows { one.bears_on(row) and other.bears_on(row) }
+}
+
+// Returns true if `chosen` are suggested slips that could all have been made together, and no other
+// suggestion could join them.
+pub spec fn is_fair_choice(chosen: [Slip], suggestions: [Suggestion], rows: Int) -> Bool {
+  every slip in chosen { suggestions.any(found => found.slip == slip) }
+    and every at in 0..chosen.size {
+      every earlier in 0..at { not share_a_row(chosen[earlier], chosen[at], rows) }
+    }
+    and every found in suggestions {
+      chosen.has(found.slip) or chosen.any(slip => share_a_row(slip, found.slip, rows))
+    }
 }
 
 pub fn compare(announced: [Int], stations: [Station]) -> Comparison {
@@ -48,6 +66,50 @@ pub fn compare(announced: [Int], stations: [Station]) -> Comparison {
     == (stations.any(station => station.standing is :unverified(_))
       and is_reachable(announced, stations, result.differences))
 
+  claim result.verified.unverified_voters == unverified_voters(stations)
+  claim result.is_gap.size == announced.size
+
+  spec is_complete = stations.all(station => station.standing is :verified(_))
+
+  // Once every station is verified, the suggestions are just the slips that fit. A difference is a
+  // gap unless one of the chosen slips gives it exactly.
+  claim every found in result.suggestions {
+    is_complete and found.is_true(stations, result.verified.votes, result.differences)
+  }
+
+  claim every slip: Slip {
+    if is_complete and slip.fits_somewhere(stations, result.verified.votes, result.differences) {
+      result.suggestions.any(found => found.slip == slip)
+    }
+  }
+
+  claim is_fair_choice(result.chosen, result.suggestions, announced.size)
+  claim if is_complete {
+    result.excess_votes is none and every row in 0..announced.size {
+      result.is_gap[row]
+        == (result.differences[row] != 0 and not result.chosen.any(slip => slip.bears_on(row)))
+    }
+  }
+
+  // Until then, it's a gap if it's beyond what the unverified stations could add.
+  claim if not is_complete {
+    result.excess_votes is some(excess)
+      and excess == max(
+        result.differences.sum(difference => max(difference, 0)) - unverified_voters(stations),
+        0,
+      )
+      and every row in 0..announced.size {
+        result.is_gap[row] == not (0 <= result.differences[row] <= unverified_voters(stations))
+      }
+  }
+
+  claim (result.verdict == :possible_copying_error)
+    == (is_complete
+      and result.differences.any(difference => difference != 0)
+      and not result.is_gap.has(true))
+  claim (result.verdict == :unexplained)
+    == (result.is_gap.has(true) or (result.excess_votes else 0) > 0)
+
   verified = totals.add_up(stations, announced.size)
   differences = List.filled_by(announced.size, row => announced[row] - verified.votes[row])
   if verified.unverified_stations > 0 {
@@ -68,6 +130,7 @@ fn compare_partial(take verified: Totals, take differences: List<Int>) -> Compar
     differences,
     verdict: if is_possible { :incomplete } else { :unexplained },
     suggestions: [],
+    chosen: [],
     is_gap,
     excess_votes,
   }
@@ -90,7 +153,7 @@ fn compare_complete(
     :possible_copying_error
   }
 
-  Comparison { verified, differences, verdict, suggestions, is_gap, excess_votes: none }
+  Comparison { verified, differences, verdict, suggestions, chosen, is_gap, excess_votes: none }
 }
 
 fn covers(chosen: [Slip], row: Int) -> Bool { chosen.any(slip => slip.covers(row)) }
@@ -98,8 +161,12 @@ fn covers(chosen: [Slip], row: Int) -> Bool { chosen.any(slip => slip.covers(row
 // Each slip accounts for the whole of a row's difference, so two that share a row can't both have
 // happened. This keeps the earlier one.
 fn choose_slips(suggestions: [Suggestion], rows: Size) -> List<Slip> {
+  claim is_fair_choice(result, suggestions, rows)
+
   var chosen = List<Slip>()
-  for suggestion in suggestions {
+  for at, suggestion in suggestions {
+    invariant is_fair_choice(chosen, suggestions[..at], rows)
+
     overlaps = any row in 0..rows { suggestion.slip.covers(row) and covers(chosen, row) }
     if not overlaps { chosen.push(suggestion.slip) }
   }
@@ -111,4 +178,22 @@ fn choose_slips(suggestions: [Suggestion], rows: Size) -> List<Slip> {
 // if the others had been left out.
 pub fn Comparison.may_omit_unverified(self) -> Bool {
   @verdict == :incomplete and @differences.all(difference => difference == 0)
+}
+
+// The harm to rule out: a candidate's figure is wrong, for no reason that the sheets bear out, and
+// the announcement stays off the unexplained list.
+pub proof fn real_gap_is_never_excused(
+  announced: [Int],
+  stations: [Station],
+  found: Comparison,
+  row: Size,
+) {
+  require totals.is_each_once(stations) and found == compare(announced, stations)
+  require row < announced.size and announced[row] != verified_votes(stations, row)
+
+  claim found.verdict == :unexplained
+    or 0 < announced[row] - verified_votes(stations, row) <= unverified_voters(stations)
+    or any slip: Slip {
+      slip.bears_on(row) and slip.fits_somewhere(stations, found.verified.votes, found.differences)
+    }
 }

@@ -6,8 +6,17 @@ import ./totals { Station }
 
 pub type Slip = omitted_station | swapped_rows(Size, Size) | swapped_digits(Size)
 
+// Returns true if `accounts_for` says what this slip does to that row.
+pub spec fn Slip.bears_on(self, row: Int) -> Bool {
+  self is :omitted_station
+    or (self is :swapped_rows(first, second) and (first == row or second == row))
+    or (self is :swapped_digits(only) and only == row)
+}
+
 // Returns true if this slip, where it fits, accounts for the whole of that row's difference.
 pub fn Slip.covers(self, row: Int) -> Bool {
+  claim result == @bears_on(row)
+
   match self {
     :omitted_station => true
     :swapped_rows(first, second) => row == first or row == second
