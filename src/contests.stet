@@ -21,9 +21,18 @@ pub fn add_routes(edit router: http.Router<Text>) {
 
 // `candidates` is in the order of the ballot, which is that of every stored list of votes.
 pub data Contest is Json, Row { id: Int, name: Text, candidates: List<Text> }
+  where every row in 0..candidates.size {
+    every earlier in 0..row { candidates[earlier] != candidates[row] }
+  }
 
 // Votes are sent and shown by name, so that our own clients can't swap two rows.
 pub fn Contest.in_ballot_order<T: Plain>(self, votes: Map<Text, T>) -> List<T> {
+  claim succeeds == (votes.size == @candidates.size and @candidates.all(name => votes.has(name)))
+  claim if succeeds {
+    result.size == @candidates.size
+      and every row in 0..result.size { identical(votes.get(@candidates[row]), some(result[row])) }
+  }
+
   ordered = @candidates.filter_map(name => votes.get(name))
   if ordered.size != @candidates.size or ordered.size != votes.size {
     fail fields.invalid(
@@ -36,8 +45,18 @@ pub fn Contest.in_ballot_order<T: Plain>(self, votes: Map<Text, T>) -> List<T> {
 }
 
 pub fn Contest.by_name(self, votes: [Int]) -> Map<Text, Int> {
+  claim result.size == @candidates.size
+  claim every row in 0..@candidates.size { result.get(@candidates[row]) == votes.get(row) }
+
   var named = Map<Text, Int>()
-  for row, name in @candidates { named[name] = votes[row] }
+  for row, name in @candidates {
+    invariant named.size == row
+      and every later in row..@candidates.size { not named.has(@candidates[later]) }
+    invariant every done in 0..row { named.get(@candidates[done]) == votes.get(done) }
+
+    named[name] = votes[row]
+  }
+
   named
 }
 

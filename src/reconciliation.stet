@@ -29,7 +29,25 @@ data RowView is Json {
   is_gap: Bool,
 }
 
+// Returns true if these are that row's own figures, under its own candidate's name.
+spec fn RowView.shows(
+  self,
+  row: Int,
+  contest: Contest,
+  announced: [Int],
+  found: Comparison,
+) -> Bool {
+  contest.candidates.get(row) == @candidate
+    and announced.get(row) == @announced
+    and found.verified.votes.get(row) == @verified
+    and found.differences.get(row) == @difference
+    and found.is_gap.get(row) == @is_gap
+}
+
 fn view_rows(contest: Contest, announced: [Int], found: Comparison) -> List<RowView> {
+  claim result.size == contest.candidates.size
+  claim every row in 0..result.size { result[row].shows(row, contest, announced, found) }
+
   List.filled_by(contest.candidates.size, row => RowView {
     candidate: contest.candidates[row],
     announced: announced[row],
@@ -104,7 +122,52 @@ data Gaps is Json {
   unannounced_stations: List<Text> = [],
 }
 
+// Returns true if `after` is `before` and one more finding, which has all of this announcement's
+// differences.
+spec fn gains_finding(
+  before: [Finding],
+  after: [Finding],
+  contest: Contest,
+  announcement: Announcement,
+  found: Comparison,
+) -> Bool {
+  after.last() is some(added)
+    and after == before + [added]
+    and added.announcement_id == announcement.heading.id
+    and added.excess_votes == found.excess_votes
+    and every row in 0..contest.candidates.size {
+      found.differences.get(row) == 0
+        or added.rows.any(shown => shown.shows(row, contest, announcement.votes, found))
+    }
+}
+
 fn Gaps.add(edit self, contest: Contest, announcement: Announcement, found: Comparison) {
+  // An announcement goes under its own verdict and no other, and pushes nothing out.
+  claim @matching_count == old @matching_count + if found.verdict == :matches { 1 } else { 0 }
+  claim if found.verdict == :incomplete {
+    @incomplete_ids == old @incomplete_ids + [announcement.heading.id]
+  } else {
+    @incomplete_ids == old @incomplete_ids
+  }
+
+  claim if found.verdict == :possible_copying_error {
+    gains_finding(
+      old @possible_copying_errors,
+      @possible_copying_errors,
+      contest,
+      announcement,
+      found,
+    )
+  } else {
+    @possible_copying_errors == old @possible_copying_errors
+  }
+
+  claim if found.verdict == :unexplained {
+    gains_finding(old @unexplained, @unexplained, contest, announcement, found)
+  } else {
+    @unexplained == old @unexplained
+  }
+
   finding = Finding {
     announcement_id: announcement.heading.id,
     source: announcement.heading.source,

@@ -30,12 +30,44 @@ data Report is Json {
   lead: LeadView,
 }
 
+spec fn lead_over(register: [Station], row: Int, rival: Int) -> Int {
+  totals.verified_votes(register, row) - totals.verified_votes(register, rival)
+}
+
 fn report(contest: Contest, register: [Station]) -> Report {
   proved require totals.is_each_once(register)
 
+  spec rows = contest.candidates.size
+
+  // Each candidate's total is under their own name, and there are no others.
+  claim result.verified_votes.size == rows and every row in 0..rows {
+    result.verified_votes.get(contest.candidates[row]) is some(total)
+      and total == totals.verified_votes(register, row)
+  }
+
+  claim result.verified_stations == register.count(station => station.standing is :verified(_))
+  claim result.verified_stations + result.unverified_stations == register.size
   claim result.unverified_voters == totals.unverified_voters(register)
 
-  // The one who's named is ahead of every rival by more than the missing voters.
+  // Safe or not, the one who's named is ahead of every rival, and of the nearest by the margin.
+  claim if result.lead.leader is some(name) {
+    result.lead.margin > 0 and any row in 0..rows {
+      name == contest.candidates[row]
+        and every rival in 0..rows {
+          rival == row or lead_over(register, row, rival) >= result.lead.margin
+        }
+        and any rival in 0..rows { lead_over(register, row, rival) == result.lead.margin }
+    }
+  }
+
+  // Nobody is named only if nobody is ahead.
+  claim if result.lead.leader is none {
+    result.lead.margin == 0 and every row in 0..rows {
+      any rival in 0..rows { rival != row and lead_over(register, row, rival) <= 0 }
+    }
+  }
+
+  // In a safe lead, the one who's named is ahead of every rival by more than the missing voters.
   claim result.lead.is_safe == any row in 0..contest.candidates.size {
     result.lead.leader == contest.candidates[row] and every rival in 0..contest.candidates.size {
       rival == row
@@ -76,6 +108,18 @@ pub data StationView is Json {
 }
 
 fn view(contest: Contest, station: Station) -> StationView {
+  claim result.code == station.code and result.registered_voters == station.registered
+  claim match station.standing {
+    :verified(figures) => result.is_verified
+      and result.rejected == figures.rejected
+      and result.votes is some(named)
+      and every row in 0..contest.candidates.size {
+        named.get(contest.candidates[row]) is some(votes) and votes == totals.votes_at(station, row)
+      }
+    :unverified(reason) =>
+      not result.is_verified and result.votes is none and result.reason == reason
+  }
+
   listed = StationView {
     code: station.code,
     name: station.name,
@@ -101,6 +145,11 @@ fn show_station(analyst: Analyst, edit tx: Tx, contest_id: Int, code: StationCod
 }
 
 pub fn unverified_among(contest: Contest, among: [Station]) -> List<StationView> {
+  claim result.size == among.count(station => station.standing is :unverified(_))
+  claim every station in among {
+    station.standing is :verified(_) or result.any(shown => shown.code == station.code)
+  }
+
   among.filter(station => station.standing is :unverified(_)).map(station => view(contest, station))
 }
 
