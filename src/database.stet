@@ -103,6 +103,65 @@ pub Migrations is db.Schema {
       "new.contest_id = old.contest_id and new.stations = old.stations and new.votes = old.votes",
     ),
     db_rules.on_delete("announcement_is_kept", "announcement", "false"),
+    db_rules.on_update(
+      "withdrawal_is_final",
+      "announcement",
+      """
+        old.withdrawn_by is null or (new.withdrawn_by, new.withdrawn_reason)
+          is not distinct from (old.withdrawn_by, old.withdrawn_reason)
+        """,
+    ),
+    db.step(
+      "withdrawal_has_reason",
+      """
+        alter table announcement add constraint withdrawal_has_reason
+          check ((withdrawn_by is null) = (withdrawn_reason is null))
+        """,
+    ),
+    db_rules.on_update(
+      "setting_aside_is_final",
+      "sheet",
+      """
+        old.status <> 'set_aside' or (new.status, new.set_aside_by, new.set_aside_reason)
+          is not distinct from (old.status, old.set_aside_by, old.set_aside_reason)
+        """,
+    ),
+    // The count goes by `status`, and the index of pictures by `set_aside_by`. If those could
+    // differ, one picture could count at two stations.
+    db.step(
+      "setting_aside_has_reason",
+      """
+        alter table sheet add constraint setting_aside_has_reason check (
+          (status = 'set_aside') = (set_aside_by is not null)
+          and (status = 'set_aside') = (set_aside_reason is not null))
+        """,
+    ),
+    db_rules.on_update(
+      "sheet_closes_on_agreement",
+      "sheet",
+      """
+        new.status = 'set_aside' or (new.status = 'agreed') = exists (
+          select 1 from entry where entry.sheet_id = new.id
+          group by votes, rejected having count(distinct clerk_id) >= 2)
+        """,
+    ),
+    db_rules.on_update(
+      "sheet_stays_at_station",
+      "sheet",
+      "new.contest_id = old.contest_id and new.station = old.station",
+    ),
+    db_rules.on_delete("sheet_is_kept", "sheet", "false"),
+    // Without one of its stations, a contest's lead could look safe.
+    db_rules.on_update(
+      "station_stays_in_contest",
+      "station",
+      "new.contest_id = old.contest_id and new.code = old.code",
+    ),
+    db_rules.on_delete("station_is_kept", "station", "false"),
+    // Votes are stored by row, so a new order would give them to other candidates.
+    db_rules.on_update("ballot_is_final", "contest", "new.candidates = old.candidates"),
+    // An analyst who became a clerk would have seen the other clerks' figures.
+    db_rules.on_update("role_is_final", "account", "new.role = old.role"),
   ]
 }
 

@@ -99,6 +99,27 @@ test "when three clerks each send an entry twice at once, two entries close the 
   })
 }
 
+test "a sheet that's set aside while clerks are closing it stays set aside" {
+  with_sheet(team => {
+    _ = scenes.enter(team.clerks[0], 1, [152, 98, 4])
+    statuses = simulate(only: [], () => tasks.map_index(3, i => {
+      reply = if i == 0 {
+        scenes.set_aside(team.analyst, 1)
+      } else {
+        scenes.enter(team.clerks[i], 1, [152, 98, 4])
+      }
+
+      reply.status()
+    }))
+
+    kept = team.analyst.get("/sheets/1/entries")
+    expect statuses[0] == 204 and kept.text_at("sheet.status") == "set_aside"
+    expect statuses[1..].sorted()
+      == if kept.int_at("entries.size") == 2 { [201, 409] } else { [409, 409] }
+    expect team.analyst.get("/contests/1/report").int_at("verified_stations") == 0
+  })
+}
+
 test "a clerk's retry is one entry, even if a reply is lost" {
   with_sheet(team => {
     efua = team.clerks[0].with_header("idempotency-key", "k")

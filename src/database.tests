@@ -1,0 +1,128 @@
+// No route sends these statements. They stand for one that's added later, or for someone at psql.
+import error
+import keys
+import sql
+import server/scenarios
+import server/test_db
+import ./main
+import ./scenes { set_up, test_keys, with_server }
+
+with scenarios
+with Keys, keys.KeyChecks = test_keys()
+
+// Runs a scene in which sheet 1 is set aside, 2 is agreed, 3 has entries that differ, and 4 has
+// none. Announcement 1 is withdrawn, and 2 isn't. Station C has no sheet.
+fn with_records(scene: fn()) {
+  with_server(() => {
+    team = set_up()
+    _ = scenes.set_aside(team.analyst, team.agree("A", [1, 2, 3]))
+    _ = team.agree("A", [152, 98, 4])
+    for content in ["school", "another photo"] { _ = scenes.submit(team.observer, "B", content) }
+    _ = scenes.enter(team.clerks[0], 3, [411, 300, 13])
+    _ = scenes.enter(team.clerks[1], 3, [411, 300, 13], rejected: 3)
+    _ = team.withdraw(team.announce(["A"], [1, 2, 3]).int_at("id"))
+    _ = team.announce(["A"], [152, 98, 4])
+    scene()
+  })
+}
+
+fn execute(statement: Sql) -> Int {
+  with db.Pool = db.new_pool(), db.Db = test_db.of_scene() { db.execute(db.unchecked(statement)) }
+}
+
+fn is_allowed(statement: Sql) -> Bool { execute(statement) == 1 }
+
+fn breaks(rule: Str, statement: Sql) -> Bool {
+  _ = execute(statement) catch error.Error(refusal) { return refusal.detail().contains(rule) }
+  false
+}
+
+test "the database refuses to bring back a sheet, or to set one aside without a reason" {
+  with_records(() => {
+    expect breaks(
+      "setting_aside_is_final",
+      """
+        update sheet set status = 'agreed', set_aside_by = null, set_aside_reason = null where id = 1
+        """,
+    )
+    expect breaks(
+      "setting_aside_is_final",
+      "update sheet set set_aside_reason = 'Blurred' where id = 1",
+    )
+    expect breaks("setting_aside_is_final", "update sheet set set_aside_by = 1 where id = 1")
+    expect breaks(
+      "setting_aside_has_reason",
+      "update sheet set status = 'set_aside', set_aside_by = 1 where id = 2",
+    )
+    expect breaks(
+      "setting_aside_has_reason",
+      "update sheet set set_aside_by = 1, set_aside_reason = 'Blurred' where id = 2",
+    )
+    expect is_allowed("""
+      update sheet set status = 'set_aside', set_aside_by = 1, set_aside_reason = 'Blurred'
+      where id = 2
+      """)
+  })
+}
+
+test "the database refuses to undo a withdrawal, or to take one without a reason" {
+  with_records(() => {
+    expect breaks(
+      "withdrawal_is_final",
+      "update announcement set withdrawn_by = null, withdrawn_reason = null where id = 1",
+    )
+    expect breaks(
+      "withdrawal_is_final",
+      "update announcement set withdrawn_reason = 'Late' where id = 1",
+    )
+    expect breaks("withdrawal_is_final", "update announcement set withdrawn_by = 1 where id = 1")
+    expect breaks("withdrawal_has_reason", "update announcement set withdrawn_by = 1 where id = 2")
+    expect is_allowed(
+      "update announcement set withdrawn_by = 1, withdrawn_reason = 'Late' where id = 2"
+    )
+  })
+}
+
+test "the database refuses to close a sheet that isn't agreed, or to open one that is" {
+  with_records(() => {
+    expect breaks("sheet_closes_on_agreement", "update sheet set status = 'agreed' where id = 3")
+    expect breaks("sheet_closes_on_agreement", "update sheet set status = 'agreed' where id = 4")
+    expect breaks("sheet_closes_on_agreement", "update sheet set status = 'open' where id = 2")
+    expect is_allowed("update sheet set status = 'agreed' where id = 2")
+  })
+}
+
+test "the database keeps each sheet, station, ballot and role as it was recorded" {
+  with_records(() => {
+    expect breaks("sheet_stays_at_station", "update sheet set station = 'C' where id = 2")
+    expect breaks("sheet_is_kept", "delete from sheet where id = 4")
+    expect breaks("station_stays_in_contest", "update station set code = 'D' where code = 'C'")
+    expect breaks("station_is_kept", "delete from station where code = 'C'")
+    expect breaks("ballot_is_final", "update contest set candidates = array['Kofi', 'Ama', 'Yaw']")
+    expect breaks("role_is_final", "update account set role = 'clerk' where name = 'esi'")
+    expect is_allowed("update contest set name = 'Ho Central'")
+  })
+}
+
+test "a database from before those rules is upgraded, and its count goes on" {
+  old_rows: Sql = """
+    insert into contest (name, candidates) values ('Ho West', array['Ama', 'Kofi', 'Yaw']);
+    insert into station values (1, 'A', 'Chapel', 1000);
+    insert into sheet
+      (contest_id, station, observer_id, media_type, picture, status, set_aside_by, set_aside_reason)
+    values (1, 'A', 1, 'image/png', 'a', 'set_aside', 1, 'Blurred'),
+      (1, 'A', 1, 'image/png', 'b', 'open', null, null);
+    insert into entry (sheet_id, clerk_id, votes, rejected) values (2, 1, array[152, 98, 4], 2);
+    insert into announcement
+      (contest_id, analyst_id, source, stations, votes, withdrawn_by, withdrawn_reason)
+    values (1, 1, 'EC', array['A'], array[1, 2, 3], 1, 'Late')
+    """
+  test_db.run(main.main, Migrations.steps[..12], inserts: [old_rows], () => {
+    efua = scenes.add_person("efua", :clerk)
+    expect scenes.enter(efua, 2, [152, 98, 4]).text_at("sheet_status") == "agreed"
+    expect breaks(
+      "withdrawal_is_final",
+      "update announcement set withdrawn_by = null, withdrawn_reason = null",
+    )
+  })
+}
