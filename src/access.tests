@@ -2,6 +2,7 @@ import keys
 import server/access_test { Customer }
 import server/scenarios { anonymous }
 import server/test_db
+import server/two_worlds
 import ./scenes { add_person, admin, test_keys, with_server }
 
 with scenarios
@@ -50,6 +51,16 @@ test "each route admits just its own roles" {
   })
 }
 
+// A route that's added later has to refuse these roles, until it's listed here.
+const closed_to_field_staff: Text = "/* except /healthz /contests /contests/:contest_id"
+  + " /contests/:contest_id/stations /contests/:contest_id/sheets /sheets/:id/picture"
+
+const closed_to_clerks: Text =
+  closed_to_field_staff + " /contests/:contest_id/queue /sheets/:id/entries"
+
+const closed_to_observers: Text =
+  closed_to_field_staff + " /contests/:contest_id/stations/:code/sheets"
+
 // Each team has a contest of its own, with an announcement, and a sheet that one clerk has entered.
 fn set_up_team(name: Str) -> Customer {
   contest_id = scenes.add_contest(name)
@@ -75,6 +86,8 @@ fn set_up_team(name: Str) -> Customer {
       (people, "select * from station"),
       (people, "select id, role, token_hash::text from account"),
     ],
+    refused: team.clerks.map(clerk => (clerk, closed_to_clerks))
+      + [(team.observer, closed_to_observers)],
   }
 }
 
@@ -82,4 +95,68 @@ fn set_up_team(name: Str) -> Customer {
 test "no route lets one role do another's work" {
   set_time_limit(5m)
   access_test.run(with_server, set_up_team, [:shared("/*")], read_rows: test_db.rows)
+}
+
+// The test above can't try this, since a clerk enters a sheet only once.
+test "entering a sheet does no other role's work" {
+  with_server(() => {
+    team = scenes.set_up()
+    _ = scenes.set_aside(team.analyst, team.agree("A", [1, 2, 3]))
+    _ = team.announce(["A"], [125, 98, 4])
+    sheet_id = scenes.submit(team.observer, "A", "chapel").int_at("id")
+    before = others_work()
+    for clerk in team.clerks[..2] {
+      expect scenes.enter(clerk, sheet_id, [152, 98, 4]).status() == 201
+      expect others_work() == before
+    }
+  })
+}
+
+fn others_work() -> List<List<Text?>> {
+  test_db.rows("select * from announcement")
+    + test_db.rows("select id from sheet where status = 'set_aside'")
+    + test_db.rows("select * from station order by code")
+    + test_db.rows("select id, role, token_hash::text from account order by id")
+}
+
+test "nothing that a clerk or an observer is sent depends on the figures on an open sheet" {
+  set_time_limit(10m)
+  compare_two_worlds(is_agreed: false)
+}
+
+test "nothing that a clerk or an observer is sent depends on the figures on an agreed sheet" {
+  set_time_limit(10m)
+  compare_two_worlds(is_agreed: true)
+}
+
+// This finds each route by itself too, and compares the replies byte for byte.
+fn compare_two_worlds(is_agreed: Bool) {
+  two_worlds.run(with_server, worlds => {
+    team = scenes.set_up()
+    [efua, kwame, adjoa] = team.clerks else panic("there are three clerks")
+    yaa = add_person("yaa", :clerk)
+    _ = scenes.submit(team.observer, "A", "chapel")
+    _ = team.announce(["A"], [152, 98, 4])
+
+    // The first figures match the announcement, and the others are more than A's voters.
+    typists = if is_agreed { [efua, yaa][..] } else { [efua][..] }
+    _ = worlds.secretly_either(
+      owner: team.analyst,
+      outsiders: [kwame, adjoa, team.observer],
+      () => enter_all(typists, [152, 98, 4], 2),
+      () => enter_all(typists, [7, 6_000, 31], 55),
+    )
+
+    // Kwame is one figure away in one world and far off in the other, and reuses Efua's key.
+    _ = scenes.enter(kwame.with_header("idempotency-key", "k"), 1, [152, 98, 5])
+    _ = scenes.enter(kwame, 1, [152, 98, 4])
+    worlds.also_get(["/contests/1/sheets?status=open", "/contests/1/sheets?status=agreed"])
+  })
+}
+
+fn enter_all(clerks: [scenarios.TestClient], votes: [Int; 3], rejected: Int) -> scenarios.Reply {
+  replies =
+    clerks.map(clerk => scenes.enter(clerk.with_header("idempotency-key", "k"), 1, votes, rejected))
+  expect replies.all(reply => reply.status() == 201)
+  replies[0]
 }

@@ -132,3 +132,14 @@ pub proof fn closed_sheet_is_never_left_waiting(
     :unverified(reason) => reason is :sheets_conflict | :more_ballots_than_voters
   }
 }
+
+// A clerk is told whether their entry closed the sheet. That says whether a colleague typed just
+// the same, and nothing else about any colleague's figures.
+pub proof fn closing_tells_only_of_a_match(earlier: [Entry], own: Entry, entries: [Entry]) {
+  require not closes_sheet(earlier) and entries == earlier + [own]
+  require every other in earlier {
+    other.sheet_id == own.sheet_id and other.clerk_id != own.clerk_id
+  }
+
+  claim closes_sheet(entries) == earlier.any(other => other.figures == own.figures)
+}
