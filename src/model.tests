@@ -1,0 +1,215 @@
+// Runs generated work on the real server and on a plain model, which is written from SPEC.md and
+// NOTES.md and shares no code with it. This checks what the proofs take on trust: which rows the
+// statements save and load, and what the handlers pass to the rules.
+import arrays
+import json
+import keys
+import server/scenarios
+import ./scenes { Team, admin, named, test_keys, with_server }
+
+with scenarios
+with Keys, keys.KeyChecks = test_keys()
+
+// Both contests have the same codes, so a statement that forgot the contest would mix them up.
+type ContestId = Int where 1 <= it <= 2
+type Code = a | b | c
+type ClerkNumber = Int where 0 <= it < 3
+
+// The first three fit any station, and the last needs 600 voters.
+table Reading   | votes: [Int; 3] | rejected: Int {
+  plain         | [60, 30, 4]     | 2
+  more_rejected | [60, 30, 4]     | 3
+  swapped       | [30, 60, 4]     | 2
+  large         | [8, 90, 500]    | 2
+}
+
+// A sheet or an announcement is picked by counting back from the latest.
+type Pick = Int where 0 <= it <= 3
+
+type Action =
+  | submit(ContestId, Code)
+  | enter(Pick, ClerkNumber, Reading)
+  | agree(ContestId, Code, Reading)
+  | set_aside(Pick)
+  | amend(ContestId, Code, Reading)  // It gets just enough voters for that reading.
+  | announce(ContestId, Code, Code, Reading)
+  | withdraw(Pick)
+
+type Actions = List<Action> where it.size <= 14
+
+data Sheet {
+  contest: Int,
+  code: Code,
+  typed: Map<Int, Reading> = Map(),
+  is_set_aside: Bool = false,
+}
+
+data Announced { contest: Int, batch: List<Code>, votes: [Int; 3], is_withdrawn: Bool = false }
+
+data Model {
+  voters: [[Int; 3]; 2] = [[1_000, 800, 100]; 2],
+  sheets: List<Sheet> = [],
+  announced: List<Announced> = [],
+}
+
+fn Code.written(self) -> Text { @name.upper_ascii() }
+
+fn Reading.ballots(self) -> Int { @votes.sum() + @rejected }
+
+fn Sheet.agreed(self) -> Reading? {
+  Reading.all.first_where(reading => @typed.count((_, typed) => typed == reading) >= 2)
+}
+
+fn Model.counted(self, contest: Int, code: Code) -> Reading? {
+  agreed = @sheets
+    .filter(sheet => sheet.contest == contest and sheet.code == code and not sheet.is_set_aside)
+    .filter_map(sheet => sheet.agreed())
+  [reading] = Set.of(agreed).keys() else return none
+  if reading.ballots() <= @voters[contest - 1][Int(code)] { reading } else { none }
+}
+
+fn Model.totals(self, contest: Int, batch: [Code]) -> [Int; 3] {
+  counted = batch.filter_map(code => @counted(contest, code))
+  arrays.map([0, 1, 2], row => counted.sum(reading => reading.votes[row]))
+}
+
+fn Model.missing_voters(self, contest: Int, batch: [Code]) -> Int {
+  batch.filter(code => @counted(contest, code) is none).sum(code => @voters[contest - 1][Int(code)])
+}
+
+fn Model.act(edit self, team: Team, action: Action) {
+  match action {
+    :submit(contest, code) => {
+      @sheets.push(Sheet { contest, code })
+      reply = scenes.submit(team.observer, code.written(), "{@sheets.size}", contest)
+      expect reply.int_at("id") == @sheets.size
+    }
+    :enter(pick, clerk, reading) => if pick < @sheets.size {
+      id = @sheets.size - pick
+      edit sheet = @sheets[id - 1]
+      reply = scenes.enter(team.clerks[clerk], id, reading.votes, reading.rejected)
+      if sheet.is_set_aside or sheet.agreed() is not none or sheet.typed.has(clerk) {
+        expect reply.status() == 409
+      } else {
+        sheet.typed[clerk] = reading
+        expect reply.text_at("sheet_status")
+          == if sheet.agreed() is none { "open" } else { "agreed" }
+      }
+    }
+    :agree(contest, code, reading) => {
+      @act(team, :submit(contest, code))
+      @act(team, :enter(0, 0, reading))
+      @act(team, :enter(0, 1, reading))
+    }
+    :set_aside(pick) => if pick < @sheets.size {
+      id = @sheets.size - pick
+      was_set_aside = replace(edit @sheets[id - 1].is_set_aside, true)
+      expect scenes.set_aside(team.analyst, id).status() == if was_set_aside { 409 } else { 204 }
+    }
+    :amend(contest, code, reading) => {
+      @voters[contest - 1][Int(code)] = reading.ballots()
+      body =
+        json.object().put("name", "Clinic").put("registered_voters", reading.ballots()).finish()
+      expect admin().put("/contests/{contest}/stations/{code.written()}", body).status() == 204
+    }
+    :announce(contest, first, second, reading) => {
+      batch = Set.of([first, second]).keys()
+      @announced.push(Announced { contest, batch, votes: reading.votes })
+      codes = batch.map(code => code.written())
+      reply = team.announce(codes.map(code => code[..]), reading.votes, contest)
+      expect reply.int_at("id") == @announced.size
+    }
+    :withdraw(pick) => if pick < @announced.size {
+      id = @announced.size - pick
+      was_withdrawn = replace(edit @announced[id - 1].is_withdrawn, true)
+      expect team.withdraw(id).status() == if was_withdrawn { 409 } else { 204 }
+    }
+  }
+}
+
+fn Model.check_report(self, contest: Int) {
+  totals = @totals(contest, Code.all)
+  missing = @missing_voters(contest, Code.all)
+  ranked = totals.sorted()
+  margin = ranked[2] - ranked[1]
+
+  report = admin().get("/contests/{contest}/report")
+  expect report.json_at("verified_votes") == named(totals)
+  expect report.int_at("verified_stations")
+    == Code.all.count(code => @counted(contest, code) is not none)
+  expect report.int_at("unverified_voters") == missing
+  expect report.int_at("lead.margin") == margin
+  expect report.json_at("lead.is_safe") == "{margin > missing}"
+}
+
+// Each announcement is compared with its own stations, and the gaps report lists it as that says.
+fn Model.check_announcements(self, contest: Int) {
+  var verdicts = List<(Text, Int)>()
+  for at, announced in @announced {
+    if announced.contest != contest { continue }
+    totals = @totals(contest, announced.batch)
+    missing = @missing_voters(contest, announced.batch)
+    found = admin().get("/announcements/{at + 1}/comparison")
+    for row in 0..3 {
+      expect found.int_at("rows.{row}.difference") == announced.votes[row] - totals[row]
+    }
+
+    expect found.int_at("unverified_voters") == missing
+    expect (found.text_at("verdict") == "matches") == (missing == 0 and announced.votes == totals)
+    if not announced.is_withdrawn { verdicts.push((found.text_at("verdict"), at + 1)) }
+  }
+
+  gaps = admin().get("/contests/{contest}/gaps")
+  expect gaps.int_at("matching_count") == ids_with(verdicts, "matches").size
+  expect gaps.json_at("incomplete_ids") == json.encode(ids_with(verdicts, "incomplete"))
+  expect ids_in(gaps, "unexplained") == ids_with(verdicts, "unexplained")
+  expect ids_in(gaps, "possible_copying_errors") == ids_with(verdicts, "possible_copying_error")
+}
+
+fn ids_with(verdicts: [(Text, Int)], wanted: Str) -> List<Int> {
+  verdicts.filter(((verdict, _)) => verdict == wanted).map(((_, id)) => id)
+}
+
+fn ids_in(gaps: scenarios.Reply, list: Str) -> List<Int> {
+  List.filled_by(gaps.int_at("{list}.size"), at => gaps.int_at("{list}.{at}.announcement_id"))
+}
+
+fn compare_with_model(actions: [Action]) {
+  with_server(() => {
+    team = scenes.set_up()
+    _ = scenes.add_contest("President")
+    var model = Model {}
+    for action in actions {
+      model.act(team, action)
+      for contest in 1..=2 {
+        model.check_report(contest)
+        model.check_announcements(contest)
+      }
+    }
+  })
+}
+
+test "the server agrees with a plain model" (actions: Actions) {
+  set_time_limit(5m)
+  compare_with_model(actions)
+}
+
+// A short random run seldom gets this far.
+test "the server agrees with the model through a whole count, and its undoing" {
+  compare_with_model([
+    :announce(1, :a, :a, :plain),
+    :announce(1, :b, :b, :swapped),
+    :announce(1, :c, :a, :large),
+    :announce(2, :a, :a, :plain),
+    :agree(1, :a, :plain),
+    :agree(1, :a, :plain),
+    :agree(2, :a, :swapped),
+    :agree(1, :b, :plain),
+    :agree(1, :c, :large),
+    :amend(1, :c, :large),
+    :agree(1, :b, :more_rejected),
+    :set_aside(0),
+    :withdraw(1),
+    :set_aside(1),
+  ])
+}
