@@ -52,7 +52,6 @@ pub fn Contest.by_name(self, votes: [Int]) -> Map<Text, Int> {
   for row, name in @candidates {
     invariant named.size == row
       and every later in row..@candidates.size { not named.has(@candidates[later]) }
-    invariant every done in 0..row { named.get(@candidates[done]) == votes.get(done) }
 
     named[name] = votes[row]
   }

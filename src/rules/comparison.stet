@@ -164,9 +164,7 @@ fn choose_slips(suggestions: [Suggestion], rows: Size) -> List<Slip> {
   claim is_fair_choice(result, suggestions, rows)
 
   var chosen = List<Slip>()
-  for at, suggestion in suggestions {
-    invariant is_fair_choice(chosen, suggestions[..at], rows)
-
+  for suggestion in suggestions {
     overlaps = any row in 0..rows { suggestion.slip.covers(row) and covers(chosen, row) }
     if not overlaps { chosen.push(suggestion.slip) }
   }

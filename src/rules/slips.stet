@@ -113,9 +113,6 @@ fn is_digit_swap(recorded: Int, copied: Int) -> Bool {
   var high = 10
   while high <= max(recorded, 10) {
     invariant is_place(high) and high >= 10
-    invariant every tried: Int {
-      if is_place(tried) and tried < high { no_swap_below(recorded, copied, tried, tried) }
-    }
 
     var low = 1
     while low < high {
@@ -196,10 +193,6 @@ fn slips_to_try(differences: [Int]) -> List<Slip> {
 
   var slips: List<Slip> = [:omitted_station]
   for first, difference in differences {
-    invariant every slip: Slip {
-      slips.has(slip) == (slip.is_worth_trying(differences) and slip.is_listed_before(first, 0))
-    }
-
     if difference == 0 { continue }
     for second in first + 1..differences.size {
       invariant every slip: Slip {

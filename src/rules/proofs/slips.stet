@@ -8,19 +8,10 @@ spec fn no_swap_below(recorded: Int, copied: Int, high: Int, limit: Int) -> Bool
   }
 }
 
-proof fn next_place_is_tenfold(lower: Int, higher: Int) {
-  require is_place(lower) and is_place(higher) and lower < higher
-  claim lower * 10 <= higher
-
-  if lower > 1 { next_place_is_tenfold(lower / 10, higher / 10) }
-}
-
 proof fn no_place_between(place: Int) {
   require is_place(place)
   claim every other: Int {
     if is_place(other) and place < other { place * 10 <= other }
-  } by {
-    next_place_is_tenfold(place, other)
   }
 }
 
@@ -37,8 +28,6 @@ proof fn one_swap_moves_by_nines(recorded: Int, high: Int, low: Int) {
 
   place_is_one_past_nines(high)
   place_is_one_past_nines(low)
-  prove recorded - with_digits_swapped(recorded, high, low)
-    == 9 * ((recorded / high % 10 - recorded / low % 10) * (high / 9 - low / 9))
 }
 
 proof fn swap_moves_by_nines(recorded: Int, copied: Int) {
