@@ -7,6 +7,7 @@ import server/verbs { Verbs }
 import ./access { Analyst }
 import ./announcements { Announcement }
 import ./contests { Contest }
+import ./database
 import ./fields
 import ./reports { StationView }
 import ./rules/comparison { Comparison, Verdict }
@@ -96,6 +97,7 @@ data ComparisonView is Json {
 }
 
 fn show_comparison(analyst: Analyst, edit tx: Tx, id: Int) -> ComparisonView {
+  database.allow_long_pauses(edit tx)
   (contest, announcement) = announcements.find(edit tx, analyst, id)
   batch = stations.load_some(edit tx, analyst, contest, announcement.stations).stations
   found = comparison.compare(announcement.votes, batch)
@@ -184,6 +186,7 @@ fn Gaps.add(edit self, contest: Contest, announcement: Announcement, found: Comp
 }
 
 fn show_gaps(analyst: Analyst, edit tx: Tx, contest_id: Int) -> Gaps {
+  database.allow_long_pauses(edit tx)
   contest = contests.find(edit tx, contest_id)
   register = stations.load_all(edit tx, analyst, contest)
 

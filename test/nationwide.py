@@ -1,8 +1,11 @@
 #!/usr/bin/env python3
 """Runs the largest contest that the limits allow through each route whose work grows with it."""
 import os
+import signal
+import time
+from concurrent.futures import ThreadPoolExecutor
 
-from service import add_person, running, timed, verify_and_announce_every_station
+from service import add_person, run_sql, running, timed, verify_and_announce_every_station
 
 codes = [f"{number:032}" for number in range(100_000)]
 candidates = [f"Candidate {number}" for number in range(40)]
@@ -10,7 +13,22 @@ on_each_sheet = [100 + row for row in range(len(candidates))]
 totals = {name: votes * len(codes) for name, votes in zip(candidates, on_each_sheet)}
 
 
-with running():
+def gaps_with_a_long_pause():
+    """Freezes the server between two statements, as if the search for slips took 4 s longer."""
+    is_between_statements = """
+        select 1 from pg_stat_activity
+        where datname = current_database() and state = 'idle in transaction' and query like '%announcement%'"""
+    with ThreadPoolExecutor(1) as pool:
+        reply = pool.submit(timed, "GET", "/contests/1/gaps")
+        while not run_sql(is_between_statements):
+            assert not reply.done(), reply.exception() or "it was never seen between statements"
+        server.send_signal(signal.SIGSTOP)
+        time.sleep(4)
+        server.send_signal(signal.SIGCONT)
+        return reply.result()
+
+
+with running() as server:
     observer, clerk, _ = add_person("observer"), add_person("clerk"), add_person("clerk")
     register = [{"code": code, "name": "n" * 200, "registered_voters": 1_000_000} for code in codes]
     timed("POST", "/contests", {"name": "President", "candidates": candidates, "stations": register})
@@ -31,3 +49,4 @@ with running():
     assert timed("GET", "/announcements/1/comparison")["suggestions"][0]["station_count"] == len(codes)
     gaps = timed("GET", "/contests/1/gaps")
     assert gaps["matching_count"] == len(codes) and len(gaps["possible_copying_errors"]) == 1
+    assert gaps_with_a_long_pause() == gaps

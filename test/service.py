@@ -50,7 +50,9 @@ def timed(method, path, body=None, client=admin, limit=float("inf")):
 
 
 def run_sql(statements):
-    subprocess.run(["psql", "-Xq", os.environ["DATABASE_URL"], "-c", statements], check=True)
+    """Returns the rows, as text."""
+    command = ["psql", "-XqtA", os.environ["DATABASE_URL"], "-c", statements]
+    return subprocess.run(command, check=True, stdout=subprocess.PIPE, text=True).stdout
 
 
 def verify_and_announce_every_station(contest, votes):
@@ -74,7 +76,7 @@ def running(port=PORT):
         server = subprocess.Popen([os.environ["PROGRAM"]], env=settings, stdout=log, stderr=log)
         try:
             wait_until_ready(port)
-            yield
+            yield server
         except Exception:
             log.seek(0)
             print(*log.readlines()[-30:], sep="")
