@@ -8,6 +8,9 @@
   counts until an analyst sets one aside.
 - **What if the first two clerks disagree?** More clerks enter the sheet, until some two agree on
   every figure. No clerk gets a second try at a sheet, since that would let them guess at a match.
+- **May a clerk know that their entry closed a sheet?** That tells them that a colleague typed the
+  same figures, though only once their own are final. The queue would show it anyway, so the reply
+  says so. They learn nothing else about a colleague's figures.
 
 ## Rules that must always hold
 1. A station counts only after two different clerks agree on every figure of one of its sheets.
@@ -16,7 +19,10 @@
 4. Nothing alters the figures of an entry or an announcement, least of all a suggested explanation.
 5. A lead is called safe only when it exceeds the registered voters at all unverified stations.
 6. No difference is hidden. An announcement matches only if all of its stations are verified, and
-   every candidate's figure is the same as ours.
+   every candidate's figure is the same as ours. A suggestion gives exactly the announced figures in
+   its rows, and a difference that nothing accounts for is reported as unexplained.
+7. A sheet is closed as agreed only by the agreement that would count it.
+8. Setting a sheet aside and withdrawing an announcement each need a reason, and can't be undone.
 
 ## Other rules
 - Two clerks are two accounts. Admins are trusted to give each person one, and to keep the register
@@ -29,7 +35,6 @@
 - A team with only two clerks settles a disagreement by setting the sheet aside and submitting it
   again.
 - A contest refuses a file that it already has, even for another station, unless that was set aside.
-- Setting a sheet aside and withdrawing an announcement each need a reason, and can't be undone.
 - Announcements may overlap. They never add to the verified totals, and never verify a station.
 - Copying errors are only looked for once all of an announcement's stations are verified.
 - A swap may be of any two digits. A figure under ten is read with a zero in front, so 7 can be 70.

@@ -68,8 +68,12 @@ A list with `items` is a page: pass its `next` as `?after=`, and a size as `?lim
 `{"error": …}`, often with a `code` or a `field`. Send an `Idempotency-Key` to retry a write safely.
 
 A contest may have 40 candidates and 100,000 stations, and a station's figures go up to a million.
-A sheet may take 20 MiB, and an observer may have 20 at one station. With 41,000 stations and 13
-candidates, each report took under a second.
+A sheet may take 20 MiB, and an observer may have 20 at one station.
+
+With 41,000 stations and 13 candidates, adding an announcement, comparing it and reporting the totals
+each took under a second, even just after 400 small contests. The gaps report took up to 1.5 s with
+an announcement for each station, and about 25 ms more for each that covers them all. At the limits,
+a comparison or the gaps report took up to 5 s. A request is stopped after 10 s of computing.
 
 ## Reading the reports
 An unverified station's `reason` is `no_sheet`, `awaiting_entries`, `clerks_disagree`,
@@ -89,26 +93,68 @@ A suggestion is `swapped_digits`, `swapped_rows` or `omitted_station`. It says w
 a lead to follow up, and not a finding: in a large batch, a small difference often fits by chance.
 
 ## What's proved, and what's tested
-Proved, for any entries and stations that the rules in src/rules/ are given:
+### Proved
+The proofs start from the rows that a statement returned, whatever those are. They end at the
+records that a reply is written from, and cover the calls that return.
+
+The count:
+- Each station that was loaded counts once, and is judged by all of its own entries and no others.
+  No route can add up a list of stations without proving that none is in it twice.
 - A station is verified exactly when two different clerks agree on every figure of one sheet, no
-  other agreed figures differ, and it has no more ballots than voters.
-- A candidate's total is the sum of their votes at the verified stations.
-- The report calls a lead safe exactly when the candidate that it names leads every rival by more
-  than the voters at the unverified stations.
+  other agreed figures differ, and it has no more ballots than voters. The reason that any other is
+  given is true, though choosing between `awaiting_entries` and `clerks_disagree` is only tested.
+- A sheet's entries close it exactly when two different clerks agree. Unless it's set aside, its
+  figures then count, or its station's reason is `sheets_conflict` or `more_ballots_than_voters`.
+- Whether an entry closes a sheet depends only on whether a colleague typed just the same.
+- Votes that are sent by name are put in the order of the ballot, with none lost or added.
+
+The report:
+- The total under each candidate's name is the sum of their votes at the verified stations. The
+  counts of stations and of missing voters are right too.
+- Safe or not, the leader that it names is ahead of every rival, and of the nearest by the margin.
+  It names nobody only in a tie for first place.
+- It calls a lead safe exactly when that candidate leads every rival by more than the voters at the
+  unverified stations.
 - A safe lead can't be tied or lost, as long as the verified figures and the register stand, and no
   missing station gives a rival more votes than it has voters.
-- A comparison's verified figures and differences come from the recorded numbers, whatever is
-  suggested. Its verdict is `matches` or `incomplete` exactly when the table above says so.
 
-Checked by the database on every write, and tested: a clerk enters a sheet once, a contest has a
-picture once, and the figures of entries and announcements are never changed or deleted.
+Comparisons:
+- The verified figures and the differences come from the recorded numbers, whatever is suggested,
+  and each row is shown under its own candidate's name.
+- A suggested slip gives exactly the announced figures in its rows, in the subtotal if it says so
+  and at each station that it names. Its count of stations is right. Once all of an announcement's
+  stations are verified, every slip that fits is suggested.
+- Each verdict is given exactly when the table above says so. `possible_copying_error` needs
+  suggestions that share no row, and that between them account for every difference.
+- When all the stations are verified, `is_gap` marks just the differences that those suggestions
+  leave. Until then it marks those that are negative or beyond the missing voters, and
+  `excess_votes` is how far the extra votes together exceed those voters.
+- So a wrong figure is always `unexplained`, unless a slip gives it or the missing voters could.
+- An announcement that's added to the gaps report goes under its own verdict and no other. If that's
+  `unexplained` or `possible_copying_error`, each of its differences is shown.
 
-Only tested:
-- Loading each station once, with the entries of just its own sheets that aren't set aside, and
-  writing the results as JSON under the right names.
-- Finding copying errors, and so the choice between `possible_copying_error` and `unexplained`.
-- Which reason an unverified station is given, and the sorting in the gaps report.
-- Who may call each route, including that a clerk can't see another's figures.
-- Clerks who race or retry, and the largest contest.
+### Checked at run time, and tested
+The database refuses any insert, update or delete that breaks one of these, whoever sends it:
+- A contest lists a station once and has a picture once, and a clerk enters a sheet once.
+- The figures of entries and announcements are never changed or deleted.
+- Setting a sheet aside and withdrawing an announcement each record who and why, and are final.
+- An update can't close a sheet unless two clerks agree on it, or reopen one.
+- A sheet stays at its station, a station stays in its contest, and neither is deleted.
+- A contest's candidates and an account's role never change.
+
+That a contest's candidates have different names is checked whenever it's added or loaded.
+
+### Only tested
+- Which rows the statements save and load, such as that sheets which are set aside and withdrawn
+  announcements are left out, and what each handler passes to the proved functions. Generated work
+  is compared with a plain model in src/model.tests.
+- That a clerk never learns another's figures, since a proof can't see what a statement returns.
+  Every route, including any new one, has to give clerks and observers the same replies in two
+  worlds that differ only in those figures. That doesn't compare how long a reply takes.
+- Who may call each route. A new one has to refuse clerks and observers until the test lists it.
+- Which of two suggestions that share a row counts, which 20 stations a suggestion names, and
+  turning its rows and stations into names.
+- `may_omit_unverified`, the stations that no announcement covers, and writing replies as JSON.
+- Clerks who race or retry, and the largest contest, both alone and among many small ones.
 
 NOTES.md has the open questions and the smaller rules.
