@@ -1,7 +1,6 @@
 // Runs generated work on the real server and on a plain model, which is written from SPEC.md and
 // NOTES.md and shares no code with it. This checks what the proofs take on trust: which rows the
 // statements save and load, and what the handlers pass to the rules.
-import arrays
 import json
 import keys
 import server/scenarios
@@ -69,8 +68,12 @@ fn Model.counted(self, contest: Int, code: Code) -> Reading? {
 }
 
 fn Model.totals(self, contest: Int, batch: [Code]) -> [Int; 3] {
-  counted = batch.filter_map(code => @counted(contest, code))
-  arrays.map([0, 1, 2], row => counted.sum(reading => reading.votes[row]))
+  var totals = [0; 3]
+  for reading in batch.filter_map(code => @counted(contest, code)) {
+    for row in 0..3 { totals[row] += reading.votes[row] }
+  }
+
+  totals
 }
 
 fn Model.missing_voters(self, contest: Int, batch: [Code]) -> Int {
