@@ -50,3 +50,19 @@ test "a picture can't be filed under a second station until the first is set asi
     expect kept.text_at("items.0.set_aside_reason") == "It's another station's."
   })
 }
+
+test "a clerk can't read a colleague's figures in the reason that a sheet was set aside" {
+  with_server(() => {
+    team = scenes.set_up()
+    _ = scenes.submit(team.observer, "A", "chapel")
+    _ = scenes.enter(team.clerks[0], 1, [412, 98, 4])
+    _ = scenes.enter(team.clerks[1], 1, [421, 98, 4])
+    reason = `{"reason": "Efua typed 412 for Ama, and Kwame 421."}`
+    expect team.analyst.post("/sheets/1/set-aside", reason).status() == 204
+    _ = scenes.submit(team.observer, "A", "chapel")
+
+    seen = team.clerks[1].get("/contests/1/sheets?station=A")
+    expect seen.status() == 200 and not seen.contains("Efua typed")
+    expect team.analyst.get("/contests/1/sheets?station=A").contains("Efua typed")
+  })
+}
