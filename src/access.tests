@@ -1,3 +1,4 @@
+import json
 import keys
 import server/access_test { Customer }
 import server/scenarios { anonymous }
@@ -159,4 +160,37 @@ fn enter_all(clerks: [scenarios.TestClient], votes: [Int; 3], rejected: Int) -> 
     clerks.map(clerk => scenes.enter(clerk.with_header("idempotency-key", "k"), 1, votes, rejected))
   expect replies.all(reply => reply.status() == 201)
   replies[0]
+}
+
+// An analyst has seen every clerk's figures, and may repeat them in anything that they write.
+test "nothing that a clerk is sent depends on an analyst's words or figures" {
+  set_time_limit(10m)
+  two_worlds.run(with_server, worlds => {
+    team = scenes.set_up()
+    _ = scenes.submit(team.observer, "A", "chapel")
+    _ = scenes.enter(team.clerks[0], 1, [152, 98, 4])
+    _ = worlds.secretly_either(
+      owner: team.analyst,
+      outsiders: team.clerks[..2],
+      () => write_everywhere(team.analyst, [152, 98, 4]),
+      () => write_everywhere(team.analyst, [7, 6_000, 31]),
+    )
+
+    _ = scenes.submit(team.observer, "A", "chapel")
+    worlds.also_get(["/contests/1/sheets?status=set_aside"])
+  })
+}
+
+// Puts these votes in each field of each route by which an analyst writes.
+fn write_everywhere(analyst: scenarios.TestClient, votes: [Int; 3]) -> scenarios.Reply {
+  words = "Efua typed {votes}"
+  reason = json.object().text("reason", words).finish()
+  announced = analyst.post(
+    "/contests/1/announcements",
+    "\{\"source\": \"{words}\", \"stations\": [\"A\"], \"votes\": {scenes.named(votes)}}",
+  )
+  expect announced.status() == 201
+  expect analyst.post("/announcements/1/withdraw", reason).status() == 204
+  expect analyst.post("/sheets/1/set-aside", reason).status() == 204
+  announced
 }
