@@ -15,7 +15,7 @@
 ## Rules that must always hold
 1. A station counts only after two different clerks agree on every figure of one of its sheets.
 2. A station counts once, however many sheets, entries or announcements it has.
-3. A clerk never sees the figures that another clerk entered.
+3. A clerk never sees the figures that another clerk entered, or an analyst's words about them.
 4. Nothing alters the figures of an entry or an announcement, least of all a suggested explanation.
 5. A lead is called safe only when it exceeds the registered voters at all unverified stations.
 6. No difference is hidden. An announcement matches only if all of its stations are verified, and

@@ -51,7 +51,7 @@ All but `/healthz` need a bearer token. An admin may also do what an analyst may
 | admin | `PUT /contests/:id/stations/:code` | Adds or corrects a station: `{name, registered_voters}` |
 | any | `GET /contests`, `/contests/:id`, `/contests/:id/stations` | Shows contests and registers |
 | observer | `POST /contests/:id/stations/:code/sheets` | Submits a sheet. The body is a JPEG, PNG, WebP or PDF |
-| any | `GET /contests/:id/sheets`, `/sheets/:id/picture` | Shows sheets, filtered by `?station=` or `?status=` (`open`, `agreed`, `set_aside`). Observers see only their own |
+| any | `GET /contests/:id/sheets`, `/sheets/:id/picture` | Shows sheets, filtered by `?station=` or `?status=` (`open`, `agreed`, `set_aside`). Observers see only their own, and clerks none that are set aside |
 | clerk | `GET /contests/:id/queue` | Lists the open sheets that this clerk hasn't entered |
 | clerk | `POST /sheets/:id/entries` | Enters `{votes, rejected}` |
 | analyst | `GET /sheets/:id/entries` | Shows what each clerk entered |
@@ -150,7 +150,8 @@ That a contest's candidates have different names is checked whenever it's added 
   is compared with a plain model in src/model.tests.
 - That a clerk never learns another's figures, since a proof can't see what a statement returns.
   Every route, including any new one, has to give clerks and observers the same replies in two
-  worlds that differ only in those figures. That doesn't compare how long a reply takes.
+  worlds that differ only in those figures. It has to give clerks the same whatever an analyst
+  wrote, too. That doesn't compare how long a reply takes.
 - Who may call each route. A new one has to refuse clerks and observers until the test lists it.
 - Which of two suggestions that share a row counts, which 20 stations a suggestion names, and
   turning its rows and stations into names.

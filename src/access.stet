@@ -127,11 +127,13 @@ Sheets is tables.Shared {
   fixed = ["contest_id", "station", "observer_id", "submitted_at", "media_type", "picture"]
 }
 
-// An observer sees only the sheets that they submitted.
+// An observer sees only the sheets that they submitted. A clerk sees none that's set aside, since
+// its reason may quote what the other clerks entered.
 pub fn visible_sheets(caller: SignedIn<Text>) -> sql.Rows<Sheets> {
   match role_of(caller) {
     :observer => Sheets.rows().where("observer_id = {account_id(caller)}").read_only()
-    :clerk | :analyst | :admin => Sheets.rows().read_only()
+    :clerk => Sheets.rows().where("status <> 'set_aside'").read_only()
+    :analyst | :admin => Sheets.rows().read_only()
   }
 }
 
