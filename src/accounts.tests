@@ -25,3 +25,11 @@ test "a clerk whose token is revoked is locked out, and their entries still coun
     expect admin().get("/contests/1/report").int_at("verified_stations") == 1
   })
 }
+
+test "the first admin's token is a setting, so no route pretends to replace or revoke it" {
+  with_server(() => {
+    expect admin().delete("/accounts/1/token").status() == 409
+    expect admin().post("/accounts/1/token", "").status() == 409
+    expect admin().get("/accounts").status() == 200
+  })
+}
