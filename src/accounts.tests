@@ -1,5 +1,6 @@
 import keys
 import server/scenarios { anonymous }
+import ./access
 import ./scenes { add_person, admin, test_keys, with_server }
 
 with scenarios
@@ -31,5 +32,46 @@ test "the first admin's token is a setting, so no route pretends to replace or r
     expect admin().delete("/accounts/1/token").status() == 409
     expect admin().post("/accounts/1/token", "").status() == 409
     expect admin().get("/accounts").status() == 200
+  })
+}
+
+// Account 1 is the first admin, and the others have one role each.
+type AccountId = Int where 1 <= it <= 5
+type TokenChange = replace(AccountId) | revoke(AccountId)
+type TokenChanges = List<TokenChange> where it.size <= 8
+
+data Issued { id: Int, holder: scenarios.TestClient, is_current: Bool = true }
+
+test "once a change of token has succeeded, no earlier token opens that account" (
+  changes: TokenChanges,
+) {
+  with_server(() => {
+    var issued: List<Issued> = [Issued { id: 1, holder: admin() }]
+    for at, role in access.Role.all {
+      issued.push(Issued { id: at + 2, holder: add_person(role.name, role) })
+    }
+
+    manager = add_person("manager", :admin)
+
+    for change in changes {
+      (id, reply) = match change {
+        :replace(id) => (id, manager.post("/accounts/{id}/token", ""))
+        :revoke(id) => (id, manager.delete("/accounts/{id}/token"))
+      }
+
+      has_succeeded = reply.status() is 201 | 204
+      expect has_succeeded or id == 1
+      for edit token in issued {
+        if has_succeeded and token.id == id { token.is_current = false }
+      }
+
+      if reply.status() == 201 {
+        issued.push(Issued { id, holder: scenes.with_token("holder", reply.text_at("token")) })
+      }
+
+      for token in issued {
+        expect token.holder.get("/contests").status() == if token.is_current { 200 } else { 401 }
+      }
+    }
   })
 }
