@@ -46,7 +46,7 @@ All but `/healthz` need a bearer token. An admin may also do what an analyst may
 | Who | Route | What it does |
 |-|-|-|
 | admin | `POST /accounts`, `GET /accounts` | Adds `{name, role}`, or lists the accounts |
-| admin | `POST` or `DELETE /accounts/:id/token` | Replaces or revokes a token |
+| admin | `POST` or `DELETE /accounts/:id/token` | Replaces or revokes a token. For account 1, change `ADMIN_TOKEN` and restart instead |
 | admin | `POST /contests` | Adds `{name, candidates, stations}`, with the whole register |
 | admin | `PUT /contests/:id/stations/:code` | Adds or corrects a station: `{name, registered_voters}` |
 | any | `GET /contests`, `/contests/:id`, `/contests/:id/stations` | Shows contests and registers |
@@ -140,7 +140,7 @@ The database refuses any insert, update or delete that breaks one of these, whoe
 - Setting a sheet aside and withdrawing an announcement each record who and why, and are final.
 - An update can't close a sheet unless two clerks agree on it, or reopen one.
 - A sheet stays at its station, a station stays in its contest, and neither is deleted.
-- A contest's candidates and an account's role never change.
+- A contest's candidates and an account's role never change, and account 1 has no stored token.
 
 That a contest's candidates have different names is checked whenever it's added or loaded.
 

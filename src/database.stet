@@ -162,6 +162,15 @@ pub Migrations is db.Schema {
     db_rules.on_update("ballot_is_final", "contest", "new.candidates = old.candidates"),
     // An analyst who became a clerk would have seen the other clerks' figures.
     db_rules.on_update("role_is_final", "account", "new.role = old.role"),
+    // The first admin's token is ADMIN_TOKEN. A stored one would outlive a change of that.
+    db.step(
+      "first_admin_has_no_stored_token",
+      """
+        update account set token_hash = null where id = 1;
+        alter table account add constraint first_admin_has_no_stored_token
+          check (id <> 1 or token_hash is null)
+        """,
+    ),
   ]
 }
 

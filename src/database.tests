@@ -126,3 +126,13 @@ test "a database from before those rules is upgraded, and its count goes on" {
     )
   })
 }
+
+test "the database refuses a stored token for the first admin" {
+  with_records(() => {
+    expect breaks(
+      "first_admin_has_no_stored_token",
+      "update account set token_hash = 'hash' where id = 1",
+    )
+    expect is_allowed("update account set token_hash = 'hash' where id = 2")
+  })
+}
