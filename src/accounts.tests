@@ -1,4 +1,5 @@
 import keys
+import tasks
 import server/scenarios { anonymous }
 import ./access
 import ./scenes { add_person, admin, test_keys, with_server }
@@ -73,5 +74,21 @@ test "once a change of token has succeeded, no earlier token opens that account"
         expect token.holder.get("/contests").status() == if token.is_current { 200 } else { 401 }
       }
     }
+  })
+}
+
+test "a dismissed admin can't get a new token by a request that they had already begun" {
+  with_server(() => {
+    dismissed = add_person("kojo", :admin).with_slow_body(2s)
+    statuses = tasks.map_index(2, i => {
+      if i == 0 {
+        return dismissed.post("/accounts/2/token", "\{    }").status()
+      }
+
+      scenarios.wait(1s)
+      admin().delete("/accounts/2/token").status()
+    })
+
+    expect statuses == [401, 204]
   })
 }
