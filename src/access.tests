@@ -1,5 +1,6 @@
 import json
 import keys
+import tasks
 import server/access_test { Customer }
 import server/scenarios { anonymous }
 import server/test_db
@@ -47,6 +48,27 @@ test "each route admits just its own roles" {
       expect anonymous().call(method, path, "").status() == 401
       for (role, person) in people {
         expect (person.call(method, path, "").status() == 403) == not allowed.has(role)
+      }
+    }
+  })
+}
+
+test "no write is let in if its token ends while its body is on the way" {
+  way_to_end = each("DELETE", "POST")
+  with_server(() => {
+    var account = 1
+    for (method, path, allowed) in who_may_call {
+      if method == "GET" { continue }
+      for role in allowed {
+        person = add_person(role.name, role).with_slow_body(2s)
+        account += 1
+        statuses = tasks.map_index(2, i => {
+          if i == 0 { return person.call(method, path, "\{    }").status() }
+          scenarios.wait(1s)
+          admin().call(way_to_end, "/accounts/{account}/token", "").status()
+        })
+
+        expect statuses == [401, if way_to_end == "DELETE" { 204 } else { 201 }]
       }
     }
   })
