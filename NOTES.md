@@ -23,6 +23,7 @@
    its rows, and a difference that nothing accounts for is reported as unexplained.
 7. A sheet is closed as agreed only by the agreement that would count it.
 8. Setting a sheet aside and withdrawing an announcement each need a reason, and can't be undone.
+9. Once a token is revoked or replaced, a request that was still arriving with it saves nothing.
 
 ## Other rules
 - Two clerks are two accounts. Admins are trusted to give each person one, and to keep the register

@@ -153,6 +153,7 @@ That a contest's candidates have different names is checked whenever it's added 
   worlds that differ only in those figures. It has to give clerks the same whatever an analyst
   wrote, too. That doesn't compare how long a reply takes.
 - Who may call each route. A new one has to refuse clerks and observers until the test lists it.
+  Each listed write has to refuse a token that ends while its body is arriving.
 - Which of two suggestions that share a row counts, which 20 stations a suggestion names, and
   turning its rows and stations into names.
 - `may_omit_unverified`, the stations that no announcement covers, and writing replies as JSON.

@@ -9,7 +9,7 @@ import server/auth
 import server/db { Tx }
 import server/http { SignedIn, Staff }
 import server/tables
-import server/verbs { NoDatabase }
+import server/verbs
 import ./rules/verification { Entry }
 
 // ## Callers
@@ -23,61 +23,85 @@ pub Role is Row
 // The first migration adds this account.
 pub const first_admin_id = 1
 
+// An account, and the token that opened it. The first admin has no stored token.
+pub type Login { account_id: Int, token_hash: [u8; 32]? }
+
+fn Login.name(self) -> Text { "{@account_id}" }
+
 data TokenOwner is Row { id: Int, role: Role }
 
 // The admin's token is a setting. Every other is stored, as its hash.
-pub fn sign_in(request: http.SignInRequest, admin_token: keys.Key) -> auth.SignIn<Text> {
+pub fn sign_in(request: http.SignInRequest, admin_token: keys.Key) -> auth.SignIn<Login> {
   proof = auth.verify_key("ADMIN_TOKEN", request.bearer(), admin_token) catch e {
     return auth.key_unavailable(e)
   }
 
   if proof is not none {
-    return auth.by_proof_lookup(proof, _ => :found("{first_admin_id}", Int(Role.admin)))
+    return auth.by_proof_lookup_with_id(
+      proof,
+      _ => :found(Login { account_id: first_admin_id, token_hash: none }, Int(Role.admin)),
+      login => login.name(),
+    )
   }
 
-  auth.by_hash(request.bearer(), hash => {
-    owner = Accounts.whole().find_by_token<TokenOwner>("token_hash", hash) else return :unknown
-    :found("{owner.id}", Int(owner.role))
-  })
+  auth.by_hash_with_id(request.bearer(), hash => look_up(hash), login => login.name())
 }
 
-fn account_id(caller: SignedIn<Text>) -> Int {
-  caller.id.to_int() else panic("sign_in only gives numbers as ids")
+fn look_up(token_hash: [u8; 32]) -> auth.LookupResult<Login> {
+  owner = Accounts.whole().find_by_token<TokenOwner>("token_hash", token_hash) else return :unknown
+  :found(Login { account_id: owner.id, token_hash }, Int(owner.role))
 }
 
-fn role_of(caller: SignedIn<Text>) -> Role { Role.all[caller.role] }
+fn role_of(caller: SignedIn<Login>) -> Role { Role.all[caller.role] }
 
-// Returns the caller's account, or fails with 403 if their role isn't one of those allowed.
-fn admit_as(caller: SignedIn<Text>, allowed: [Role]) -> Int {
+// Returns the caller's account, or fails with 403 if their role isn't one of those allowed. It
+// fails with 401 if their token has ended since `sign_in`, which ran before their body arrived.
+fn admit_as(edit tx: Tx, caller: SignedIn<Login>, allowed: [Role]) -> Int {
   if not allowed.has(role_of(caller)) { fail error.forbidden() }
-  account_id(caller)
+  if caller.id.token_hash is some(hash) {
+    own = Accounts.readable(caller.owner())
+    if tx.one<Int>("select id from {own} where token_hash = {hash}") is none {
+      fail error.new(401, "sign in to do this")
+    }
+  }
+
+  caller.id.account_id
 }
 
 pub check Observer { pub id: Int }
 
-pub Observer is verbs.Caller<Text> {
+pub Observer is verbs.Caller<Login> {
   checks = ["observer"]
-  fn admit(take by: SignedIn<Text>, _: (), edit _tx: NoDatabase) -> Observer {
-    Observer { id: admit_as(by, [:observer]) }
+  fn admit(take by: SignedIn<Login>, _: (), edit tx: Tx) -> Observer {
+    Observer { id: admit_as(edit tx, by, [:observer]) }
   }
 }
 
 pub check Clerk { pub id: Int }
 
-pub Clerk is verbs.Caller<Text> {
+pub Clerk is verbs.Caller<Login> {
   checks = ["clerk"]
-  fn admit(take by: SignedIn<Text>, _: (), edit _tx: NoDatabase) -> Clerk {
-    Clerk { id: admit_as(by, [:clerk]) }
+  fn admit(take by: SignedIn<Login>, _: (), edit tx: Tx) -> Clerk {
+    Clerk { id: admit_as(edit tx, by, [:clerk]) }
   }
 }
 
 // An admin may do an analyst's work too.
 pub check Analyst { pub id: Int }
 
-pub Analyst is verbs.Caller<Text> {
+pub Analyst is verbs.Caller<Login> {
   checks = ["analyst"]
-  fn admit(take by: SignedIn<Text>, _: (), edit _tx: NoDatabase) -> Analyst {
-    Analyst { id: admit_as(by, [:analyst, :admin]) }
+  fn admit(take by: SignedIn<Login>, _: (), edit tx: Tx) -> Analyst {
+    Analyst { id: admit_as(edit tx, by, [:analyst, :admin]) }
+  }
+}
+
+pub check Admin { pub id: Int, staff: Staff<Login> }
+
+pub Admin is verbs.Caller<Login> {
+  checks = ["admin"]
+  fn admit(take by: Staff<Login>, _: (), edit tx: Tx) -> Admin {
+    Admin { id: admit_as(edit tx, http.caller_of_staff(by), [:admin]), staff: by }
   }
 }
 
@@ -90,8 +114,8 @@ Accounts is tables.OfMember {
   member_column = "id"
 }
 
-pub fn accounts(admin: Staff<Text>) -> sql.Writable<Accounts, sql.Everyone> {
-  Accounts.whole().for_staff(admin)
+pub fn accounts(admin: Admin) -> sql.Writable<Accounts, sql.Everyone> {
+  Accounts.whole().for_staff(admin.staff)
 }
 
 pub type Contests {}
@@ -103,9 +127,7 @@ Contests is tables.Shared {
 
 pub fn contests() -> sql.Rows<Contests> { Contests.rows().read_only() }
 
-pub fn contests_to_manage(_: Staff<Text>) -> sql.Writable<Contests, sql.Everyone> {
-  Contests.rows()
-}
+pub fn contests_to_manage(_: Admin) -> sql.Writable<Contests, sql.Everyone> { Contests.rows() }
 
 pub type Stations {}
 
@@ -116,9 +138,7 @@ Stations is tables.Shared {
 
 pub fn stations() -> sql.Rows<Stations> { Stations.rows().read_only() }
 
-pub fn stations_to_manage(_: Staff<Text>) -> sql.Writable<Stations, sql.Everyone> {
-  Stations.rows()
-}
+pub fn stations_to_manage(_: Admin) -> sql.Writable<Stations, sql.Everyone> { Stations.rows() }
 
 pub type Sheets {}
 
@@ -129,9 +149,9 @@ Sheets is tables.Shared {
 
 // An observer sees only the sheets that they submitted. A clerk sees none that's set aside, since
 // its reason may quote what the other clerks entered.
-pub fn visible_sheets(caller: SignedIn<Text>) -> sql.Rows<Sheets> {
+pub fn visible_sheets(caller: SignedIn<Login>) -> sql.Rows<Sheets> {
   match role_of(caller) {
-    :observer => Sheets.rows().where("observer_id = {account_id(caller)}").read_only()
+    :observer => Sheets.rows().where("observer_id = {caller.id.account_id}").read_only()
     :clerk => Sheets.rows().where("status <> 'set_aside'").read_only()
     :analyst | :admin => Sheets.rows().read_only()
   }

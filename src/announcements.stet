@@ -8,12 +8,12 @@ import server/db { Page, Tx }
 import server/http { Created }
 import server/row
 import server/verbs { Verbs }
-import ./access { Analyst }
+import ./access { Analyst, Login }
 import ./contests { Contest }
 import ./database
 import ./fields { Added, Justification, Name, Paging, StationCode, max_stations }
 
-pub fn add_routes(edit router: http.Router<Text>) {
+pub fn add_routes(edit router: http.Router<Login>) {
   router.with(fields.nationwide, group => {
     group.change("POST /contests/:contest_id/announcements", add_announcement)
   })

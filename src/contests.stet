@@ -5,13 +5,13 @@ import json { Json }
 import sql { Row }
 import unicode
 import server/db { Page, Tx }
-import server/http { Created, SignedIn, Staff }
+import server/http { Created, SignedIn }
 import server/verbs { Verbs }
-import ./access
+import ./access { Admin, Login }
 import ./fields { Added, Name, Paging, StationCode, max_stations }
 import ./rules/verification { Count }
 
-pub fn add_routes(edit router: http.Router<Text>) {
+pub fn add_routes(edit router: http.Router<Login>) {
   router.with(fields.nationwide, group => group.change("POST /contests", add_contest))
   router.read("GET /contests", list_contests)
   router.query("GET /contests/:contest_id", show_contest)
@@ -63,11 +63,11 @@ pub fn find(edit tx: Tx, id: Int) -> Contest {
   error.found(tx.find<Contest>(access.contests(), id))
 }
 
-fn list_contests(_: SignedIn<Text>, paging: Paging) -> Page<Contest> {
+fn list_contests(_: SignedIn<Login>, paging: Paging) -> Page<Contest> {
   db.page<Contest>(access.contests(), "id", paging.page())
 }
 
-fn show_contest(_: SignedIn<Text>, edit tx: Tx, contest_id: Int) -> Contest {
+fn show_contest(_: SignedIn<Login>, edit tx: Tx, contest_id: Int) -> Contest {
   find(edit tx, contest_id)
 }
 
@@ -80,7 +80,7 @@ type Register = List<Listing> where 1 <= it.size <= max_stations
 data NewContest is Json { name: Name, candidates: Candidates, stations: Register }
 
 // The whole register comes with the contest, since a lead could look safe against half of one.
-fn add_contest(admin: Staff<Text>, edit tx: Tx, new: NewContest) -> Created<Added> {
+fn add_contest(admin: Admin, edit tx: Tx, new: NewContest) -> Created<Added> {
   fields.refuse_repeats("candidates", new.candidates.map(name => unicode.name_key(name)))
   fields.refuse_repeats("stations", new.stations.map(station => station.code))
   added = tx.execute_one<Added>("""
@@ -95,7 +95,12 @@ fn add_contest(admin: Staff<Text>, edit tx: Tx, new: NewContest) -> Created<Adde
   Created(added)
 }
 
-fn list_stations(_: SignedIn<Text>, edit tx: Tx, contest_id: Int, paging: Paging) -> Page<Listing> {
+fn list_stations(
+  _: SignedIn<Login>,
+  edit tx: Tx,
+  contest_id: Int,
+  paging: Paging,
+) -> Page<Listing> {
   contest = find(edit tx, contest_id)
   tx.page<Listing>(access.stations().where("contest_id = {contest.id}"), "code", paging.page())
 }
@@ -103,13 +108,7 @@ fn list_stations(_: SignedIn<Text>, edit tx: Tx, contest_id: Int, paging: Paging
 data Amendment is Json { name: Name, registered_voters: Count }
 
 // Adds a station that the register left out, or corrects one.
-fn amend_register(
-  admin: Staff<Text>,
-  edit tx: Tx,
-  contest_id: Int,
-  code: StationCode,
-  new: Amendment,
-) {
+fn amend_register(admin: Admin, edit tx: Tx, contest_id: Int, code: StationCode, new: Amendment) {
   contest = find(edit tx, contest_id)
   tx.execute("""
     insert into {access.stations_to_manage(admin)} (contest_id, code, name, registered_voters)

@@ -5,13 +5,13 @@ import sql { Row }
 import server/db { Page, Tx }
 import server/http { Created }
 import server/verbs { Verbs }
-import ./access { Analyst, Clerk }
+import ./access { Analyst, Clerk, Login }
 import ./contests
 import ./fields { Paging }
 import ./rules/verification { Count }
 import ./sheets { Sheet }
 
-pub fn add_routes(edit router: http.Router<Text>) {
+pub fn add_routes(edit router: http.Router<Login>) {
   router.query("GET /contests/:contest_id/queue", list_queue)
   router.change("POST /sheets/:id/entries", enter)
   router.query("GET /sheets/:id/entries", list_entries)

@@ -10,7 +10,7 @@ import system
 import server/config
 import server/db { Db, Tx }
 import server/http
-import ./access { Role }
+import ./access { Login, Role }
 import ./accounts
 import ./contests
 import ./database
@@ -20,7 +20,7 @@ import ./reports
 import ./entries
 import ./sheets
 
-fn add_routes(edit router: http.Router<Text>) {
+fn add_routes(edit router: http.Router<Login>) {
   accounts.add_routes(edit router)
   contests.add_routes(edit router)
   sheets.add_routes(edit router)

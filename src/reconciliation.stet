@@ -4,7 +4,7 @@ import json { Json }
 import server/db { Tx }
 import server/http
 import server/verbs { Verbs }
-import ./access { Analyst }
+import ./access { Analyst, Login }
 import ./announcements { Announcement }
 import ./contests { Contest }
 import ./database
@@ -15,7 +15,7 @@ import ./rules/slips { Suggestion }
 import ./rules/totals { Station }
 import ./stations
 
-pub fn add_routes(edit router: http.Router<Text>) {
+pub fn add_routes(edit router: http.Router<Login>) {
   router.with(fields.nationwide, group => {
     group.query("GET /announcements/:id/comparison", show_comparison)
     group.query("GET /contests/:contest_id/gaps", show_gaps)

@@ -4,14 +4,14 @@ import json { Json }
 import server/db { Tx }
 import server/http
 import server/verbs { Verbs }
-import ./access { Analyst }
+import ./access { Analyst, Login }
 import ./contests { Contest }
 import ./fields { StationCode }
 import ./rules/totals { Station }
 import ./rules/verification { Reason }
 import ./stations
 
-pub fn add_routes(edit router: http.Router<Text>) {
+pub fn add_routes(edit router: http.Router<Login>) {
   router.query("GET /contests/:contest_id/stations/:code", show_station)
   router.with(fields.nationwide, group => {
     group.query("GET /contests/:contest_id/report", show_report)

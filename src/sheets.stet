@@ -6,11 +6,11 @@ import server/db { Page, Tx }
 import server/http { Created, SignedIn }
 import server/row
 import server/verbs { Verbs }
-import ./access { Analyst, Observer }
+import ./access { Analyst, Login, Observer }
 import ./contests
 import ./fields { Added, Justification, Paging, StationCode }
 
-pub fn add_routes(edit router: http.Router<Text>) {
+pub fn add_routes(edit router: http.Router<Login>) {
   router.with(http.Options { max_body: 20 << 20 }, group => {
     group.change("POST /contests/:contest_id/stations/:code/sheets", submit)
   })
@@ -90,7 +90,7 @@ fn submit(
 data Filter is http.Query { station: StationCode? = none, status: Status? = none }
 
 fn list_sheets(
-  caller: SignedIn<Text>,
+  caller: SignedIn<Login>,
   edit tx: Tx,
   contest_id: Int,
   filter: Filter,
@@ -105,7 +105,7 @@ fn list_sheets(
 
 data Picture is Row { id: Int, media_type: Text, picture: List<u8> }
 
-fn show_picture(caller: SignedIn<Text>, id: Int) -> http.Response {
+fn show_picture(caller: SignedIn<Login>, id: Int) -> http.Response {
   found = error.found(db.find<Picture>(access.visible_sheets(caller), id))
   http.user_file(found.media_type, found.picture)
 }
