@@ -28,6 +28,15 @@ test "one row can't have been swapped with two others" {
   expect found.verdict == :unexplained
 }
 
+// A's 12 was copied as 21, and B's 49 and 40 changed places. Swapping A's 12 and 21 fits too.
+test "a slip that fits by chance doesn't keep the real ones from explaining an announcement" {
+  found = compare([321, 61, 49], [verified("A", [12, 21, 0]), verified("B", [300, 49, 40])])
+  expect found.verdict == :possible_copying_error and found.is_gap == [false, false, false]
+
+  reversed = compare([49, 61, 321], [verified("A", [0, 21, 12]), verified("B", [40, 49, 300])])
+  expect reversed.verdict == :possible_copying_error
+}
+
 test "an unverified station can supply as many votes as it has voters, and no more" {
   stations = batch() + [missing("C", 100)]
   expect compare([623, 438, 17], stations).verdict == :incomplete
