@@ -93,3 +93,61 @@ test "an official's one mistake is traced to its station" (
     expect found.suggestions.any(each => each.slip == slip and each.examples.has(at))
   }
 }
+
+// Returns the most differing rows, from `row` on, that some of these slips account for without
+// sharing one. It tries every choice.
+fn most_explained(suggested: [Slip], differences: [Int], row: Int = 0, used: [Int] = []) -> Int {
+  if row == differences.size { return used.count(at => differences[at] != 0) }
+
+  var most = most_explained(suggested, differences, row + 1, used)
+  for slip in suggested {
+    rows: List<Int> = match slip {
+      :omitted_station => List.filled_by(differences.size, at => at)
+      :swapped_rows(first, second) => [first, second]
+      :swapped_digits(only) => [only]
+    }
+
+    if rows[0] == row and not rows.any(at => used.has(at)) {
+      most = max(most, most_explained(suggested, differences, row + 1, used + rows))
+    }
+  }
+
+  most
+}
+
+// Each of the first four rows is 9 up and each of the others 9 down, and a station can be made to
+// fit any one slip. So this draws every way in which slips can compete for rows.
+test "no other choice of slips would leave fewer gaps" (
+  rows_fit: [[Bool; 4]; 4],
+  digits_fit: [Bool; 8],
+  places: [u8; 8],
+) {
+  var sheets = List<List<Count>>()
+  for up in 0..4 {
+    for down in 0..4 {
+      if rows_fit[up][down] { sheets.push(sheet_with([(up, 40), (4 + down, 49)])) }
+    }
+  }
+
+  for row in 0..8 {
+    if digits_fit[row] {
+      sheets.push(sheet_with([(row, if row < 4 { 12 } else { 21 })]))
+    }
+  }
+
+  ballot = List.filled_by(8, row => row).sorted_by(row => places[row])
+  stations =
+    List.filled_by(sheets.size, at => verified("S{at}", ballot.map(row => sheets[at][row])))
+  announced = ballot.map(row => sheets.sum(sheet => Int(sheet[row])) + if row < 4 { 9 } else { -9 })
+
+  found = compare(announced, stations)
+  expect found.is_gap.count(is_gap => not is_gap)
+    == most_explained(found.suggestions.map(each => each.slip), found.differences)
+}
+
+// The other rows have 500 votes.
+fn sheet_with(figures: [(Int, Count)]) -> List<Count> {
+  var votes = List.filled(8, Count(500))
+  for (row, figure) in figures { votes[row] = figure }
+  votes
+}
