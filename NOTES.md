@@ -40,6 +40,7 @@
 - Copying errors are only looked for once all of an announcement's stations are verified.
 - A swap may be of any two digits. A figure under ten is read with a zero in front, so 7 can be 70.
 - Slips in different rows can explain an announcement together. Two slips in one row, such as two
-  omitted stations, are left unexplained. Of suggestions that share a row, only the first counts
-  toward the verdict.
+  omitted stations, are left unexplained. Where suggestions share a row, those that leave the fewest
+  gaps count toward the verdict. If two choices leave as few, the order of the ballot decides which
+  rows are marked as gaps, though never the verdict.
 - A tie for first place has no leader, and is never safe.

@@ -124,9 +124,10 @@ Comparisons:
 - A suggested slip gives exactly the announced figures in its rows, in the subtotal if it says so
   and at each station that it names. Its count of stations is right. Once all of an announcement's
   stations are verified, every slip that fits is suggested.
-- Each verdict is given exactly when the table above says so. `possible_copying_error` needs
-  suggestions that share no row, and that between them account for every difference.
-- When all the stations are verified, `is_gap` marks just the differences that those suggestions
+- `matches` and `incomplete` are given exactly when the table above says so.
+  `possible_copying_error` needs suggestions that share no row, and that between them account for
+  every difference. That such a set is found whenever there is one is only tested.
+- When all the stations are verified, `is_gap` marks just the differences that the chosen ones
   leave. Until then it marks those that are negative or beyond the missing voters, and
   `excess_votes` is how far the extra votes together exceed those voters.
 - So a wrong figure is always `unexplained`, unless a slip gives it or the missing voters could.
@@ -154,8 +155,8 @@ That a contest's candidates have different names is checked whenever it's added 
   wrote, too. That doesn't compare how long a reply takes.
 - Who may call each route. A new one has to refuse clerks and observers until the test lists it.
   Each listed write has to refuse a token that ends while its body is arriving.
-- Which of two suggestions that share a row counts, which 20 stations a suggestion names, and
-  turning its rows and stations into names.
+- That the suggestions which are chosen leave the fewest gaps, against a search of every choice.
+- Which 20 stations a suggestion names, and turning its rows and stations into names.
 - `may_omit_unverified`, the stations that no announcement covers, and writing replies as JSON.
 - Clerks who race or retry, and the largest contest, both alone and among many small ones.
 

@@ -1,5 +1,6 @@
 // Compares an official announcement with the stations that it covers, candidate by candidate.
 import json { Json }
+import ./pairing
 import ./slips { Slip, Suggestion }
 import ./totals { Station, Totals, unverified_voters, verified_votes }
 
@@ -159,8 +160,17 @@ fn compare_complete(
 fn covers(chosen: [Slip], row: Int) -> Bool { chosen.any(slip => slip.covers(row)) }
 
 // Each slip accounts for the whole of a row's difference, so two that share a row can't both have
-// happened. This keeps the earlier one.
+// happened. An omitted station covers every row, so it comes first. The best swaps of rows are
+// next, and then any other slip whose rows are still free.
 fn choose_slips(suggestions: [Suggestion], rows: Size) -> List<Slip> {
+  claim is_fair_choice(result, suggestions, rows)
+
+  swaps = pairing.best_swaps(suggestions, rows)
+  preferred = suggestions.filter(found => found.slip is :omitted_station or swaps.has(found.slip))
+  take_in_turn(preferred + suggestions, rows)
+}
+
+fn take_in_turn(suggestions: [Suggestion], rows: Size) -> List<Slip> {
   claim is_fair_choice(result, suggestions, rows)
 
   var chosen = List<Slip>()
