@@ -1,4 +1,5 @@
 import keys
+import tasks
 import server/scenarios
 import ./scenes { add_contest, add_person, admin, test_keys, with_server }
 
@@ -32,6 +33,55 @@ test "a sheet has to be a picture, for a station in the register, and within the
     expect scenes.submit(abena, "D", "clinic").status() == 404
     for number in 0..20 { expect scenes.submit(abena, "A", "{number}").status() == 201 }
     expect scenes.submit(abena, "A", "one more").text_at("code") == "too_many_copies"
+  })
+}
+
+test "copies that are sent at once can't pass the quota, and setting one aside makes room" {
+  with_server(() => {
+    team = scenes.set_up()
+    for number in 0..18 { _ = scenes.submit(team.observer, "A", "{number}") }
+    expect scenes.submit(team.observer, "A", "0").text_at("code") == "duplicate_picture"
+    statuses = tasks.map_index(4, i => scenes.submit(team.observer, "A", "late {i}").status())
+    expect statuses.sorted() == [201, 201, 409, 409]
+
+    // It's one observer's, at one station of one contest.
+    expect scenes.submit(team.observer, "A", "other seat", add_contest("President")).status() == 201
+    other_station = scenes.submit(team.observer, "B", "school").int_at("id")
+    other_observer = scenes.submit(add_person("kojo", :observer), "A", "kojo's").int_at("id")
+    for id in [other_station, other_observer] { _ = scenes.set_aside(team.analyst, id) }
+    expect scenes.submit(team.observer, "A", "one more").text_at("code") == "too_many_copies"
+
+    for _ in 0..2 { _ = scenes.set_aside(team.analyst, 1) }
+    expect scenes.submit(team.observer, "A", "one more").status() == 201
+    expect scenes.submit(team.observer, "A", "two more").text_at("code") == "too_many_copies"
+  })
+}
+
+// A picture that's stored and then rolled back uses up an id.
+test "a picture is stored once, whatever is being done at other stations" {
+  sends_key = each(false, true)
+  with_server(() => {
+    team = scenes.set_up()
+    _ = add_contest("President")
+    _ = scenes.submit(team.observer, "C", "to enter")
+    _ = scenes.submit(team.observer, "C", "to set aside")
+    _ = scenes.enter(team.clerks[0], 1, [40, 31, 1])
+
+    places = [(1, "A"), (1, "B"), (2, "A")]
+    replies = simulate(only: [], () => tasks.map_index(5, i => {
+      if i == 3 { return scenes.enter(team.clerks[1], 1, [40, 31, 1]) }
+      if i == 4 { return scenes.set_aside(team.analyst, 2) }
+      observer = if sends_key {
+        team.observer.with_header("idempotency-key", "{i}")
+      } else {
+        team.observer
+      }
+
+      scenes.submit(observer, places[i].1, "picture {i}", places[i].0)
+    }))
+
+    expect replies.map(reply => reply.status()) == [201, 201, 201, 201, 204]
+    expect replies[..3].map(reply => reply.int_at("id")).sorted() == [3, 4, 5]
   })
 }
 
