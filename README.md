@@ -158,6 +158,7 @@ That a contest's candidates have different names is checked whenever it's added 
 - That the suggestions which are chosen leave the fewest gaps, against a search of every choice.
 - Which 20 stations a suggestion names, and turning its rows and stations into names.
 - `may_omit_unverified`, the stations that no announcement covers, and writing replies as JSON.
-- Clerks who race or retry, and the largest contest, both alone and among many small ones.
+- Clerks who race or retry, observers who upload at once, and the largest contest, both alone and
+  among many small ones.
 
 NOTES.md has the open questions and the smaller rules.

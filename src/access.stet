@@ -165,6 +165,15 @@ pub fn sheets_to_review(_: Analyst) -> sql.Writable<Sheets, sql.Everyone> { Shee
 
 pub fn sheets_to_enter(_: Clerk) -> sql.Writable<Sheets, sql.Everyone> { Sheets.rows() }
 
+pub type Quotas {}
+Quotas is tables.Shared { name = "quota" }
+
+pub fn own_quotas(observer: Observer) -> sql.Writable<Quotas, sql.Everyone> {
+  Quotas.rows().restrict_to("observer_id = {observer.id}")
+}
+
+pub fn quotas_to_restore(_: Analyst) -> sql.Writable<Quotas, sql.Everyone> { Quotas.rows() }
+
 pub type Entries {}
 Entries is tables.Shared { name = "entry" }
 

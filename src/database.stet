@@ -171,6 +171,22 @@ pub Migrations is db.Schema {
           check (id <> 1 or token_hash is null)
         """,
     ),
+    // `copies` is how many of an observer's sheets at a station haven't been set aside.
+    db.step(
+      "create_quota",
+      """
+        create table quota (
+          contest_id bigint not null,
+          station text not null,
+          observer_id bigint not null references account,
+          copies integer not null,
+          primary key (contest_id, station, observer_id),
+          foreign key (contest_id, station) references station);
+        insert into quota
+          select contest_id, station, observer_id, count(*) from sheet
+          where status <> 'set_aside' group by contest_id, station, observer_id
+        """,
+    ),
   ]
 }
 

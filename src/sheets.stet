@@ -64,21 +64,25 @@ fn submit(
   media_type =
     media_type_of(picture.bytes) else fail error.new(415, "send a JPEG, PNG, WebP or PDF")
 
-  sheets = access.own_sheets(observer)
-  copies = row.required(tx.one<Int>("""
-    select count(*) from {sheets}
-    where contest_id = {contest_id} and station = {code} and status <> 'set_aside'
+  // Counting the sheets would make this conflict with uploads at other stations, and each conflict
+  // stores a picture again. Changing a row of its own reads nothing that they write.
+  copies = row.required(tx.execute_one<Int>("""
+    insert into {access.own_quotas(observer)} (contest_id, station, observer_id, copies)
+    values ({contest_id}, {code}, {observer.id}, 1)
+    on conflict (contest_id, station, observer_id) do update set copies = quota.copies + 1
+    returning copies
     """))
-  if copies >= max_copies {
+  if copies > max_copies {
     fail error.conflict(
-      "you've already sent {copies} copies for this station",
+      "you've already sent {max_copies} copies for this station",
       code: "too_many_copies",
     )
   }
 
   // If one picture were filed under two stations, its votes would count twice.
   added = tx.execute_one<Added>("""
-    insert into {sheets} (contest_id, station, observer_id, media_type, picture)
+    insert into {access.own_sheets(observer)}
+      (contest_id, station, observer_id, media_type, picture)
     values ({contest_id}, {code}, {observer.id}, {media_type}, {picture.bytes})
     on conflict do nothing returning id
     """)
@@ -122,5 +126,10 @@ fn set_aside(analyst: Analyst, edit tx: Tx, id: Int, given: Justification) {
     update {sheets}
     set status = 'set_aside', set_aside_by = {analyst.id}, set_aside_reason = {given.reason}
     where id = {id}
+    """)
+  tx.execute("""
+    update {access.quotas_to_restore(analyst)} set copies = copies - 1
+    where contest_id = {sheet.contest_id} and station = {sheet.station}
+      and observer_id = {sheet.observer_id}
     """)
 }
