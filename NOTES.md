@@ -1,6 +1,21 @@
 # Notes
 
 ## Open questions
+- **Is a lead safe when an agreed sheet with more ballots than voters would overturn it?** The spec
+  goes by registered voters, so today it is. A lead of 314 is safe against a station of 100 voters,
+  even if its agreed sheet gives the rival 900. The alternative is to call no lead safe until such a
+  station is settled.
+- **Should clerks also type the station's code from the sheet?** They don't, so two different photos
+  of one paper count twice if they're filed under two stations and nobody sets one aside.
+- **Should a slip that fits only at some station of a large batch leave the unexplained list?** It
+  does, though it may fit by chance. In a trial with 150 stations, about one in five transfers of up
+  to 300 votes between two candidates became a `possible_copying_error`.
+- **Should slips be sought while some of an announcement's stations are unverified, or two omitted
+  stations together?** They aren't, since far more would fit by chance. One missing sheet is enough
+  to stop the search in a whole batch.
+- **Will a contest have hundreds of current announcements that each cover the whole country?** The
+  gaps report compares them all in one request, and fails at the sizes in README.md until some are
+  withdrawn. Each can still be compared by itself. The alternative is to send the report in pages.
 - **Should a station count if its sheet shows more ballots than it has registered voters?** The spec
   doesn't say. If it did, one bad sheet could make a lead look safe, or overturn one that had been
   called safe. So the figures are kept, but the station stays unverified.
@@ -28,6 +43,8 @@
 ## Other rules
 - Two clerks are two accounts. Admins are trusted to give each person one, and to keep the register
   right. Each amendment of the register is logged, and a station can't be removed from it.
+  One that's added by mistake stays unverified, so give it 0 voters. Amendments aren't held to the
+  limit of 100,000 stations.
 - A contest's candidates and an account's role never change. Work stands after a token is revoked.
 - A sheet's figures are each candidate's votes and the rejected ballots. Announcements are compared
   on votes alone.

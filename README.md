@@ -72,8 +72,9 @@ A sheet may take 20 MiB, and an observer may have 20 at one station.
 
 With 41,000 stations and 13 candidates, adding an announcement, comparing it and reporting the totals
 each took under a second, even just after 400 small contests. The gaps report took up to 1.5 s with
-an announcement for each station, and about 25 ms more for each that covers them all. At the limits,
-a comparison or the gaps report took up to 5 s. A request is stopped after 10 s of computing.
+an announcement for each station, and about 40 ms more for each that covers them all. With 800 of
+those it failed, since a request is stopped after 30 s, or after 10 s of computing without a break.
+At the limits, one announcement that's hard to explain took 5 s, and four made the report fail.
 
 ## Reading the reports
 An unverified station's `reason` is `no_sheet`, `awaiting_entries`, `clerks_disagree`,
@@ -116,7 +117,8 @@ The report:
 - It calls a lead safe exactly when that candidate leads every rival by more than the voters at the
   unverified stations.
 - A safe lead can't be tied or lost, as long as the verified figures and the register stand, and no
-  missing station gives a rival more votes than it has voters.
+  missing station gives a rival more votes than it has voters. A station that's unverified for
+  `more_ballots_than_voters` may do just that, so look at any before you rely on the lead.
 
 Comparisons:
 - The verified figures and the differences come from the recorded numbers, whatever is suggested,
