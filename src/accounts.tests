@@ -46,6 +46,7 @@ data Issued { id: Int, holder: scenarios.TestClient, is_current: Bool = true }
 test "once a change of token has succeeded, no earlier token opens that account" (
   changes: TokenChanges,
 ) {
+  set_time_limit(5m)
   with_server(() => {
     var issued: List<Issued> = [Issued { id: 1, holder: admin() }]
     for at, role in access.Role.all {

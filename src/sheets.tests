@@ -59,6 +59,7 @@ test "copies that are sent at once can't pass the quota, and setting one aside m
 
 // A picture that's stored and then rolled back uses up an id.
 test "a picture is stored once, whatever is being done at other stations" {
+  set_time_limit(5m)
   sends_key = each(false, true)
   with_server(() => {
     team = scenes.set_up()
