@@ -7,25 +7,6 @@
   station is settled.
 - **Should clerks also type the station's code from the sheet?** They don't, so two different photos
   of one paper count twice if they're filed under two stations and nobody sets one aside.
-- **Should a slip that fits only at some station of a large batch leave the unexplained list?** It
-  does, though it may fit by chance. In a trial with 150 stations, about one in five transfers of up
-  to 300 votes between two candidates became a `possible_copying_error`.
-- **Should slips be sought while some of an announcement's stations are unverified, or two omitted
-  stations together?** They aren't, since far more would fit by chance. One missing sheet is enough
-  to stop the search in a whole batch.
-- **Will a contest have hundreds of current announcements that each cover the whole country?** The
-  gaps report compares them all in one request, and fails at the sizes in README.md until some are
-  withdrawn. Each can still be compared by itself. The alternative is to send the report in pages.
-- **Should a station count if its sheet shows more ballots than it has registered voters?** The spec
-  doesn't say. If it did, one bad sheet could make a lead look safe, or overturn one that had been
-  called safe. So the figures are kept, but the station stays unverified.
-- **What if two copies of a station's sheet are each agreed, with different figures?** Neither
-  counts until an analyst sets one aside.
-- **What if the first two clerks disagree?** More clerks enter the sheet, until some two agree on
-  every figure. No clerk gets a second try at a sheet, since that would let them guess at a match.
-- **May a clerk know that their entry closed a sheet?** That tells them that a colleague typed the
-  same figures, though only once their own are final. The queue would show it anyway, so the reply
-  says so. They learn nothing else about a colleague's figures.
 
 ## Rules that must always hold
 1. A station counts only after two different clerks agree on every figure of one of its sheets.
@@ -49,15 +30,23 @@
 - A sheet's figures are each candidate's votes and the rejected ballots. Announcements are compared
   on votes alone.
 - The two clerks have to agree on the same sheet, which then takes no more entries.
+- If the first two disagree, more clerks enter the sheet, until some two agree on every figure. No
+  clerk gets a second try, since that would let them guess at a match.
+- A clerk may learn that their entry closed a sheet, and so that a colleague typed the same figures.
+- A station whose agreed sheet has more ballots than it has registered voters stays unverified. So
+  does one whose agreed sheets conflict, until an analyst sets aside those that are wrong.
 - A later copy that clerks haven't yet agreed on doesn't stop a verified station from counting.
 - A team with only two clerks settles a disagreement by setting the sheet aside and submitting it
   again.
 - A contest refuses a file that it already has, even for another station, unless that was set aside.
 - Announcements may overlap. They never add to the verified totals, and never verify a station.
 - Copying errors are only looked for once all of an announcement's stations are verified.
+- A slip that fits only at some station of a batch still gives `possible_copying_error`, though it
+  may fit by chance.
 - A swap may be of any two digits. A figure under ten is read with a zero in front, so 7 can be 70.
 - Slips in different rows can explain an announcement together. Two slips in one row, such as two
   omitted stations, are left unexplained. Where suggestions share a row, those that leave the fewest
   gaps count toward the verdict. If two choices leave as few, the order of the ballot decides which
   rows are marked as gaps, though never the verdict.
+- The gaps report isn't paged. README.md gives its limits.
 - A tie for first place has no leader, and is never safe.
