@@ -1,6 +1,6 @@
 import keys
 import server/scenarios { Reply }
-import ./scenes { admin, named, set_up, test_keys, with_server }
+import ./scenes { admin, named, set_up, test_keys, with_d1_verified, with_server }
 
 with scenarios
 with Keys, keys.KeyChecks = test_keys()
@@ -68,6 +68,17 @@ test "a sheet with more ballots than voters can't make a lead safe" {
     _ = set_up().agree("C", [5_000, 0, 0])
     expect reason_at("C") == "more_ballots_than_voters"
     expect get_report().json_at("lead.is_safe") == "false"
+  })
+}
+
+test "a lead isn't safe while an agreed sheet would overturn it" {
+  has_second_sheet = each(false, true)
+  with_d1_verified(team => {
+    _ = team.agree("D2", [20, 900, 0], rejected: 0)
+    if has_second_sheet { _ = team.agree("D2", [20, 70, 0], rejected: 0) }
+    expect reason_at("D2")
+      == if has_second_sheet { "sheets_conflict" } else { "more_ballots_than_voters" }
+    expect get_report().json_at("lead") == `{"leader":"Ama","margin":314,"is_safe":false}`
   })
 }
 

@@ -63,6 +63,10 @@ pub data Team { observer: TestClient, clerks: List<TestClient>, analyst: TestCli
 // Adds contest 1, and the people who work on it.
 pub fn set_up() -> Team {
   _ = add_contest()
+  hire_team()
+}
+
+fn hire_team() -> Team {
   Team {
     observer: add_person("abena", :observer),
     clerks: ["efua", "kwame", "adjoa"].map(name => add_person(name, :clerk)),
@@ -70,10 +74,31 @@ pub fn set_up() -> Team {
   }
 }
 
+// Runs a scene in which D1 is verified and puts Ama ahead by 314. D2 has 100 voters, and no sheet.
+pub fn with_d1_verified(scene: fn(Team)) {
+  with_server(() => {
+    contest = """
+      \{"name": "Ho West", "candidates": ["Ama", "Kofi", "Yaw"], "stations": [
+        \{"code": "D1", "name": "Chapel", "registered_voters": 700},
+        \{"code": "D2", "name": "Market", "registered_voters": 100}]}
+      """
+    expect admin().post("/contests", contest).status() == 201
+    team = hire_team()
+    _ = team.agree("D1", [412, 98, 0], rejected: 3)
+    scene(team)
+  })
+}
+
 // Submits a sheet that two clerks then agree on, and returns its id.
-pub fn Team.agree(self, station: Str, votes: [Int; 3], contest_id: Int = 1) -> Int {
+pub fn Team.agree(
+  self,
+  station: Str,
+  votes: [Int; 3],
+  contest_id: Int = 1,
+  rejected: Int = 2,
+) -> Int {
   id = submit(@observer, station, "{station} {votes}", contest_id).int_at("id")
-  for clerk in @clerks[..2] { expect enter(clerk, id, votes).status() == 201 }
+  for clerk in @clerks[..2] { expect enter(clerk, id, votes, rejected).status() == 201 }
   id
 }
 
