@@ -59,11 +59,14 @@ fn Sheet.agreed(self) -> Reading? {
   Reading.all.first_where(reading => @typed.count((_, typed) => typed == reading) >= 2)
 }
 
-fn Model.counted(self, contest: Int, code: Code) -> Reading? {
-  agreed = @sheets
+fn Model.agreed_at(self, contest: Int, code: Code) -> List<Reading> {
+  @sheets
     .filter(sheet => sheet.contest == contest and sheet.code == code and not sheet.is_set_aside)
     .filter_map(sheet => sheet.agreed())
-  [reading] = Set.of(agreed).keys() else return none
+}
+
+fn Model.counted(self, contest: Int, code: Code) -> Reading? {
+  [reading] = Set.of(@agreed_at(contest, code)).keys() else return none
   if reading.ballots() <= @voters[contest - 1][Int(code)] { reading } else { none }
 }
 
@@ -78,6 +81,15 @@ fn Model.totals(self, contest: Int, batch: [Code]) -> [Int; 3] {
 
 fn Model.missing_voters(self, contest: Int, batch: [Code]) -> Int {
   batch.filter(code => @counted(contest, code) is none).sum(code => @voters[contest - 1][Int(code)])
+}
+
+// Returns the ballots at stake at each of the batch's unverified stations, in the order of codes.
+fn Model.stakes(self, contest: Int, batch: [Code]) -> List<Int> {
+  Code.all.filter(code => batch.has(code) and @counted(contest, code) is none).map(code => {
+    var most = @voters[contest - 1][Int(code)]
+    for reading in @agreed_at(contest, code) { most = max(most, reading.ballots()) }
+    most
+  })
 }
 
 fn Model.act(edit self, team: Team, action: Action) {
@@ -133,6 +145,7 @@ fn Model.act(edit self, team: Team, action: Action) {
 fn Model.check_report(self, contest: Int) {
   totals = @totals(contest, Code.all)
   missing = @missing_voters(contest, Code.all)
+  stakes = @stakes(contest, Code.all)
   ranked = totals.sorted()
   margin = ranked[2] - ranked[1]
 
@@ -142,7 +155,9 @@ fn Model.check_report(self, contest: Int) {
     == Code.all.count(code => @counted(contest, code) is not none)
   expect report.int_at("unverified_voters") == missing
   expect report.int_at("lead.margin") == margin
-  expect report.json_at("lead.is_safe") == "{margin > missing}"
+  expect report.json_at("lead.is_safe") == "{margin > stakes.sum()}"
+  expect report.int_at("ballots_at_stake") == stakes.sum()
+  expect stakes_in(admin().get("/contests/{contest}/unverified"), "stations") == stakes
 }
 
 // Each announcement is compared with its own stations, and the gaps report lists it as that says.
@@ -158,6 +173,7 @@ fn Model.check_announcements(self, contest: Int) {
     }
 
     expect found.int_at("unverified_voters") == missing
+    expect stakes_in(found, "unverified") == @stakes(contest, announced.batch)
     expect (found.text_at("verdict") == "matches") == (missing == 0 and announced.votes == totals)
     if not announced.is_withdrawn { verdicts.push((found.text_at("verdict"), at + 1)) }
   }
@@ -175,6 +191,10 @@ fn ids_with(verdicts: [(Text, Int)], wanted: Str) -> List<Int> {
 
 fn ids_in(gaps: scenarios.Reply, list: Str) -> List<Int> {
   List.filled_by(gaps.int_at("{list}.size"), at => gaps.int_at("{list}.{at}.announcement_id"))
+}
+
+fn stakes_in(reply: scenarios.Reply, list: Str) -> List<Int> {
+  List.filled_by(reply.int_at("{list}.size"), at => reply.int_at("{list}.{at}.ballots_at_stake"))
 }
 
 fn compare_with_model(actions: [Action]) {
@@ -214,5 +234,21 @@ test "the server agrees with the model through a whole count, and its undoing" {
     :set_aside(0),
     :withdraw(1),
     :set_aside(1),
+  ])
+}
+
+// A and B put Yaw ahead by 384, which is more than C's voters and less than its large sheet.
+test "the server agrees with the model whichever two sheets the last station has" {
+  set_time_limit(5m)
+  (first, second) = (each(Reading.plain, Reading.large), each(Reading.swapped, Reading.large))
+  compare_with_model([
+    :announce(1, :c, :a, :large),
+    :agree(1, :a, :large),
+    :agree(1, :b, :plain),
+    :agree(1, :c, first),
+    :agree(1, :c, second),
+    :agree(2, :c, :large),
+    :set_aside(1),
+    :set_aside(2),
   ])
 }

@@ -1,6 +1,6 @@
 // Puts a contest's stored rows together, so that each station is there once with its own standing.
 import sql { Row }
-import ./totals { Station, is_each_once }
+import ./totals { Lead, Station, is_each_once, verified_votes, votes_at }
 import ./verification { Count, Entry }
 
 pub data Listed is Row { code: Text, name: Text, registered_voters: Count }
@@ -82,4 +82,39 @@ pub fn Register.batch(self, codes: [Text]) -> List<Station> {
   Set.of(codes).keys().map(code => {
     @stations[@positions.get(code) else panic("a station never leaves the register")]
   })
+}
+
+// `later` is the same stations once the count is over. Those that were verified are unchanged. Each
+// other has one of its agreed sheets, or gives the rival no more votes than it has voters.
+spec fn could_end_as(now: [Station], later: [Station], filed: [Filed], rival: Int) -> Bool {
+  now.size == later.size and every at in 0..now.size {
+    if now[at].standing is :verified(_) {
+      later[at] == now[at]
+    } else {
+      votes_at(later[at], rival) <= now[at].registered
+        or (later[at].standing is :verified(figures)
+          and verification.two_clerks_agree(entries_at(now[at].code, filed), figures))
+    }
+  }
+}
+
+// The harm to rule out: the group calls a lead safe, and then the missing stations undo it, perhaps
+// by a sheet that its own clerks had already agreed on.
+pub proof fn safe_lead_survives_the_count(
+  listed: [Listed],
+  with_sheet: [Text],
+  filed: List<Filed>,
+  now: Register,
+  later: [Station],
+  rows: Size,
+  lead: Lead,
+  rival: Size,
+) {
+  require now.stations == Register(listed, with_sheet, filed).stations
+  require rows >= 2 and lead == totals.add_up(now.stations, rows).lead() and lead.is_safe
+  require rival < rows and lead.leader != rival and could_end_as(now.stations, later, filed, rival)
+
+  claim lead.leader is some(row) and verified_votes(later, row) > verified_votes(later, rival)
+
+  totals.safe_lead_is_never_lost(now.stations, later, rows, lead, rival)
 }
