@@ -1,10 +1,6 @@
 # Notes
 
 ## Open questions
-- **Is a lead safe when an agreed sheet with more ballots than voters would overturn it?** The spec
-  goes by registered voters, so today it is. A lead of 314 is safe against a station of 100 voters,
-  even if its agreed sheet gives the rival 900. The alternative is to call no lead safe until such a
-  station is settled.
 - **Should clerks also type the station's code from the sheet?** They don't, so two different photos
   of one paper count twice if they're filed under two stations and nobody sets one aside.
 
@@ -20,6 +16,8 @@
 7. A sheet is closed as agreed only by the agreement that would count it.
 8. Setting a sheet aside and withdrawing an announcement each need a reason, and can't be undone.
 9. Once a token is revoked or replaced, a request that was still arriving with it saves nothing.
+10. A safe lead can't be tied or lost, whether each unverified station ends up with one of its
+    agreed sheets or with any result that its registered voters allow.
 
 ## Other rules
 - Two clerks are two accounts. Admins are trusted to give each person one, and to keep the register

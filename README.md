@@ -60,7 +60,7 @@ All but `/healthz` need a bearer token. An admin may also do what an analyst may
 | analyst | `GET /contests/:id/announcements`, `/announcements/:id` | Shows announcements as they were recorded |
 | analyst | `POST /announcements/:id/withdraw` | Takes one out of the gaps report, for a `{reason}` |
 | analyst | `GET /announcements/:id/comparison` | Compares one with the verified sheets |
-| analyst | `GET /contests/:id/report` | Gives the verified totals, the missing voters and the lead |
+| analyst | `GET /contests/:id/report` | Gives the verified totals, the missing voters, the ballots at stake and the lead |
 | analyst | `GET /contests/:id/gaps` | Sorts announcements by verdict, and lists the stations that none covers |
 | analyst | `GET /contests/:id/unverified`, `/contests/:id/stations/:code` | Lists the unverified stations, or shows one station's standing |
 
@@ -78,9 +78,13 @@ At the limits, one announcement that's hard to explain took 5 s, and four made t
 
 ## Reading the reports
 An unverified station's `reason` is `no_sheet`, `awaiting_entries`, `clerks_disagree`,
-`sheets_conflict` or `more_ballots_than_voters`.
+`sheets_conflict` or `more_ballots_than_voters`. Its `ballots_at_stake` are its registered voters,
+or the ballots on its largest agreed sheet if those are more. Ballots are votes plus rejected.
+Sheets that are set aside, and figures that no two clerks agree on, play no part. The report has
+their sum under the same name, and a lead is safe exactly when its margin exceeds that.
 
-A comparison has a row for each candidate, whose `difference` is announced less verified.
+A comparison has a row for each candidate, whose `difference` is announced less verified. It goes by
+registered voters and not by ballots at stake, so that more votes than voters still stand out.
 
 | Verdict | Meaning |
 |-|-|
@@ -104,6 +108,8 @@ The count:
 - A station is verified exactly when two different clerks agree on every figure of one sheet, no
   other agreed figures differ, and it has no more ballots than voters. The reason that any other is
   given is true, though choosing between `awaiting_entries` and `clerks_disagree` is only tested.
+- An unverified station is shown with its ballots at stake, which are the greater of its voters and
+  the ballots on its largest agreed sheet.
 - A sheet's entries close it exactly when two different clerks agree. Unless it's set aside, its
   figures then count, or its station's reason is `sheets_conflict` or `more_ballots_than_voters`.
 - Whether an entry closes a sheet depends only on whether a colleague typed just the same.
@@ -111,14 +117,14 @@ The count:
 
 The report:
 - The total under each candidate's name is the sum of their votes at the verified stations. The
-  counts of stations and of missing voters are right too.
+  counts of stations, of missing voters and of ballots at stake are right too.
 - Safe or not, the leader that it names is ahead of every rival, and of the nearest by the margin.
   It names nobody only in a tie for first place.
-- It calls a lead safe exactly when that candidate leads every rival by more than the voters at the
-  unverified stations.
-- A safe lead can't be tied or lost, as long as the verified figures and the register stand, and no
-  missing station gives a rival more votes than it has voters. A station that's unverified for
-  `more_ballots_than_voters` may do just that, so look at any before you rely on the lead.
+- It calls a lead safe exactly when that candidate leads every rival by more than the ballots at
+  stake. So a safe lead always exceeds the voters at the unverified stations.
+- A safe lead can't be tied or lost, whether each unverified station ends up with one of the sheets
+  that are already agreed there, or with any result that its registered voters allow. That supposes
+  that the verified figures stand, and that no station is added.
 
 Comparisons:
 - The verified figures and the differences come from the recorded numbers, whatever is suggested,

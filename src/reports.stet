@@ -27,6 +27,7 @@ data Report is Json {
   verified_stations: Int,
   unverified_stations: Int,
   unverified_voters: Int,
+  ballots_at_stake: Int,
   lead: LeadView,
 }
 
@@ -48,6 +49,7 @@ fn report(contest: Contest, register: [Station]) -> Report {
   claim result.verified_stations == register.count(station => station.standing is :verified(_))
   claim result.verified_stations + result.unverified_stations == register.size
   claim result.unverified_voters == totals.unverified_voters(register)
+  claim result.ballots_at_stake == totals.ballots_at_stake(register)
 
   // Safe or not, the one who's named is ahead of every rival, and of the nearest by the margin.
   claim if result.lead.leader is some(name) {
@@ -67,14 +69,17 @@ fn report(contest: Contest, register: [Station]) -> Report {
     }
   }
 
-  // In a safe lead, the one who's named is ahead of every rival by more than the missing voters.
+  // In a safe lead, the one who's named is ahead of every rival by more than the ballots at stake.
   claim result.lead.is_safe == any row in 0..contest.candidates.size {
     result.lead.leader == contest.candidates[row] and every rival in 0..contest.candidates.size {
       rival == row
         or totals.verified_votes(register, row) - totals.verified_votes(register, rival)
-          > totals.unverified_voters(register)
+          > totals.ballots_at_stake(register)
     }
   }
+
+  // No sheet, however small, lets a lead be safe within reach of the missing voters.
+  claim if result.lead.is_safe { result.lead.margin > totals.unverified_voters(register) }
 
   counted = totals.add_up(register, contest.candidates.size)
   lead = counted.lead()
@@ -83,6 +88,7 @@ fn report(contest: Contest, register: [Station]) -> Report {
     verified_stations: register.size - counted.unverified_stations,
     unverified_stations: counted.unverified_stations,
     unverified_voters: counted.unverified_voters,
+    ballots_at_stake: counted.ballots_at_stake,
     lead: LeadView {
       leader: lead.leader.map(row => contest.candidates[row]),
       margin: lead.margin,
@@ -96,7 +102,7 @@ fn show_report(analyst: Analyst, edit tx: Tx, contest_id: Int) -> Report {
   report(contest, stations.load_all(edit tx, analyst, contest).stations)
 }
 
-// A verified station has figures, and any other has a reason.
+// A verified station has figures, and any other has a reason and its ballots at stake.
 pub data StationView is Json {
   code: Text,
   name: Text,
@@ -105,6 +111,7 @@ pub data StationView is Json {
   votes: Map<Text, Int>? = none,
   rejected: Int? = none,
   reason: Reason? = none,
+  ballots_at_stake: Int? = none,
 }
 
 fn view(contest: Contest, station: Station) -> StationView {
@@ -116,8 +123,11 @@ fn view(contest: Contest, station: Station) -> StationView {
       and every row in 0..contest.candidates.size {
         named.get(contest.candidates[row]) is some(votes) and votes == totals.votes_at(station, row)
       }
-    :unverified(reason) =>
-      not result.is_verified and result.votes is none and result.reason == reason
+    :unverified(pending) => not result.is_verified
+      and result.votes is none
+      and result.reason == pending.reason
+      and result.ballots_at_stake is some(ballots)
+      and ballots == totals.at_stake(station)
   }
 
   listed = StationView {
@@ -133,7 +143,11 @@ fn view(contest: Contest, station: Station) -> StationView {
       votes: contest.by_name(figures.votes),
       rejected: figures.rejected,
     }
-    :unverified(reason) => StationView { ..listed, reason }
+    :unverified(pending) => StationView {
+      ..listed,
+      reason: pending.reason,
+      ballots_at_stake: station.ballots_at_stake(),
+    }
   }
 }
 

@@ -9,6 +9,10 @@ fn get_report() -> Reply { admin().get("/contests/1/report") }
 
 fn reason_at(code: Str) -> Text { admin().get("/contests/1/stations/{code}").text_at("reason") }
 
+fn at_stake_at(code: Str) -> Int {
+  admin().get("/contests/1/stations/{code}").int_at("ballots_at_stake")
+}
+
 test "a station adds nothing until two clerks agree, and the report says what it's waiting for" {
   with_server(() => {
     team = set_up()
@@ -79,6 +83,70 @@ test "a lead isn't safe while an agreed sheet would overturn it" {
     expect reason_at("D2")
       == if has_second_sheet { "sheets_conflict" } else { "more_ballots_than_voters" }
     expect get_report().json_at("lead") == `{"leader":"Ama","margin":314,"is_safe":false}`
+  })
+}
+
+test "an overfull sheet's ballots are at stake until the register is corrected" {
+  with_d1_verified(team => {
+    _ = team.agree("D2", [20, 900, 0], rejected: 0)
+    expect at_stake_at("D2") == 920
+    before = get_report()
+    expect before.json_at("verified_votes") == named([412, 98, 0])
+    expect before.int_at("unverified_voters") == 100 and before.int_at("ballots_at_stake") == 920
+
+    _ = admin().put("/contests/1/stations/D2", `{"name": "Market", "registered_voters": 1000}`)
+    after = get_report()
+    expect after.json_at("verified_votes") == named([432, 998, 0])
+    expect after.int_at("ballots_at_stake") == 0
+    expect after.json_at("lead") == `{"leader":"Kofi","margin":566,"is_safe":true}`
+    expect not admin().get("/contests/1/stations/D2").contains("ballots_at_stake")
+  })
+}
+
+test "an overfull sheet leaves a lead safe if its votes and rejected ballots couldn't tie it" {
+  (rejected, at_stake, is_safe) = each((1, 313, true), (2, 314, false))
+  with_d1_verified(team => {
+    _ = team.agree("D2", [13, 299, 0], rejected: rejected)
+    expect get_report().int_at("ballots_at_stake") == at_stake
+    expect get_report().json_at("lead.is_safe") == "{is_safe}"
+  })
+}
+
+test "the larger of two agreed sheets is at stake until it's set aside" {
+  with_d1_verified(team => {
+    larger = team.agree("D2", [20, 900, 0], rejected: 0)
+    _ = team.agree("D2", [20, 70, 0], rejected: 0)
+    expect at_stake_at("D2") == 920 and get_report().int_at("ballots_at_stake") == 920
+
+    _ = scenes.set_aside(team.analyst, larger)
+    expect get_report().json_at("verified_votes") == named([432, 168, 0])
+    expect get_report().int_at("ballots_at_stake") == 0
+    expect get_report().json_at("lead") == `{"leader":"Ama","margin":264,"is_safe":true}`
+  })
+}
+
+test "figures that no two clerks agree on put nothing more at stake" {
+  with_d1_verified(team => {
+    id = scenes.submit(team.observer, "D2", "market").int_at("id")
+    _ = scenes.enter(team.clerks[0], id, [20, 900, 0], rejected: 0)
+    _ = scenes.enter(team.clerks[1], id, [20, 70, 0], rejected: 0)
+    expect reason_at("D2") == "clerks_disagree" and at_stake_at("D2") == 100
+    expect get_report().int_at("ballots_at_stake") == 100
+    expect get_report().json_at("lead.is_safe") == "true"
+  })
+}
+
+test "the ballots at stake add up, and don't excuse an announcement with more votes than voters" {
+  with_d1_verified(team => {
+    _ = team.agree("D2", [20, 900, 0], rejected: 0)
+    _ = admin().put("/contests/1/stations/D3", `{"name": "Clinic", "registered_voters": 50}`)
+    expect get_report().int_at("unverified_voters") == 150
+    expect get_report().int_at("ballots_at_stake") == 970
+
+    _ = team.announce(["D1", "D2"], [432, 998, 0])
+    found = team.analyst.get("/announcements/1/comparison")
+    expect found.text_at("verdict") == "unexplained" and found.int_at("excess_votes") == 820
+    expect found.int_at("unverified.0.ballots_at_stake") == 920
   })
 }
 

@@ -50,6 +50,7 @@ with running(), running(PORT + 1), ThreadPoolExecutor(24) as pool:
         "verified_stations": 197,
         "unverified_stations": 3,
         "unverified_voters": 2250,
+        "ballots_at_stake": 2250,
         "lead": {"leader": "Ama", "margin": totals["Ama"] - totals["Kofi"], "is_safe": True},
     }
 

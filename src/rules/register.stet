@@ -41,6 +41,13 @@ pub fn Register.new(listed: [Listed], with_sheet: [Text], take filed: List<Filed
     )
   }
 
+  // So its largest agreed sheet is what a safe lead has to allow for.
+  claim every station in result.stations {
+    if station.standing is :unverified(pending) {
+      verification.is_most_agreed(pending.agreed_ballots, entries_at(station.code, old filed))
+    }
+  }
+
   entries = by_station(filed)
   has_sheet = Set.of(with_sheet)
   var stations = List<Station>(), positions = Map<Text, Size>()

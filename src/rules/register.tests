@@ -1,5 +1,5 @@
 import ./totals
-import ./verification { Figures }
+import ./verification { Figures, Pending }
 
 fn listed(code: Str) -> Listed { Listed { code, name: code, registered_voters: 100 } }
 
@@ -27,8 +27,8 @@ fn sample() -> Register {
 test "a station counts once, however its rows repeat or mix with others" {
   stations = sample().stations
   expect stations.map(station => station.code) == ["A", "B", "C"]
-  expect stations[1].standing == :unverified(:awaiting_entries)
-  expect stations[2].standing == :unverified(:no_sheet)
+  expect stations[1].standing == :unverified(Pending { reason: :awaiting_entries })
+  expect stations[2].standing == :unverified(Pending { reason: :no_sheet })
   expect totals.add_up(stations, 2).votes == [60, 30]
 }
 

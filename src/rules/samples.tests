@@ -1,6 +1,6 @@
 // Stations for the tests of the rules.
 import ./totals { Station }
-import ./verification { Count, Figures }
+import ./verification { Count, Figures, Pending }
 
 pub fn verified(code: Str, take votes: List<Count>) -> Station {
   Station {
@@ -12,5 +12,5 @@ pub fn verified(code: Str, take votes: List<Count>) -> Station {
 }
 
 pub fn missing(code: Str, registered: Count) -> Station {
-  Station { code, name: code, registered, standing: :unverified(:no_sheet) }
+  Station { code, name: code, registered, standing: :unverified(Pending { reason: :no_sheet }) }
 }

@@ -3,6 +3,15 @@ import ./verification { Count, Standing }
 
 pub data Station { code: Text, name: Text, registered: Count, standing: Standing }
 
+// The most ballots that this station could yet add to the count. An agreed sheet may have more than
+// the station's voters, since the register can be wrong.
+pub fn Station.ballots_at_stake(self) -> Int {
+  match @standing {
+    :verified(_) => 0
+    :unverified(pending) => max(Int(@registered), pending.agreed_ballots)
+  }
+}
+
 pub spec fn is_each_once(stations: [Station]) -> Bool {
   every at in 0..stations.size {
     every earlier in 0..at { stations[earlier].code != stations[at].code }
@@ -22,7 +31,25 @@ pub spec fn unverified_voters(stations: [Station]) -> Int {
   stations.sum(station => if station.standing is :unverified(_) { station.registered } else { 0 })
 }
 
-pub data Totals { votes: List<Int>, unverified_stations: Int, unverified_voters: Int }
+pub spec fn at_stake(station: Station) -> Int {
+  :unverified(pending) = station.standing else return 0
+  if pending.agreed_ballots > station.registered {
+    pending.agreed_ballots
+  } else {
+    station.registered
+  }
+}
+
+pub spec fn ballots_at_stake(stations: [Station]) -> Int {
+  stations.sum(station => at_stake(station))
+}
+
+pub data Totals {
+  votes: List<Int>,
+  unverified_stations: Int,
+  unverified_voters: Int,
+  ballots_at_stake: Int,
+}
 
 // Every total comes from here, so each route has to prove that it counts a station once.
 pub fn add_up(stations: [Station], rows: Size) -> Totals {
@@ -32,6 +59,7 @@ pub fn add_up(stations: [Station], rows: Size) -> Totals {
   claim every row in 0..rows { result.votes[row] == verified_votes(stations, row) }
   claim result.unverified_stations == stations.count(station => station.standing is :unverified(_))
   claim result.unverified_voters == unverified_voters(stations)
+  claim result.ballots_at_stake == ballots_at_stake(stations)
 
   Totals {
     votes: List.filled_by(rows, row => add_up_row(stations, row)),
@@ -39,6 +67,7 @@ pub fn add_up(stations: [Station], rows: Size) -> Totals {
     unverified_voters: stations.sum(station => {
       if station.standing is :verified(_) { 0 } else { Int(station.registered) }
     }),
+    ballots_at_stake: stations.sum(station => station.ballots_at_stake()),
   }
 }
 
@@ -57,9 +86,9 @@ fn add_up_row(stations: [Station], row: Size) -> Int {
 pub data Lead { leader: Size?, margin: Int, is_safe: Bool }
 
 pub fn Totals.lead(self) -> Lead {
-  require @votes.size >= 2 and @unverified_voters >= 0
+  require @votes.size >= 2 and @ballots_at_stake >= 0
 
-  claim result.is_safe == (result.margin > @unverified_voters)
+  claim result.is_safe == (result.margin > @ballots_at_stake)
   claim if result.leader is some(leader) {
     leader < @votes.size
       and result.margin > 0
@@ -95,23 +124,24 @@ pub fn Totals.lead(self) -> Lead {
   Lead {
     leader: if margin > 0 { first } else { none },
     margin,
-    is_safe: margin > @unverified_voters,
+    is_safe: margin > @ballots_at_stake,
   }
 }
 
 // `later` is the same stations after more results have come in. Those that were verified are
-// unchanged, and no other gives the rival more votes than it has voters.
+// unchanged, and no other gives the rival more votes than it has ballots at stake.
 pub spec fn could_follow(now: [Station], later: [Station], rival: Int) -> Bool {
   now.size == later.size and every at in 0..now.size {
     if now[at].standing is :verified(_) {
       later[at] == now[at]
     } else {
-      votes_at(later[at], rival) <= now[at].registered
+      votes_at(later[at], rival) <= at_stake(now[at])
     }
   }
 }
 
-// The harm to rule out: the group calls a lead safe, and then the missing stations undo it.
+// No result within the ballots at stake undoes a safe lead. register.stet shows that this covers
+// every agreed sheet.
 pub proof fn safe_lead_is_never_lost(
   now: [Station],
   later: [Station],
@@ -125,9 +155,9 @@ pub proof fn safe_lead_is_never_lost(
 
   claim lead.leader is some(row) and verified_votes(later, row) > verified_votes(later, rival)
 
-  // The rival can gain on anyone by at most the missing voters.
+  // The rival can gain on anyone by at most the ballots at stake.
   prove every row in 0..rows {
     verified_votes(later, row) - verified_votes(later, rival)
-      >= verified_votes(now, row) - verified_votes(now, rival) - unverified_voters(now)
+      >= verified_votes(now, row) - verified_votes(now, rival) - ballots_at_stake(now)
   }
 }

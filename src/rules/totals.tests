@@ -2,8 +2,12 @@ import ./samples { missing, verified }
 
 test "only verified stations add votes, and only the others add missing voters" {
   stations = [verified("A", [10, 20]), missing("B", 300), verified("C", [1, 2]), missing("D", 40)]
-  expect add_up(stations, 2)
-    == Totals { votes: [11, 22], unverified_stations: 2, unverified_voters: 340 }
+  expect add_up(stations, 2) == Totals {
+    votes: [11, 22],
+    unverified_stations: 2,
+    unverified_voters: 340,
+    ballots_at_stake: 340,
+  }
 }
 
 test "a lead that the missing voters could tie isn't safe" {

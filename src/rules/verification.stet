@@ -12,7 +12,10 @@ pub data Figures { votes: List<Count>, rejected: Count }
 pub data Entry { sheet_id: Int, clerk_id: Int, figures: Figures }
 pub Entry is Row
 
-pub type Standing = verified(Figures) | unverified(Reason)
+pub type Standing = verified(Figures) | unverified(Pending)
+
+// `agreed_ballots` is the ballots on the station's largest agreed sheet, or 0 if it has none.
+pub data Pending { reason: Reason, agreed_ballots: Int = 0 }
 
 pub type Reason =
   | no_sheet
@@ -22,6 +25,8 @@ pub type Reason =
   | more_ballots_than_voters
 
 pub Reason is Json
+
+fn Figures.ballots(self) -> Int { @votes.sum() + @rejected }
 
 // Returns true if another clerk read the same figures from the same sheet.
 fn is_confirmed(entry: Entry, entries: [Entry]) -> Bool {
@@ -66,6 +71,19 @@ pub spec fn is_true_reason(
   }
 }
 
+// Returns true if no agreed sheet has more than these ballots, and one has as many unless it's 0.
+pub spec fn is_most_agreed(ballots: Int, entries: [Entry]) -> Bool {
+  every entry in entries {
+    if two_clerks_agree(entries, entry.figures) {
+      entry.figures.votes.sum() + entry.figures.rejected <= ballots
+    }
+  }
+    and (ballots == 0 or any entry in entries {
+      two_clerks_agree(entries, entry.figures)
+        and entry.figures.votes.sum() + entry.figures.rejected == ballots
+    })
+}
+
 // Returns true if a sheet with these entries needs no more.
 pub fn closes_sheet(entries: [Entry]) -> Bool {
   claim result == any entry in entries { two_clerks_agree(entries, entry.figures) }
@@ -96,20 +114,35 @@ pub fn standing(registered: Count, has_sheet: Bool, entries: [Entry]) -> Standin
     }
   }
 
-  claim if result is :unverified(reason) { is_true_reason(reason, registered, has_sheet, entries) }
-
-  agreed = entries.first_where(entry => is_confirmed(entry, entries))
-    else return :unverified(why_not_agreed(has_sheet, entries))
-
-  if entries.any(entry => entry.figures != agreed.figures and is_confirmed(entry, entries)) {
-    return :unverified(:sheets_conflict)
+  claim if result is :unverified(pending) {
+    is_true_reason(pending.reason, registered, has_sheet, entries)
+      and is_most_agreed(pending.agreed_ballots, entries)
   }
 
-  if agreed.figures.votes.sum() + agreed.figures.rejected > registered {
-    return :unverified(:more_ballots_than_voters)
+  agreed = entries.first_where(entry => is_confirmed(entry, entries))
+    else return :unverified(Pending { reason: why_not_agreed(has_sheet, entries) })
+
+  if entries.any(entry => entry.figures != agreed.figures and is_confirmed(entry, entries)) {
+    return :unverified(Pending { reason: :sheets_conflict, agreed_ballots: most_agreed(entries) })
+  }
+
+  agreed_ballots = agreed.figures.ballots()
+  if agreed_ballots > registered {
+    return :unverified(Pending { reason: :more_ballots_than_voters, agreed_ballots })
   }
 
   :verified(agreed.figures)
+}
+
+fn most_agreed(entries: [Entry]) -> Int {
+  claim is_most_agreed(result, entries)
+
+  var most = 0
+  for entry in entries {
+    if is_confirmed(entry, entries) { most = max(most, entry.figures.ballots()) }
+  }
+
+  most
 }
 
 fn why_not_agreed(has_sheet: Bool, entries: [Entry]) -> Reason {
@@ -129,7 +162,7 @@ pub proof fn closed_sheet_is_never_left_waiting(
 
   claim match standing(registered, true, at_station) {
     :verified(figures) => two_clerks_agree(on_sheet, figures)
-    :unverified(reason) => reason is :sheets_conflict | :more_ballots_than_voters
+    :unverified(pending) => pending.reason is :sheets_conflict | :more_ballots_than_voters
   }
 }
 

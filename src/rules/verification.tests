@@ -7,9 +7,10 @@ fn with_100_voters(entries: [Entry]) -> Standing { standing(100, true, entries) 
 const counted = Standing.verified(Figures { votes: [60, 30], rejected: 2 })
 
 test "a station waits for a sheet, and then for two clerks" {
-  expect standing(100, false, []) == :unverified(:no_sheet)
-  expect with_100_voters([]) == :unverified(:awaiting_entries)
-  expect with_100_voters([entry(1, 1, [60, 30])]) == :unverified(:awaiting_entries)
+  expect standing(100, false, []) == :unverified(Pending { reason: :no_sheet })
+  expect with_100_voters([]) == :unverified(Pending { reason: :awaiting_entries })
+  expect with_100_voters([entry(1, 1, [60, 30])])
+    == :unverified(Pending { reason: :awaiting_entries })
   expect with_100_voters([entry(1, 1, [60, 30]), entry(1, 2, [60, 30])]) == counted
 }
 
@@ -19,12 +20,13 @@ test "a clerk can't confirm their own entry" {
 
 test "the two clerks have to read the same sheet" {
   entries = [entry(1, 1, [60, 30]), entry(2, 2, [60, 30])]
-  expect with_100_voters(entries) == :unverified(:awaiting_entries)
+  expect with_100_voters(entries) == :unverified(Pending { reason: :awaiting_entries })
 }
 
 test "any one figure is a disagreement, which a third clerk can settle" {
   wrong = each(entry(1, 1, [61, 30]), entry(1, 1, [30, 60]), entry(1, 1, [60, 30], rejected: 3))
-  expect with_100_voters([wrong, entry(1, 2, [60, 30])]) == :unverified(:clerks_disagree)
+  expect with_100_voters([wrong, entry(1, 2, [60, 30])])
+    == :unverified(Pending { reason: :clerks_disagree })
   expect with_100_voters([wrong, entry(1, 2, [60, 30]), entry(1, 3, [60, 30])]) == counted
 }
 
@@ -33,11 +35,20 @@ test "a second agreed sheet changes nothing, unless its figures differ" {
   expect with_100_voters(first + [entry(2, 1, [60, 30]), entry(2, 3, [60, 30])]) == counted
   expect with_100_voters(first + [entry(2, 1, [50, 40])]) == counted
   expect with_100_voters(first + [entry(2, 1, [50, 40]), entry(2, 3, [50, 40])])
-    == :unverified(:sheets_conflict)
+    == :unverified(Pending { reason: :sheets_conflict, agreed_ballots: 92 })
 }
 
 test "every voter may vote, but there can't be one ballot more" {
   entries = [entry(1, 1, [60, 30]), entry(1, 2, [60, 30])]
   expect standing(92, true, entries) == counted
-  expect standing(91, true, entries) == :unverified(:more_ballots_than_voters)
+  expect standing(91, true, entries)
+    == :unverified(Pending { reason: :more_ballots_than_voters, agreed_ballots: 92 })
+}
+
+test "the largest agreed sheet is found in any order, and figures that aren't agreed play no part" {
+  small: List<Entry> = [entry(1, 1, [60, 30]), entry(1, 2, [60, 30])]
+  large: List<Entry> = [entry(2, 1, [1, 2], rejected: 500), entry(2, 2, [1, 2], rejected: 500)]
+  unconfirmed: List<Entry> = [entry(2, 3, [900, 900])]
+  expect with_100_voters(each(small + large + unconfirmed, unconfirmed + large + small))
+    == :unverified(Pending { reason: :sheets_conflict, agreed_ballots: 503 })
 }
