@@ -80,6 +80,20 @@ test "an entry gives each candidate one figure, in any order" {
   })
 }
 
+test "a second photo of D1's paper, filed under D2, doesn't verify D2" {
+  (code_on_paper, status) = each(("", 400), (`"station": "D1", `, 409))
+  scenes.with_d1_verified(team => {
+    _ = scenes.admin()
+      .put("/contests/1/stations/D2", `{"name": "Market", "registered_voters": 700}`)
+    id = scenes.submit(team.observer, "D2", "another photo of D1").int_at("id")
+    body = "\{{code_on_paper}\"votes\": {scenes.named([412, 98, 0])}, \"rejected\": 3}"
+    statuses = team.clerks[..2].map(clerk => clerk.post("/sheets/{id}/entries", body).status())
+    expect team.analyst.get("/contests/1/report").json_at("verified_votes")
+      == scenes.named([412, 98, 0])
+    expect statuses == [status, status]
+  })
+}
+
 test "a sheet that's set aside takes no entries" {
   with_sheet(team => {
     expect scenes.set_aside(team.analyst, 1).status() == 204
