@@ -170,6 +170,12 @@ fn compare_two_worlds(is_agreed: Bool) {
       () => enter_all(typists, [7, 6_000, 31], 55),
     )
 
+    // Adjoa's figures would close the sheet in one world, but she reads another station's code.
+    for station in ["B", "D9"] {
+      refused = scenes.enter(adjoa, 1, [152, 98, 4], station: station)
+      expect refused.text_at("code") == if is_agreed { "sheet_closed" } else { "wrong_station" }
+    }
+
     // Kwame is one figure away in one world and far off in the other, and reuses Efua's key.
     _ = scenes.enter(kwame.with_header("idempotency-key", "k"), 1, [152, 98, 5])
     _ = scenes.enter(kwame, 1, [152, 98, 4])

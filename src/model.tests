@@ -22,12 +22,22 @@ table Reading   | votes: [Int; 3] | rejected: Int {
   large         | [8, 90, 500]    | 2
 }
 
+// The code that a clerk reads on a paper. The last two aren't in the register.
+table Paper | code: Str {
+  a         | "A"
+  b         | "B"
+  c         | "C"
+  longer    | "A1"
+  unlisted  | "D9"
+}
+
 // A sheet or an announcement is picked by counting back from the latest.
 type Pick = Int where 0 <= it <= 3
 
 type Action =
   | submit(ContestId, Code)
-  | enter(Pick, ClerkNumber, Reading)
+  | enter(Pick, ClerkNumber, Reading)  // The paper has the code that it was filed under.
+  | enter_paper(Pick, ClerkNumber, Reading, Paper)
   | agree(ContestId, Code, Reading)
   | set_aside(Pick)
   | amend(ContestId, Code, Reading)  // It gets just enough voters for that reading.
@@ -92,6 +102,23 @@ fn Model.stakes(self, contest: Int, batch: [Code]) -> List<Int> {
   })
 }
 
+fn Model.enter(edit self, team: Team, id: Int, clerk: Int, reading: Reading, on_paper: Str) {
+  edit sheet = @sheets[id - 1]
+  reply = scenes.enter(team.clerks[clerk], id, reading.votes, reading.rejected, on_paper)
+  if sheet.is_set_aside or sheet.agreed() is not none {
+    expect reply.status() == 409 and reply.text_at("code") == "sheet_closed"
+  } else if sheet.typed.has(clerk) {
+    expect reply.status() == 409 and reply.text_at("code") == "already_entered"
+  } else if on_paper != sheet.code.written() {
+    expect reply.status() == 409 and reply.text_at("code") == "wrong_station"
+  } else {
+    sheet.typed[clerk] = reading
+    expect reply.text_at("sheet_status") == if sheet.agreed() is none { "open" } else { "agreed" }
+  }
+
+  expect team.analyst.get("/sheets/{id}/entries").int_at("entries.size") == sheet.typed.size
+}
+
 fn Model.act(edit self, team: Team, action: Action) {
   match action {
     :submit(contest, code) => {
@@ -101,15 +128,10 @@ fn Model.act(edit self, team: Team, action: Action) {
     }
     :enter(pick, clerk, reading) => if pick < @sheets.size {
       id = @sheets.size - pick
-      edit sheet = @sheets[id - 1]
-      reply = scenes.enter(team.clerks[clerk], id, reading.votes, reading.rejected)
-      if sheet.is_set_aside or sheet.agreed() is not none or sheet.typed.has(clerk) {
-        expect reply.status() == 409
-      } else {
-        sheet.typed[clerk] = reading
-        expect reply.text_at("sheet_status")
-          == if sheet.agreed() is none { "open" } else { "agreed" }
-      }
+      @enter(team, id, clerk, reading, @sheets[id - 1].code.written())
+    }
+    :enter_paper(pick, clerk, reading, paper) => if pick < @sheets.size {
+      @enter(team, @sheets.size - pick, clerk, reading, paper.code)
     }
     :agree(contest, code, reading) => {
       @act(team, :submit(contest, code))
@@ -250,5 +272,22 @@ test "the server agrees with the model whichever two sheets the last station has
     :agree(2, :c, :large),
     :set_aside(1),
     :set_aside(2),
+  ])
+}
+
+test "the server agrees with the model whichever code is read, at each point in a sheet's life" {
+  set_time_limit(5m)
+  paper = each(Paper.all)
+  compare_with_model([
+    :submit(1, :a),
+    :enter_paper(0, 0, :plain, paper),
+    :enter(0, 0, :plain),
+    :enter_paper(0, 0, :plain, paper),
+    :enter_paper(0, 1, :swapped, paper),
+    :enter_paper(0, 2, :plain, paper),
+    :enter(0, 2, :plain),
+    :enter_paper(0, 1, :plain, paper),
+    :set_aside(0),
+    :enter_paper(0, 1, :plain, paper),
   ])
 }

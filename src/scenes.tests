@@ -54,8 +54,18 @@ pub fn named(votes: [Int; 3]) -> Text {
   json.object().put("Ama", votes[0]).put("Kofi", votes[1]).put("Yaw", votes[2]).finish()
 }
 
-pub fn enter(clerk: TestClient, sheet_id: Int, votes: [Int; 3], rejected: Int = 2) -> Reply {
-  clerk.post("/sheets/{sheet_id}/entries", "\{\"votes\": {named(votes)}, \"rejected\": {rejected}}")
+pub fn enter(
+  clerk: TestClient,
+  sheet_id: Int,
+  votes: [Int; 3],
+  rejected: Int = 2,
+  station: Str? = none,
+) -> Reply {
+  code = if station is some(read) { "\"station\": \"{read}\", " } else { "" }
+  clerk.post(
+    "/sheets/{sheet_id}/entries",
+    "\{{code}\"votes\": {named(votes)}, \"rejected\": {rejected}}",
+  )
 }
 
 pub data Team { observer: TestClient, clerks: List<TestClient>, analyst: TestClient }
