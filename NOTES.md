@@ -1,8 +1,7 @@
 # Notes
 
 ## Open questions
-- **Should clerks also type the station's code from the sheet?** They don't, so two different photos
-  of one paper count twice if they're filed under two stations and nobody sets one aside.
+None.
 
 ## Rules that must always hold
 1. A station counts only after two different clerks agree on every figure of one of its sheets.
@@ -18,6 +17,8 @@
 9. Once a token is revoked or replaced, a request that was still arriving with it saves nothing.
 10. A safe lead can't be tied or lost, whether each unverified station ends up with one of its
     agreed sheets or with any result that its registered voters allow.
+11. An entry that names another station than its sheet's is never saved, and tells the clerk nothing
+    about a colleague's figures.
 
 ## Other rules
 - Two clerks are two accounts. Admins are trusted to give each person one, and to keep the register
@@ -30,6 +31,8 @@
 - The two clerks have to agree on the same sheet, which then takes no more entries.
 - If the first two disagree, more clerks enter the sheet, until some two agree on every figure. No
   clerk gets a second try, since that would let them guess at a match.
+- A closed sheet, or one that the clerk has already entered, is refused as such whichever station
+  the entry names. Entries that were saved without a station's code stand.
 - A clerk may learn that their entry closed a sheet, and so that a colleague typed the same figures.
 - A station whose agreed sheet has more ballots than it has registered voters stays unverified. So
   does one whose agreed sheets conflict, until an analyst sets aside those that are wrong.

@@ -31,8 +31,8 @@ api "$ADMIN_TOKEN" /contests --json '{"name": "Ho West", "candidates": ["Ama", "
   {"code": "D0102", "name": "Market", "registered_voters": 250}]}'
 
 printf '%s' '%PDF- a stand-in for a scan' | api "$abena" /contests/1/stations/D0101/sheets --data-binary @-
-api "$efua" /sheets/1/entries --json '{"votes": {"Ama": 412, "Kofi": 98}, "rejected": 3}'
-api "$kwame" /sheets/1/entries --json '{"votes": {"Ama": 412, "Kofi": 98}, "rejected": 3}'
+api "$efua" /sheets/1/entries --json '{"station": "D0101", "votes": {"Ama": 412, "Kofi": 98}, "rejected": 3}'
+api "$kwame" /sheets/1/entries --json '{"station": "D0101", "votes": {"Ama": 412, "Kofi": 98}, "rejected": 3}'
 api "$esi" /contests/1/announcements --json '{"source": "Returning officer", "stations": ["D0101"],
   "votes": {"Ama": 142, "Kofi": 98}}'
 
@@ -53,7 +53,7 @@ All but `/healthz` need a bearer token. An admin may also do what an analyst may
 | observer | `POST /contests/:id/stations/:code/sheets` | Submits a sheet. The body is a JPEG, PNG, WebP or PDF |
 | any | `GET /contests/:id/sheets`, `/sheets/:id/picture` | Shows sheets, filtered by `?station=` or `?status=` (`open`, `agreed`, `set_aside`). Observers see only their own, and clerks none that are set aside |
 | clerk | `GET /contests/:id/queue` | Lists the open sheets that this clerk hasn't entered |
-| clerk | `POST /sheets/:id/entries` | Enters `{votes, rejected}` |
+| clerk | `POST /sheets/:id/entries` | Enters `{station, votes, rejected}` |
 | analyst | `GET /sheets/:id/entries` | Shows what each clerk entered |
 | analyst | `POST /sheets/:id/set-aside` | Takes a sheet out of the count, for a `{reason}` |
 | analyst | `POST /contests/:id/announcements` | Adds `{source, stations, votes}` |
@@ -66,6 +66,11 @@ All but `/healthz` need a bearer token. An admin may also do what an analyst may
 
 A list with `items` is a page: pass its `next` as `?after=`, and a size as `?limit=`. A refusal is
 `{"error": …}`, often with a `code` or a `field`. Send an `Idempotency-Key` to retry a write safely.
+
+An entry's `station` is the code as the clerk reads it on the paper. If the sheet was filed under
+another, an entry that would otherwise be taken gets 409 `wrong_station`. Nothing is saved, and the
+clerk keeps their try. They should tell an analyst, who sets the sheet aside so that it can be
+submitted again. This can't catch clerks who copy the code from the queue.
 
 A contest may have 40 candidates and 100,000 stations, and a station's figures go up to a million.
 A sheet may take 20 MiB, and an observer may have 20 at one station.
@@ -113,6 +118,8 @@ The count:
 - A sheet's entries close it exactly when two different clerks agree. Unless it's set aside, its
   figures then count, or its station's reason is `sheets_conflict` or `more_ballots_than_voters`.
 - Whether an entry closes a sheet depends only on whether a colleague typed just the same.
+- The check of an entry's `station` passes exactly when it's the code that the sheet was filed under.
+  That a refused entry saves nothing is only tested.
 - Votes that are sent by name are put in the order of the ballot, with none lost or added.
 
 The report:
@@ -159,8 +166,8 @@ That a contest's candidates have different names is checked whenever it's added 
   is compared with a plain model in src/model.tests.
 - That a clerk never learns another's figures, since a proof can't see what a statement returns.
   Every route, including any new one, has to give clerks and observers the same replies in two
-  worlds that differ only in those figures. It has to give clerks the same whatever an analyst
-  wrote, too. That doesn't compare how long a reply takes.
+  worlds that differ only in those figures, even for an entry with the wrong station. It has to give
+  clerks the same whatever an analyst wrote, too. That doesn't compare how long a reply takes.
 - Who may call each route. A new one has to refuse clerks and observers until the test lists it.
   Each listed write has to refuse a token that ends while its body is arriving.
 - That the suggestions which are chosen leave the fewest gaps, against a search of every choice.
@@ -169,4 +176,4 @@ That a contest's candidates have different names is checked whenever it's added 
 - Clerks who race or retry, observers who upload at once, and the largest contest, both alone and
   among many small ones.
 
-NOTES.md has the open questions and the smaller rules.
+NOTES.md has the rules that must always hold, and the smaller ones.

@@ -11,6 +11,7 @@ import server/http { SignedIn, Staff }
 import server/tables
 import server/verbs
 import ./rules/verification { Entry }
+import ./sheets { Sheet }
 
 // ## Callers
 
@@ -177,8 +178,27 @@ pub fn quotas_to_restore(_: Analyst) -> sql.Writable<Quotas, sql.Everyone> { Quo
 pub type Entries {}
 Entries is tables.Shared { name = "entry" }
 
-pub fn own_entries(clerk: Clerk) -> sql.Writable<Entries, sql.Everyone> {
-  Entries.rows().restrict_to("clerk_id = {clerk.id}")
+pub fn own_entries(clerk: Clerk) -> sql.Rows<Entries> {
+  Entries.rows().where("clerk_id = {clerk.id}").read_only()
+}
+
+// This is the only way to save an entry. It takes the code that the clerk read on the paper, since
+// a photo that's filed under another station would count there too.
+pub fn entries_to_add(
+  clerk: Clerk,
+  sheet: Sheet,
+  on_paper: Str,
+) -> sql.Writable<Entries, sql.Everyone> {
+  claim succeeds == (on_paper == sheet.station)
+
+  if on_paper != sheet.station {
+    fail error.conflict(
+      "this sheet was filed under another station, so check the code or tell an analyst",
+      code: "wrong_station",
+    )
+  }
+
+  Entries.rows().restrict_to("clerk_id = {clerk.id} and sheet_id = {sheet.id}")
 }
 
 // A clerk's request can ask whether two clerks agree on a sheet, but can't read what they entered.

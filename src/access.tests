@@ -95,7 +95,7 @@ fn set_up_team(name: Str) -> Customer {
 
   _ = team.agree("A", [152, 98, 4], contest_id)
   sheet_id = scenes.submit(team.observer, "B", name, contest_id).int_at("id")
-  _ = scenes.enter(team.clerks[0], sheet_id, [411, 300, 13])
+  expect scenes.enter(team.clerks[0], sheet_id, [411, 300, 13], station: "B").status() == 201
   _ = team.announce(["A", "B"], [125, 98, 4], contest_id)
 
   field_staff = team.clerks + [team.observer]

@@ -18,8 +18,8 @@ fn with_records(scene: fn()) {
     _ = scenes.set_aside(team.analyst, team.agree("A", [1, 2, 3]))
     _ = team.agree("A", [152, 98, 4])
     for content in ["school", "another photo"] { _ = scenes.submit(team.observer, "B", content) }
-    _ = scenes.enter(team.clerks[0], 3, [411, 300, 13])
-    _ = scenes.enter(team.clerks[1], 3, [411, 300, 13], rejected: 3)
+    _ = scenes.enter(team.clerks[0], 3, [411, 300, 13], station: "B")
+    _ = scenes.enter(team.clerks[1], 3, [411, 300, 13], rejected: 3, station: "B")
     _ = team.withdraw(team.announce(["A"], [1, 2, 3]).int_at("id"))
     _ = team.announce(["A"], [152, 98, 4])
     scene()

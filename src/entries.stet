@@ -4,10 +4,11 @@ import json { Json }
 import sql { Row }
 import server/db { Page, Tx }
 import server/http { Created }
+import server/row
 import server/verbs { Verbs }
 import ./access { Analyst, Clerk, Login }
 import ./contests
-import ./fields { Paging }
+import ./fields { Paging, StationCode }
 import ./rules/verification { Count }
 import ./sheets { Sheet }
 
@@ -27,7 +28,8 @@ fn list_queue(clerk: Clerk, edit tx: Tx, contest_id: Int, paging: Paging) -> Pag
   tx.page<Sheet>(waiting, "id", paging.page())
 }
 
-data NewEntry is Json { votes: Map<Text, Count>, rejected: Count }
+// `station` is the code as the clerk reads it on the paper.
+data NewEntry is Json { station: StationCode, votes: Map<Text, Count>, rejected: Count }
 data Entered is Json { id: Int, sheet_status: sheets.Status }
 
 fn enter(clerk: Clerk, edit tx: Tx, id: Int, new: NewEntry) -> Created<Entered> {
@@ -37,12 +39,15 @@ fn enter(clerk: Clerk, edit tx: Tx, id: Int, new: NewEntry) -> Created<Entered> 
     fail error.conflict("this sheet takes no more entries", code: "sheet_closed")
   }
 
-  entry_id = tx.execute_one<Int>("""
-    insert into {access.own_entries(clerk)} (sheet_id, clerk_id, votes, rejected)
-    values ({id}, {clerk.id}, {votes}::bigint[], {new.rejected})
-    on conflict do nothing returning id
-    """)
-    else fail error.conflict("you've already entered this sheet", code: "already_entered")
+  if tx.one<Int>("select id from {access.own_entries(clerk)} where sheet_id = {id}") is not none {
+    fail error.conflict("you've already entered this sheet", code: "already_entered")
+  }
+
+  entries = access.entries_to_add(clerk, sheet, new.station)
+  entry_id = row.required(tx.execute_one<Int>("""
+    insert into {entries} (sheet_id, clerk_id, votes, rejected)
+    values ({id}, {clerk.id}, {votes}::bigint[], {new.rejected}) returning id
+    """))
 
   if not access.is_sheet_agreed(edit tx, clerk, id) {
     return Created(Entered { id: entry_id, sheet_status: :open })

@@ -62,18 +62,18 @@ test "a sheet closes just when its station comes to count" {
 test "an entry gives each candidate one figure, in any order" {
   with_sheet(team => {
     for body in [
-      `{"votes": {"Ama": 1, "Kofi": 2}, "rejected": 0}`,
-      `{"votes": {"Ama": 1, "Kofi": 2, "Yao": 3}, "rejected": 0}`,
-      `{"votes": {"Ama": 1, "Kofi": 2, "Yaw": 3, "Yao": 4}, "rejected": 0}`,
-      `{"votes": {"Ama": 1, "Kofi": 2, "Yaw": 3, "Yaw": 4}, "rejected": 0}`,
-      `{"votes": {"Ama": 1, "Kofi": 2, "Yaw": -3}, "rejected": 0}`,
-      `{"votes": {"Ama": 1, "Kofi": 2, "Yaw": 1000001}, "rejected": 0}`,
-      `{"votes": {"Ama": 1, "Kofi": 2, "Yaw": 3}}`,
+      `{"station": "A", "votes": {"Ama": 1, "Kofi": 2}, "rejected": 0}`,
+      `{"station": "A", "votes": {"Ama": 1, "Kofi": 2, "Yao": 3}, "rejected": 0}`,
+      `{"station": "A", "votes": {"Ama": 1, "Kofi": 2, "Yaw": 3, "Yao": 4}, "rejected": 0}`,
+      `{"station": "A", "votes": {"Ama": 1, "Kofi": 2, "Yaw": 3, "Yaw": 4}, "rejected": 0}`,
+      `{"station": "A", "votes": {"Ama": 1, "Kofi": 2, "Yaw": -3}, "rejected": 0}`,
+      `{"station": "A", "votes": {"Ama": 1, "Kofi": 2, "Yaw": 1000001}, "rejected": 0}`,
+      `{"station": "A", "votes": {"Ama": 1, "Kofi": 2, "Yaw": 3}}`,
     ] {
       expect team.clerks[0].post("/sheets/1/entries", body).status() == 400
     }
 
-    reordered = `{"votes": {"Yaw": 3, "Ama": 1, "Kofi": 2}, "rejected": 0}`
+    reordered = `{"station": "A", "votes": {"Yaw": 3, "Ama": 1, "Kofi": 2}, "rejected": 0}`
     expect team.clerks[0].post("/sheets/1/entries", reordered).status() == 201
     expect team.analyst.get("/sheets/1/entries").json_at("entries.0.votes")
       == scenes.named([1, 2, 3])
@@ -91,6 +91,57 @@ test "a second photo of D1's paper, filed under D2, doesn't verify D2" {
     expect team.analyst.get("/contests/1/report").json_at("verified_votes")
       == scenes.named([412, 98, 0])
     expect statuses == [status, status]
+  })
+}
+
+test "an entry needs a station, in the form of a code" {
+  with_sheet(team => {
+    figures = `"votes": {"Ama": 1, "Kofi": 2, "Yaw": 3}, "rejected": 0`
+    malformed = ["null", "1", `""`, `"a"`, `"A "`, `["A"]`, "\"{"A".repeat(33)}\""]
+    for body in malformed.map(code => "\{\"station\": {code}, {figures}}") + ["\{{figures}}"] {
+      refused = team.clerks[0].post("/sheets/1/entries", body)
+      expect refused.status() == 400 and refused.text_at("field") == "station"
+    }
+  })
+}
+
+test "an entry for another station saves nothing, and the clerk keeps their try" {
+  scenes.with_d1_verified(team => {
+    id = scenes.submit(team.observer, "D2", "market").int_at("id")
+    efua = team.clerks[0].with_header("idempotency-key", "k")
+    refused = scenes.enter(efua, id, [20, 70, 0], rejected: 0, station: "D1")
+    expect refused.status() == 409 and refused.text_at("code") == "wrong_station"
+    expect team.analyst.get("/sheets/{id}/entries").int_at("entries.size") == 0
+    expect efua.get("/contests/1/queue").int_at("items.0.id") == id
+    expect team.analyst.get("/contests/1/stations/D2").text_at("reason") == "awaiting_entries"
+    expect scenes.enter(efua, id, [20, 70, 0], rejected: 0, station: "D2").status() == 201
+  })
+}
+
+test "an entry for another station gets the same reply, whether or not its figures would match" {
+  scenes.with_d1_verified(team => {
+    id = scenes.submit(team.observer, "D2", "market").int_at("id")
+    _ = scenes.enter(team.clerks[0], id, [20, 70, 0], rejected: 0, station: "D2")
+    matching = scenes.enter(team.clerks[1], id, [20, 70, 0], rejected: 0, station: "D9")
+    differing = scenes.enter(team.clerks[1], id, [21, 70, 0], rejected: 0, station: "D9")
+    expect matching.status() == 409 and matching.text_at("code") == "wrong_station"
+    expect differing.status() == 409 and differing.body == matching.body
+
+    kept = team.analyst.get("/sheets/{id}/entries")
+    expect kept.text_at("sheet.status") == "open" and kept.int_at("entries.size") == 1
+  })
+}
+
+test "a clerk who sends a wrong code and the right one twice, all at once, has one entry" {
+  with_sheet(team => {
+    codes = simulate(only: [], () => tasks.map(["B", "A", "A"], station => {
+      reply = scenes.enter(team.clerks[0], 1, [152, 98, 4], station: station)
+      if reply.status() == 201 { "taken" } else { reply.text_at("code") }
+    }))
+
+    expect codes[0] == "wrong_station" or codes[0] == "already_entered"
+    expect codes[1..].sorted() == ["already_entered", "taken"]
+    expect team.analyst.get("/sheets/1/entries").int_at("entries.size") == 1
   })
 }
 

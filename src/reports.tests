@@ -128,8 +128,8 @@ test "the larger of two agreed sheets is at stake until it's set aside" {
 test "figures that no two clerks agree on put nothing more at stake" {
   with_d1_verified(team => {
     id = scenes.submit(team.observer, "D2", "market").int_at("id")
-    _ = scenes.enter(team.clerks[0], id, [20, 900, 0], rejected: 0)
-    _ = scenes.enter(team.clerks[1], id, [20, 70, 0], rejected: 0)
+    _ = scenes.enter(team.clerks[0], id, [20, 900, 0], rejected: 0, station: "D2")
+    _ = scenes.enter(team.clerks[1], id, [20, 70, 0], rejected: 0, station: "D2")
     expect reason_at("D2") == "clerks_disagree" and at_stake_at("D2") == 100
     expect get_report().int_at("ballots_at_stake") == 100
     expect get_report().json_at("lead.is_safe") == "true"

@@ -54,18 +54,16 @@ pub fn named(votes: [Int; 3]) -> Text {
   json.object().put("Ama", votes[0]).put("Kofi", votes[1]).put("Yaw", votes[2]).finish()
 }
 
+// `station` is the code that the clerk reads on the paper.
 pub fn enter(
   clerk: TestClient,
   sheet_id: Int,
   votes: [Int; 3],
   rejected: Int = 2,
-  station: Str? = none,
+  station: Str = "A",
 ) -> Reply {
-  code = if station is some(read) { "\"station\": \"{read}\", " } else { "" }
-  clerk.post(
-    "/sheets/{sheet_id}/entries",
-    "\{{code}\"votes\": {named(votes)}, \"rejected\": {rejected}}",
-  )
+  body = "\{\"station\": \"{station}\", \"votes\": {named(votes)}, \"rejected\": {rejected}}"
+  clerk.post("/sheets/{sheet_id}/entries", body)
 }
 
 pub data Team { observer: TestClient, clerks: List<TestClient>, analyst: TestClient }
@@ -108,7 +106,10 @@ pub fn Team.agree(
   rejected: Int = 2,
 ) -> Int {
   id = submit(@observer, station, "{station} {votes}", contest_id).int_at("id")
-  for clerk in @clerks[..2] { expect enter(clerk, id, votes, rejected).status() == 201 }
+  for clerk in @clerks[..2] {
+    expect enter(clerk, id, votes, rejected, station).status() == 201
+  }
+
   id
 }
 

@@ -66,11 +66,14 @@ test "a picture is stored once, whatever is being done at other stations" {
     _ = add_contest("President")
     _ = scenes.submit(team.observer, "C", "to enter")
     _ = scenes.submit(team.observer, "C", "to set aside")
-    _ = scenes.enter(team.clerks[0], 1, [40, 31, 1])
+    _ = scenes.enter(team.clerks[0], 1, [40, 31, 1], station: "C")
 
     places = [(1, "A"), (1, "B"), (2, "A")]
     replies = simulate(only: [], () => tasks.map_index(5, i => {
-      if i == 3 { return scenes.enter(team.clerks[1], 1, [40, 31, 1]) }
+      if i == 3 {
+        return scenes.enter(team.clerks[1], 1, [40, 31, 1], station: "C")
+      }
+
       if i == 4 { return scenes.set_aside(team.analyst, 2) }
       observer = if sends_key {
         team.observer.with_header("idempotency-key", "{i}")

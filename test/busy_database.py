@@ -32,7 +32,7 @@ def count_small_contest(number):
     contest = add_contest(f"Seat {number}", codes)
     sheet = observer.ok("POST", f"/contests/{contest}/stations/A/sheets", b"%PDF-A")["id"]
     for clerk in clerks:
-        clerk.ok("POST", f"/sheets/{sheet}/entries", {"votes": subtotal(["A"]), "rejected": 2})
+        clerk.ok("POST", f"/sheets/{sheet}/entries", {"station": "A", "votes": subtotal(["A"]), "rejected": 2})
     added = admin.ok("POST", f"/contests/{contest}/announcements", announcement(codes))["id"]
     admin.ok("GET", f"/announcements/{added}/comparison")
     admin.ok("GET", f"/contests/{contest}/gaps")

@@ -27,7 +27,7 @@ def enter(job):
     votes = dict(posted[code])
     if clerk is careless_clerk:
         votes["Kofi"] += 1
-    status, reply = clerk.call("POST", f"/sheets/{sheet}/entries", {"votes": votes, "rejected": 2})
+    status, reply = clerk.call("POST", f"/sheets/{sheet}/entries", {"station": code, "votes": votes, "rejected": 2})
     assert status == 201 or reply.get("code") == "sheet_closed", (status, reply)
     return status == 201 and reply["sheet_status"] == "agreed"
 
