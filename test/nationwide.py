@@ -29,7 +29,7 @@ def gaps_with_a_long_pause():
 
 
 with running() as server:
-    observer, clerk, _ = add_person("observer"), add_person("clerk"), add_person("clerk")
+    observer, clerk, second_clerk = add_person("observer"), add_person("clerk"), add_person("clerk")
     register = [{"code": code, "name": "n" * 200, "registered_voters": 1_000_000} for code in codes]
     timed("POST", "/contests", {"name": "President", "candidates": candidates, "stations": register})
     assert len(timed("GET", "/contests/1/unverified")["stations"]) == len(codes)
@@ -44,9 +44,19 @@ with running() as server:
     sheet = timed("POST", f"/contests/1/stations/{codes[0]}/sheets", picture, observer)["id"]
     assert timed("GET", f"/sheets/{sheet}/picture", client=clerk) == picture
     assert [each["id"] for each in timed("GET", "/contests/1/queue", client=clerk)["items"]] == [sheet]
+    entry = {"station": codes[0], "votes": dict.fromkeys(candidates, 1_000_000), "rejected": 1_000_000}
+    assert timed("POST", f"/sheets/{sheet}/entries", entry, clerk)["sheet_status"] == "open"
 
     assert timed("GET", "/contests/1/report")["verified_votes"] == totals
     assert timed("GET", "/announcements/1/comparison")["suggestions"][0]["station_count"] == len(codes)
     gaps = timed("GET", "/contests/1/gaps")
     assert gaps["matching_count"] == len(codes) and len(gaps["possible_copying_errors"]) == 1
     assert gaps_with_a_long_pause() == gaps
+
+    # Now every station is overfull, and the first also has the largest sheet that can be entered.
+    run_sql("update station set registered_voters = 1")
+    assert timed("POST", f"/sheets/{sheet}/entries", entry, second_clerk)["sheet_status"] == "agreed"
+    at_stake = [41_000_000] + [sum(on_each_sheet) + 2] * (len(codes) - 1)
+    assert timed("GET", "/contests/1/report")["ballots_at_stake"] == sum(at_stake)
+    for path, field in ("/contests/1/unverified", "stations"), ("/announcements/1/comparison", "unverified"):
+        assert [station["ballots_at_stake"] for station in timed("GET", path)[field]] == at_stake
