@@ -19,6 +19,12 @@ None.
     agreed sheets or with any result that its registered voters allow.
 11. An entry that names another station than its sheet's is never saved, and tells the clerk nothing
     about a colleague's figures.
+12. In a trace, each station counts once: in exactly one part, or directly. For every candidate,
+    `inherited` plus `introduced` is the comparison's `difference`.
+13. No gap is lost between levels. If the gaps report calls an announcement unexplained or a possible
+    copying error, origins lists it or one beneath it: a part, a part's part, and so on.
+14. Official figures that agree with each other never verify a station, or change the verified totals
+    or the lead.
 
 ## Other rules
 - Two clerks are two accounts. Admins are trusted to give each person one, and to keep the register
@@ -40,8 +46,12 @@ None.
 - A team with only two clerks settles a disagreement by setting the sheet aside and submitting it
   again.
 - A contest refuses a file that it already has, even for another station, unless that was set aside.
-- Announcements may overlap. They never add to the verified totals, and never verify a station.
-- Copying errors are only looked for once all of an announcement's stations are verified.
+- Announcements may overlap. Of two, the newer is the one with the higher id, whenever the officers
+  made them.
+- A comparison only looks for copying errors once all of an announcement's stations are verified, and
+  a trace once all of its direct stations are. An unverified one stops the search even with 0 voters.
+- A station that's added twice fits where the differences aren't all zero, and are exactly its votes.
+  So it also fits an announcement for that station alone, whose figures are all doubled.
 - A slip that fits only at some station of a batch still gives `possible_copying_error`, though it
   may fit by chance.
 - A swap may be of any two digits. A figure under ten is read with a zero in front, so 7 can be 70.
@@ -49,5 +59,5 @@ None.
   omitted stations, are left unexplained. Where suggestions share a row, those that leave the fewest
   gaps count toward the verdict. If two choices leave as few, the order of the ballot decides which
   rows are marked as gaps, though never the verdict.
-- The gaps report isn't paged. README.md gives its limits.
+- The gaps report and origins aren't paged. README.md gives their limits.
 - A tie for first place has no leader, and is never safe.
