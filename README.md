@@ -98,9 +98,10 @@ registered voters and not by ballots at stake, so that more votes than voters st
 | `possible_copying_error` | Suggestions account exactly for every difference |
 | `unexplained` | Nothing accounts for the rows marked `is_gap`, or there are `excess_votes` beyond the unverified stations' voters |
 
-A suggestion is `swapped_digits`, `swapped_rows` or `omitted_station`. It says whether the slip
-`fits_subtotal`, counts the stations at any one of which it would fit, and names the first 20. It's
-a lead to follow up, and not a finding: in a large batch, a small difference often fits by chance.
+A suggestion is `swapped_digits`, `swapped_rows`, `omitted_station` or `repeated_station`, which is
+one that was added twice. It says whether the slip `fits_subtotal`, counts the stations at any one of
+which it would fit, and names the first 20. It's a lead to follow up, and not a finding: in a large
+batch, a small difference often fits by chance.
 
 ## What's proved, and what's tested
 ### Proved

@@ -71,11 +71,12 @@ fn view_suggestion(contest: Contest, batch: [Station], suggestion: Suggestion) -
   SuggestionView {
     kind: match suggestion.slip {
       :omitted_station => "omitted_station"
+      :repeated_station => "repeated_station"
       :swapped_rows(_, _) => "swapped_rows"
       :swapped_digits(_) => "swapped_digits"
     },
     candidates: match suggestion.slip {
-      :omitted_station => names
+      :omitted_station | :repeated_station => names
       :swapped_rows(first, second) => [names[first], names[second]]
       :swapped_digits(row) => [names[row]]
     },

@@ -16,7 +16,7 @@ fn with_two_verified(scene: fn(Team)) {
   })
 }
 
-fn announce_and_compare(team: Team, codes: [Str], votes: [Int; 3]) -> Reply {
+fn announce_and_compare(team: Team, codes: [Str], votes: [Int]) -> Reply {
   team.analyst.get("/announcements/{team.announce(codes, votes).int_at("id")}/comparison")
 }
 
@@ -43,6 +43,20 @@ test "a suggestion names its candidates, and where the slip could have been made
     expect announce_and_compare(team, ["B", "A"], [411, 300, 13]).json_at("suggestions")
       == `[{"kind":"omitted_station","candidates":["Ama","Kofi","Yaw"],`
         + `"fits_subtotal":false,"station_count":1,"stations":["A"]}]`
+  })
+}
+
+test "a station that's added twice is a possible copying error" {
+  scenes.with_four_stations(team => {
+    found = announce_and_compare(team, ["D1", "D2", "D3"], [1_017, 679])
+    expect found.text_at("verdict") == "possible_copying_error"
+    expect found.json_at("suggestions")
+      == `[{"kind":"repeated_station","candidates":["Ama","Kofi"],`
+        + `"fits_subtotal":false,"station_count":1,"stations":["D2"]}]`
+
+    gaps = team.analyst.get("/contests/1/gaps")
+    expect gaps.int_at("possible_copying_errors.0.announcement_id") == 1
+    expect gaps.json_at("unexplained") == "[]"
   })
 }
 

@@ -50,15 +50,17 @@ pub fn set_aside(analyst: TestClient, sheet_id: Int) -> Reply {
   analyst.post("/sheets/{sheet_id}/set-aside", `{"reason": "It's another station's."}`)
 }
 
-pub fn named(votes: [Int; 3]) -> Text {
-  json.object().put("Ama", votes[0]).put("Kofi", votes[1]).put("Yaw", votes[2]).finish()
+// A ballot of two has no Yaw.
+pub fn named(votes: [Int]) -> Text {
+  names: List<Text> = ["Ama", "Kofi", "Yaw"]
+  json.encode(Map.of_pairs(List.filled_by(votes.size, row => (names[row], votes[row]))))
 }
 
 // `station` is the code that the clerk reads on the paper.
 pub fn enter(
   clerk: TestClient,
   sheet_id: Int,
-  votes: [Int; 3],
+  votes: [Int],
   rejected: Int = 2,
   station: Str = "A",
 ) -> Reply {
@@ -97,14 +99,28 @@ pub fn with_d1_verified(scene: fn(Team)) {
   })
 }
 
+// Runs a scene with just Ama and Kofi, in which D1 to D3 are verified and add up to 867, 449. D4
+// has no sheet.
+pub fn with_four_stations(scene: fn(Team)) {
+  with_server(() => {
+    contest = """
+      \{"name": "Ho West", "candidates": ["Ama", "Kofi"], "stations": [
+        \{"code": "D1", "name": "Chapel", "registered_voters": 700},
+        \{"code": "D2", "name": "Market", "registered_voters": 700},
+        \{"code": "D3", "name": "School", "registered_voters": 700},
+        \{"code": "D4", "name": "Clinic", "registered_voters": 700}]}
+      """
+    expect admin().post("/contests", contest).status() == 201
+    team = hire_team()
+    _ = team.agree("D1", [412, 98])
+    _ = team.agree("D2", [150, 230])
+    _ = team.agree("D3", [305, 121])
+    scene(team)
+  })
+}
+
 // Submits a sheet that two clerks then agree on, and returns its id.
-pub fn Team.agree(
-  self,
-  station: Str,
-  votes: [Int; 3],
-  contest_id: Int = 1,
-  rejected: Int = 2,
-) -> Int {
+pub fn Team.agree(self, station: Str, votes: [Int], contest_id: Int = 1, rejected: Int = 2) -> Int {
   id = submit(@observer, station, "{station} {votes}", contest_id).int_at("id")
   for clerk in @clerks[..2] {
     expect enter(clerk, id, votes, rejected, station).status() == 201
@@ -113,7 +129,7 @@ pub fn Team.agree(
   id
 }
 
-pub fn Team.announce(self, stations: [Str], votes: [Int; 3], contest_id: Int = 1) -> Reply {
+pub fn Team.announce(self, stations: [Str], votes: [Int], contest_id: Int = 1) -> Reply {
   @analyst.post(
     "/contests/{contest_id}/announcements",
     """

@@ -160,13 +160,15 @@ fn compare_complete(
 fn covers(chosen: [Slip], row: Int) -> Bool { chosen.any(slip => slip.covers(row)) }
 
 // Each slip accounts for the whole of a row's difference, so two that share a row can't both have
-// happened. An omitted station covers every row, so it comes first. The best swaps of rows are
-// next, and then any other slip whose rows are still free.
+// happened. An omitted or repeated station covers every row, so it comes first. The best swaps of
+// rows are next, and then any other slip whose rows are still free.
 fn choose_slips(suggestions: [Suggestion], rows: Size) -> List<Slip> {
   claim is_fair_choice(result, suggestions, rows)
 
   swaps = pairing.best_swaps(suggestions, rows)
-  preferred = suggestions.filter(found => found.slip is :omitted_station or swaps.has(found.slip))
+  preferred = suggestions.filter(
+    found => found.slip is :omitted_station | :repeated_station or swaps.has(found.slip)
+  )
   take_in_turn(preferred + suggestions, rows)
 }
 

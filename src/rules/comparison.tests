@@ -37,6 +37,13 @@ test "a slip that fits by chance doesn't keep the real ones from explaining an a
   expect reversed.verdict == :possible_copying_error
 }
 
+// Swapping the digits of B's 12 fits too, but would leave the other row unexplained.
+test "a repeated station is listed first, and explains every row" {
+  found = compare([30, 50], [verified("A", [9, 5]), verified("B", [12, 40])])
+  expect found.suggestions.map(each => each.slip) == [:repeated_station, :swapped_digits(0)]
+  expect found.verdict == :possible_copying_error and found.is_gap == [false, false]
+}
+
 test "an unverified station can supply as many votes as it has voters, and no more" {
   stations = batch() + [missing("C", 100)]
   expect compare([623, 438, 17], stations).verdict == :incomplete
@@ -59,7 +66,7 @@ test "an announcement that adds nothing for an unverified station may have omitt
 
 type Votes = Int where 0 <= it <= 999
 type Position = Int where 0 <= it < 3
-type Mistake = omit | swap_rows(Position, Position) | swap_last_digits(Position)
+type Mistake = omit | repeat | swap_rows(Position, Position) | swap_last_digits(Position)
 
 test "an official's one mistake is traced to its station" (
   sheets: [[Votes; 3]; 3],
@@ -71,6 +78,10 @@ test "an official's one mistake is traced to its station" (
     :omit => {
       copied[at] = [0, 0, 0]
       :omitted_station
+    }
+    :repeat => {
+      for edit votes in copied[at] { votes *= 2 }
+      :repeated_station
     }
     :swap_rows(first, second) => {
       copied[at].swap(first, second)
@@ -102,7 +113,7 @@ fn most_explained(suggested: [Slip], differences: [Int], row: Int = 0, used: [In
   var most = most_explained(suggested, differences, row + 1, used)
   for slip in suggested {
     rows: List<Int> = match slip {
-      :omitted_station => List.filled_by(differences.size, at => at)
+      :omitted_station | :repeated_station => List.filled_by(differences.size, at => at)
       :swapped_rows(first, second) => [first, second]
       :swapped_digits(only) => [only]
     }

@@ -27,7 +27,7 @@ pub fn best_swaps(suggestions: [Suggestion], rows: Size) -> List<Slip> {
         pairing.options[second].push(first)
       }
       :swapped_digits(row) => pairing.needs_partner[row] = false
-      :omitted_station => {}
+      :omitted_station | :repeated_station => {}
     }
   }
 

@@ -4,11 +4,11 @@ part proofs/slips
 
 import ./totals { Station }
 
-pub type Slip = omitted_station | swapped_rows(Size, Size) | swapped_digits(Size)
+pub type Slip = omitted_station | repeated_station | swapped_rows(Size, Size) | swapped_digits(Size)
 
 // Returns true if `accounts_for` says what this slip does to that row.
 pub spec fn Slip.bears_on(self, row: Int) -> Bool {
-  self is :omitted_station
+  self is :omitted_station | :repeated_station
     or (self is :swapped_rows(first, second) and (first == row or second == row))
     or (self is :swapped_digits(only) and only == row)
 }
@@ -18,7 +18,7 @@ pub fn Slip.covers(self, row: Int) -> Bool {
   claim result == @bears_on(row)
 
   match self {
-    :omitted_station => true
+    :omitted_station | :repeated_station => true
     :swapped_rows(first, second) => row == first or row == second
     :swapped_digits(only) => row == only
   }
@@ -54,6 +54,8 @@ pub spec fn Slip.accounts_for(self, votes: [Int], differences: [Int]) -> Bool {
   match self {
     :omitted_station => differences.any(difference => difference != 0)
       and every row in 0..differences.size { differences[row] == -figure(votes, row) }
+    :repeated_station => differences.any(difference => difference != 0)
+      and every row in 0..differences.size { differences[row] == figure(votes, row) }
     :swapped_rows(first, second) => first < second < differences.size
       and figure(votes, first) != figure(votes, second)
       and differences[first] == figure(votes, second) - figure(votes, first)
@@ -67,15 +69,15 @@ pub spec fn Slip.accounts_at(self, station: Station, differences: [Int]) -> Bool
   station.standing is :verified(figures) and @accounts_for(figures.votes, differences)
 }
 
-// A subtotal isn't a station, so it can't be the one that was omitted.
+// A subtotal isn't a station, so it can't be the one that was omitted or repeated.
 pub spec fn Slip.accounts_in_subtotal(self, subtotal: [Int], differences: [Int]) -> Bool {
-  self is not :omitted_station and @accounts_for(subtotal, differences)
+  self is not :omitted_station | :repeated_station and @accounts_for(subtotal, differences)
 }
 
 // What the differences have to be like for a slip to account for them, whatever the votes were.
 spec fn Slip.is_worth_trying(self, differences: [Int]) -> Bool {
   match self {
-    :omitted_station => differences.any(difference => difference != 0)
+    :omitted_station | :repeated_station => differences.any(difference => difference != 0)
     :swapped_rows(first, second) => first < second < differences.size
       and differences[first] != 0
       and differences[first] == -differences[second]
@@ -88,6 +90,7 @@ fn Slip.fits(self, votes: [Int], differences: [Int]) -> Bool {
 
   match self {
     :omitted_station => every row in 0..differences.size { votes[row] + differences[row] == 0 }
+    :repeated_station => every row in 0..differences.size { votes[row] == differences[row] }
     :swapped_rows(first, second) => {
       votes[first] + differences[first] == votes[second]
         and votes[second] + differences[second] == votes[first]
@@ -191,7 +194,7 @@ fn slips_to_try(differences: [Int]) -> List<Slip> {
 
   if differences.all(difference => difference == 0) { return [] }
 
-  var slips: List<Slip> = [:omitted_station]
+  var slips: List<Slip> = [:omitted_station, :repeated_station]
   for first, difference in differences {
     if difference == 0 { continue }
     for second in first + 1..differences.size {
@@ -228,6 +231,7 @@ fn locate(slip: Slip, stations: [Station], subtotal: [Int], differences: [Int]) 
     if examples.size < max_examples { examples.push(at) }
   }
 
-  fits_subtotal = slip is not :omitted_station and slip.fits(subtotal, differences)
+  fits_subtotal =
+    slip is not :omitted_station | :repeated_station and slip.fits(subtotal, differences)
   Suggestion { slip, fits_subtotal, station_count, examples }
 }

@@ -60,6 +60,16 @@ test "an omitted station has to account for every candidate's difference" {
   expect suggestions_for([411, 300, 17]) == []
 }
 
+test "a repeated station has to account for every difference, and can't be the subtotal" {
+  expect suggestions_for([715, 496, 21]) == [at_station(:repeated_station, 0)]
+  expect suggestions_for([715, 496, 17]) == []
+  expect suggestions_for([1_126, 796, 34]) == []
+}
+
+test "a station with no votes is never suggested as omitted or repeated" {
+  expect suggest([verified("A", [0, 0])], [0, 0], [0, 0]) == []
+}
+
 test "nothing is suggested for a match, or for votes that were moved" {
   expect suggestions_for([563, 398, 17]) == []
   expect suggestions_for([563 - 50, 398 + 50, 17]) == []

@@ -48,7 +48,7 @@ proof fn swap_moves_by_nines(recorded: Int, copied: Int) {
 // rows.
 spec fn Slip.is_listed_before(self, first: Int, second: Int) -> Bool {
   match self {
-    :omitted_station => true
+    :omitted_station | :repeated_station => true
     :swapped_rows(upper, lower) => upper < first or (upper == first and lower < second)
     :swapped_digits(_) => false
   }
