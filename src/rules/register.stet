@@ -91,6 +91,18 @@ pub fn Register.batch(self, codes: [Text]) -> List<Station> {
   })
 }
 
+// Some of a register's stations, each once and in its order. These take far less room than codes.
+pub type Positions = List<Size> where every at in 1..it.size { it[at - 1] < it[at] }
+
+// Returns none if any of the codes isn't in the register.
+pub fn Register.locate(self, codes: [Text]) -> Positions? {
+  var found = List<Size>()
+  for code in codes { found.push(try @positions.get(code)) }
+  found.sort()
+  found.dedup()
+  found
+}
+
 // `later` is the same stations once the count is over. Those that were verified are unchanged. Each
 // other has one of its agreed sheets, or gives the rival no more votes than it has voters.
 spec fn could_end_as(now: [Station], later: [Station], filed: [Filed], rival: Int) -> Bool {

@@ -35,3 +35,8 @@ test "a station counts once, however its rows repeat or mix with others" {
 test "a batch has a station once, even if it's named twice" {
   expect sample().batch(["C", "A", "C"]).map(station => station.code) == ["C", "A"]
 }
+
+test "stations are located in the register's order, and only if it has them all" {
+  expect sample().locate(["C", "A", "C"]) == [0, 2]
+  expect sample().locate(["A", "D"]) is none
+}
