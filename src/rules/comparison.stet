@@ -1,5 +1,6 @@
 // Compares an official announcement with the stations that it covers, candidate by candidate.
 import json { Json }
+import ./collation { Announced }
 import ./pairing
 import ./slips { Slip, Suggestion }
 import ./totals { Station, Totals, unverified_voters, verified_votes }
@@ -14,6 +15,8 @@ pub Verdict is Json
 
 pub data Comparison {
   verified: Totals,
+  // The verified votes, and those of any parts. A difference is an announced figure less this.
+  expected: List<Int>,
   differences: List<Int>,
   verdict: Verdict,
   suggestions: List<Suggestion>,
@@ -26,9 +29,22 @@ pub data Comparison {
   excess_votes: Int?,
 }
 
+pub spec fn announced_votes(parts: [Announced], row: Int) -> Int {
+  parts.sum(each => slips.figure(each.votes, row))
+}
+
+pub spec fn expected_votes(stations: [Station], parts: [Announced], row: Int) -> Int {
+  verified_votes(stations, row) + announced_votes(parts, row)
+}
+
 // Returns true if more votes at the unverified stations could bring us to the announced figures.
-pub spec fn is_reachable(announced: [Int], stations: [Station], differences: [Int]) -> Bool {
-  every row in 0..announced.size { announced[row] >= verified_votes(stations, row) }
+pub spec fn is_reachable(
+  announced: [Int],
+  stations: [Station],
+  parts: [Announced],
+  differences: [Int],
+) -> Bool {
+  every row in 0..announced.size { announced[row] >= expected_votes(stations, parts, row) }
     and differences.sum(difference => max(difference, 0)) <= unverified_voters(stations)
 }
 
@@ -48,24 +64,28 @@ pub spec fn is_fair_choice(chosen: [Slip], suggestions: [Suggestion], rows: Int)
     }
 }
 
-pub fn compare(announced: [Int], stations: [Station]) -> Comparison {
+// A trace passes its direct stations, and `parts` for the others. Each of those stands as one
+// verified station that has its announced votes.
+pub fn compare(announced: [Int], stations: [Station], parts: [Announced] = []) -> Comparison {
   proved require totals.is_each_once(stations)
 
   // The figures that are reported are the recorded ones, whatever is suggested.
   claim result.differences.size == announced.size and result.verified.votes.size == announced.size
+  claim result.expected.size == announced.size
   claim every row in 0..announced.size {
     result.verified.votes[row] == verified_votes(stations, row)
-      and result.differences[row] == announced[row] - verified_votes(stations, row)
+      and result.expected[row] == expected_votes(stations, parts, row)
+      and result.differences[row] == announced[row] - expected_votes(stations, parts, row)
   }
 
   claim (result.verdict == :matches)
     == (stations.all(station => station.standing is :verified(_))
-      and every row in 0..announced.size { announced[row] == verified_votes(stations, row) })
+      and every row in 0..announced.size { announced[row] == expected_votes(stations, parts, row) })
 
   // A missing station is no excuse for votes that have vanished, or that it has no voters for.
   claim (result.verdict == :incomplete)
     == (stations.any(station => station.standing is :unverified(_))
-      and is_reachable(announced, stations, result.differences))
+      and is_reachable(announced, stations, parts, result.differences))
 
   claim result.verified.unverified_voters == unverified_voters(stations)
   claim result.is_gap.size == announced.size
@@ -75,11 +95,11 @@ pub fn compare(announced: [Int], stations: [Station]) -> Comparison {
   // Once every station is verified, the suggestions are just the slips that fit. A difference is a
   // gap unless one of the chosen slips gives it exactly.
   claim every found in result.suggestions {
-    is_complete and found.is_true(stations, result.verified.votes, result.differences)
+    is_complete and found.is_true(stations, parts, result.expected, result.differences)
   }
 
   claim every slip: Slip {
-    if is_complete and slip.fits_somewhere(stations, result.verified.votes, result.differences) {
+    if is_complete and slip.fits_somewhere(stations, parts, result.expected, result.differences) {
       result.suggestions.any(found => found.slip == slip)
     }
   }
@@ -112,22 +132,29 @@ pub fn compare(announced: [Int], stations: [Station]) -> Comparison {
     == (result.is_gap.has(true) or (result.excess_votes else 0) > 0)
 
   verified = totals.add_up(stations, announced.size)
-  differences = List.filled_by(announced.size, row => announced[row] - verified.votes[row])
+  expected =
+    List.filled_by(announced.size, row => verified.votes[row] + parts.sum(each => each.votes[row]))
+  differences = List.filled_by(announced.size, row => announced[row] - expected[row])
   if verified.unverified_stations > 0 {
-    compare_partial(verified, differences)
+    compare_partial(verified, expected, differences)
   } else {
-    compare_complete(verified, differences, stations)
+    compare_complete(verified, expected, differences, stations, parts)
   }
 }
 
 // The true differences aren't known yet, so they can't be tested for slips.
-fn compare_partial(take verified: Totals, take differences: List<Int>) -> Comparison {
+fn compare_partial(
+  take verified: Totals,
+  take expected: List<Int>,
+  take differences: List<Int>,
+) -> Comparison {
   voters = verified.unverified_voters
   excess_votes = max(differences.sum(difference => max(difference, 0)) - voters, 0)
   is_possible = excess_votes == 0 and differences.all(difference => difference >= 0)
   is_gap = differences.map(difference => difference < 0 or difference > voters)
   Comparison {
     verified,
+    expected,
     differences,
     verdict: if is_possible { :incomplete } else { :unexplained },
     suggestions: [],
@@ -139,10 +166,12 @@ fn compare_partial(take verified: Totals, take differences: List<Int>) -> Compar
 
 fn compare_complete(
   take verified: Totals,
+  take expected: List<Int>,
   take differences: List<Int>,
   stations: [Station],
+  parts: [Announced],
 ) -> Comparison {
-  suggestions = slips.suggest(stations, verified.votes, differences)
+  suggestions = slips.suggest(stations, parts, expected, differences)
   chosen = choose_slips(suggestions, differences.size)
   is_gap =
     List.filled_by(differences.size, row => differences[row] != 0 and not covers(chosen, row))
@@ -154,7 +183,16 @@ fn compare_complete(
     :possible_copying_error
   }
 
-  Comparison { verified, differences, verdict, suggestions, chosen, is_gap, excess_votes: none }
+  Comparison {
+    verified,
+    expected,
+    differences,
+    verdict,
+    suggestions,
+    chosen,
+    is_gap,
+    excess_votes: none,
+  }
 }
 
 fn covers(chosen: [Slip], row: Int) -> Bool { chosen.any(slip => slip.covers(row)) }
@@ -204,6 +242,7 @@ pub proof fn real_gap_is_never_excused(
   claim found.verdict == :unexplained
     or 0 < announced[row] - verified_votes(stations, row) <= unverified_voters(stations)
     or any slip: Slip {
-      slip.bears_on(row) and slip.fits_somewhere(stations, found.verified.votes, found.differences)
+      slip.bears_on(row)
+        and slip.fits_somewhere(stations, [], found.verified.votes, found.differences)
     }
 }

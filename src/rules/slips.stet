@@ -1,7 +1,9 @@
 // Looks for the copying errors that would account for a difference. A difference is an announced
-// figure less the verified one, and there's one for each row of the ballot.
+// figure less the verified one, and there's one for each row of the ballot. In a trace, each part
+// stands as one more verified station.
 part proofs/slips
 
+import ./collation { Announced }
 import ./totals { Station }
 
 pub type Slip = omitted_station | repeated_station | swapped_rows(Size, Size) | swapped_digits(Size)
@@ -138,22 +140,33 @@ fn is_digit_swap(recorded: Int, copied: Int) -> Bool {
 const max_examples = 20
 
 // A slip, and where it could have been made: in copying the subtotal, or at any one of
-// `station_count` stations. `examples` has the positions of the first of those.
-pub data Suggestion { slip: Slip, fits_subtotal: Bool, station_count: Int, examples: List<Size> }
+// `station_count` stations or `part_count` parts. `examples` has the positions of the first of
+// those stations, and `part_ids` has the first of those parts.
+pub data Suggestion {
+  slip: Slip,
+  fits_subtotal: Bool,
+  station_count: Int,
+  examples: List<Size>,
+  part_count: Int = 0,
+  part_ids: List<Int> = [],
+}
 
 // Returns true if the slip fits somewhere, and just where the suggestion says that it does.
 pub spec fn Suggestion.is_true(
   self,
   stations: [Station],
+  parts: [Announced],
   subtotal: [Int],
   differences: [Int],
 ) -> Bool {
-  (@fits_subtotal or @examples.size > 0) and @is_located(stations, subtotal, differences)
+  (@fits_subtotal or @examples.size > 0 or @part_ids.size > 0)
+    and @is_located(stations, parts, subtotal, differences)
 }
 
 pub spec fn Suggestion.is_located(
   self,
   stations: [Station],
+  parts: [Announced],
   subtotal: [Int],
   differences: [Int],
 ) -> Bool {
@@ -163,30 +176,43 @@ pub spec fn Suggestion.is_located(
     and every at in @examples {
       at < stations.size and @slip.accounts_at(stations[at], differences)
     }
+    and @part_count == parts.count(each => @slip.accounts_for(each.votes, differences))
+    and @part_ids.size == min(@part_count, 20)
+    and every id in @part_ids {
+      parts.any(each => each.id == id and @slip.accounts_for(each.votes, differences))
+    }
 }
 
 pub spec fn Slip.fits_somewhere(
   self,
   stations: [Station],
+  parts: [Announced],
   subtotal: [Int],
   differences: [Int],
 ) -> Bool {
   @accounts_in_subtotal(subtotal, differences)
     or stations.any(station => @accounts_at(station, differences))
+    or parts.any(each => @accounts_for(each.votes, differences))
 }
 
-// `subtotal` is the sum of the stations' votes. Slips that cover more rows come first.
-pub fn suggest(stations: [Station], subtotal: [Int], differences: [Int]) -> List<Suggestion> {
-  claim every found in result { found.is_true(stations, subtotal, differences) }
+// `subtotal` is the sum of the stations' and the parts' votes. Slips that cover more rows come
+// first.
+pub fn suggest(
+  stations: [Station],
+  parts: [Announced],
+  subtotal: [Int],
+  differences: [Int],
+) -> List<Suggestion> {
+  claim every found in result { found.is_true(stations, parts, subtotal, differences) }
   claim every slip: Slip {
-    if slip.fits_somewhere(stations, subtotal, differences) {
+    if slip.fits_somewhere(stations, parts, subtotal, differences) {
       result.any(found => found.slip == slip)
     }
   }
 
   slips_to_try(differences)
-    .map(slip => locate(slip, stations, subtotal, differences))
-    .filter(found => found.fits_subtotal or found.station_count > 0)
+    .map(slip => locate(slip, stations, parts, subtotal, differences))
+    .filter(found => found.fits_subtotal or found.station_count > 0 or found.part_count > 0)
 }
 
 fn slips_to_try(differences: [Int]) -> List<Slip> {
@@ -220,9 +246,17 @@ fn slips_to_try(differences: [Int]) -> List<Slip> {
   slips
 }
 
-fn locate(slip: Slip, stations: [Station], subtotal: [Int], differences: [Int]) -> Suggestion {
+fn locate(
+  slip: Slip,
+  stations: [Station],
+  parts: [Announced],
+  subtotal: [Int],
+  differences: [Int],
+) -> Suggestion {
   claim result.slip == slip
-  claim if slip.is_worth_trying(differences) { result.is_located(stations, subtotal, differences) }
+  claim if slip.is_worth_trying(differences) {
+    result.is_located(stations, parts, subtotal, differences)
+  }
 
   var station_count = 0, examples = List<Size>()
   for at, station in stations {
@@ -231,7 +265,14 @@ fn locate(slip: Slip, stations: [Station], subtotal: [Int], differences: [Int]) 
     if examples.size < max_examples { examples.push(at) }
   }
 
+  var part_count = 0, part_ids = List<Int>()
+  for each in parts {
+    if not slip.fits(each.votes, differences) { continue }
+    part_count += 1
+    if part_ids.size < max_examples { part_ids.push(each.id) }
+  }
+
   fits_subtotal =
     slip is not :omitted_station | :repeated_station and slip.fits(subtotal, differences)
-  Suggestion { slip, fits_subtotal, station_count, examples }
+  Suggestion { slip, fits_subtotal, station_count, examples, part_count, part_ids }
 }

@@ -34,7 +34,7 @@ test "every digit swap in a large subtotal is found" (recorded: u32) {
 fn suggestions_for(announced: [Int]) -> List<Suggestion> {
   stations = [verified("A", [152, 98, 4]), verified("B", [411, 300, 13])]
   subtotal = [563, 398, 17]
-  suggest(stations, subtotal, List.filled_by(3, row => announced[row] - subtotal[row]))
+  suggest(stations, [], subtotal, List.filled_by(3, row => announced[row] - subtotal[row]))
 }
 
 fn in_subtotal(slip: Slip) -> Suggestion {
@@ -67,7 +67,7 @@ test "a repeated station has to account for every difference, and can't be the s
 }
 
 test "a station with no votes is never suggested as omitted or repeated" {
-  expect suggest([verified("A", [0, 0])], [0, 0], [0, 0]) == []
+  expect suggest([verified("A", [0, 0])], [], [0, 0], [0, 0]) == []
 }
 
 test "nothing is suggested for a match, or for votes that were moved" {
@@ -77,6 +77,6 @@ test "nothing is suggested for a match, or for votes that were moved" {
 
 test "a slip that fits many stations counts them all, and names the first twenty" {
   stations = List.filled_by(30, at => verified("S{at}", [12, 5]))
-  [found] = suggest(stations, [360, 150], [9, 0]) else panic("one slip fits")
+  [found] = suggest(stations, [], [360, 150], [9, 0]) else panic("one slip fits")
   expect found.station_count == 30 and found.examples.size == 20
 }
