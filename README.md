@@ -60,6 +60,7 @@ All but `/healthz` need a bearer token. An admin may also do what an analyst may
 | analyst | `GET /contests/:id/announcements`, `/announcements/:id` | Shows announcements as they were recorded |
 | analyst | `POST /announcements/:id/withdraw` | Takes one out of the gaps report, for a `{reason}` |
 | analyst | `GET /announcements/:id/comparison` | Compares one with the verified sheets |
+| analyst | `GET /announcements/:id/trace` | Compares one with the announcements beneath it |
 | analyst | `GET /contests/:id/report` | Gives the verified totals, the missing voters, the ballots at stake and the lead |
 | analyst | `GET /contests/:id/gaps` | Sorts announcements by verdict, and lists the stations that none covers |
 | analyst | `GET /contests/:id/unverified`, `/contests/:id/stations/:code` | Lists the unverified stations, or shows one station's standing |
@@ -102,6 +103,31 @@ A suggestion is `swapped_digits`, `swapped_rows`, `omitted_station` or `repeated
 one that was added twice. It says whether the slip `fits_subtotal`, counts the stations at any one of
 which it would fit, and names the first 20. It's a lead to follow up, and not a finding: in a large
 batch, a small difference often fits by chance.
+
+## Tracing a gap
+One bad figure is flagged by the comparison at every level above it. A trace shows where it arose.
+
+An announcement's **parts** are chosen from its contest's announcements that aren't withdrawn, and
+that cover some of its stations, but not all, and no others. Those with the most stations are taken
+first, and the newest among equals, skipping any that shares a station with one already taken.
+Stations in no part are **direct**. A withdrawn announcement can still be traced.
+
+**Parts are inferred on each request, so they may not be what the officer really added up.** For
+instance, a running tally that's larger than a region is taken ahead of it. Look at `parts` before
+challenging anyone.
+
+| In a trace | Meaning |
+|-|-|
+| `expected` | The parts' announced votes, plus the verified votes at direct stations |
+| `introduced` | Announced less expected: the difference that arose at this level |
+| `inherited` | The parts' announced votes, less the verified votes at their stations |
+| `votes_in_question` | The size of all negative `introduced` figures, plus however far the positive ones together exceed the voters at unverified direct stations |
+
+A trace judges `introduced` as a comparison does `difference`, with each part standing as one
+verified station. So only unverified direct stations stop the search for slips or excuse extra votes,
+and without any there's no `excess_votes`. In place of `matches` the verdict is `adds_up`, since our
+sheets may not bear the parts out. A suggestion also has `part_count`, and `parts` with the 20 lowest
+ids. Its stations are the direct ones, and its subtotal is `expected`.
 
 ## What's proved, and what's tested
 ### Proved

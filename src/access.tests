@@ -34,6 +34,7 @@ const who_may_call: List<(Text, Text, List<Role>)> = [
   ("POST", "/contests/1/announcements", analysts),
   ("GET", "/announcements/1", analysts),
   ("GET", "/announcements/1/comparison", analysts),
+  ("GET", "/announcements/1/trace", analysts),
   ("POST", "/announcements/1/withdraw", analysts),
   ("GET", "/contests/1/stations/A", analysts),
   ("GET", "/contests/1/report", analysts),

@@ -86,13 +86,36 @@ pub fn find(edit tx: Tx, analyst: Analyst, id: Int) -> (Contest, Announcement) {
   (contests.find(edit tx, announcement.contest_id), announcement)
 }
 
-// Calls `visit` on each announcement that hasn't been withdrawn, oldest first. They're read a few
-// at a time, since each may list every station in the country.
+// Calls `visit` on each announcement that hasn't been withdrawn, oldest first.
 pub fn each_current(edit tx: Tx, analyst: Analyst, contest: Contest, visit: fn(Announcement)) {
   rows = access.announcements(analyst)
   ids = tx.all<Int>(
     "select id from {rows} where contest_id = {contest.id} and withdrawn_by is null order by id"
   )
+  each_with_id(edit tx, analyst, ids, visit)
+}
+
+// Like `each_current`, for just those that are smaller than `whole` and begin with one of its
+// stations. The caller checks their other stations, since Postgres's `<@` would try every pair.
+pub fn each_possible_part(
+  edit tx: Tx,
+  analyst: Analyst,
+  whole: Announcement,
+  visit: fn(Announcement),
+) {
+  database.plan_for_values(edit tx)
+  ids = tx.all<Int>("""
+    select id from {access.announcements(analyst)}
+    where contest_id = {whole.contest_id} and withdrawn_by is null
+      and cardinality(stations) < {whole.stations.size} and stations[1] = any({whole.stations})
+    order by id
+    """)
+  each_with_id(edit tx, analyst, ids, visit)
+}
+
+// They're read a few at a time, since each may list every station in the country.
+fn each_with_id(edit tx: Tx, analyst: Analyst, ids: [Int], visit: fn(Announcement)) {
+  rows = access.announcements(analyst)
   for few in ids.chunks(50) {
     loaded = tx.all<Announcement>("select * from {rows} where id = any({few}) order by id")
     for announcement in loaded { visit(announcement) }

@@ -19,6 +19,7 @@ import ./announcements
 import ./reports
 import ./entries
 import ./sheets
+import ./traces
 
 fn add_routes(edit router: http.Router<Login>) {
   accounts.add_routes(edit router)
@@ -28,6 +29,7 @@ fn add_routes(edit router: http.Router<Login>) {
   reports.add_routes(edit router)
   announcements.add_routes(edit router)
   reconciliation.add_routes(edit router)
+  traces.add_routes(edit router)
   router.health("/healthz", () => true)
 }
 

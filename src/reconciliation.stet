@@ -58,7 +58,7 @@ fn view_rows(contest: Contest, announced: [Int], found: Comparison) -> List<RowV
   })
 }
 
-data SuggestionView is Json {
+pub data SuggestionView is Json {
   kind: Literal,
   candidates: List<Text>,
   fits_subtotal: Bool,
@@ -66,7 +66,11 @@ data SuggestionView is Json {
   stations: List<Text>,
 }
 
-fn view_suggestion(contest: Contest, batch: [Station], suggestion: Suggestion) -> SuggestionView {
+pub fn view_suggestion(
+  contest: Contest,
+  batch: [Station],
+  suggestion: Suggestion,
+) -> SuggestionView {
   names = contest.candidates
   SuggestionView {
     kind: match suggestion.slip {

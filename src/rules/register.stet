@@ -103,6 +103,12 @@ pub fn Register.locate(self, codes: [Text]) -> Positions? {
   found
 }
 
+pub fn Register.pick(self, positions: Positions) -> List<Station> {
+  claim is_each_once(result)
+
+  positions.map(at => @stations[at])
+}
+
 // `later` is the same stations once the count is over. Those that were verified are unchanged. Each
 // other has one of its agreed sheets, or gives the rival no more votes than it has voters.
 spec fn could_end_as(now: [Station], later: [Station], filed: [Filed], rival: Int) -> Bool {

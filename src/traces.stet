@@ -1,0 +1,104 @@
+// Sets announcements beside each other, to find the level of collation at which a gap arose. These
+// routes are queries, so nothing that they infer is saved.
+import format
+import json { Json }
+import server/db { Tx }
+import server/http
+import server/verbs { Verbs }
+import ./access { Analyst, Login }
+import ./announcements { Announcement }
+import ./contests { Contest }
+import ./database
+import ./fields
+import ./reconciliation
+import ./rules/collation { Announced, Collation }
+import ./rules/register { Register }
+import ./rules/tracing { Trace, TraceVerdict }
+import ./stations
+
+pub fn add_routes(edit router: http.Router<Login>) {
+  router.with(fields.nationwide, group => {
+    group.query("GET /announcements/:id/trace", show_trace)
+  })
+}
+
+// Returns none if it covers a station that wasn't loaded.
+fn place(register: Register, announcement: Announcement) -> Announced? {
+  Announced {
+    id: announcement.heading.id,
+    stations: try register.locate(announcement.stations),
+    votes: announcement.votes,
+  }
+}
+
+data RowView is Json {
+  candidate: Text,
+  announced: Int,
+  expected: Int,
+  introduced: Int,
+  inherited: Int,
+  is_gap: Bool,
+}
+
+fn view_rows(
+  contest: Contest,
+  register: Register,
+  announced: [Int],
+  found: Trace,
+) -> List<RowView> {
+  inherited = found.inherited(register)
+  List.filled_by(contest.candidates.size, row => RowView {
+    candidate: contest.candidates[row],
+    announced: announced[row],
+    expected: found.own.expected[row],
+    introduced: found.own.differences[row],
+    inherited: inherited[row],
+    is_gap: found.own.is_gap[row],
+  })
+}
+
+data SuggestionView is Json {
+  as_in_comparison: format.Flat<reconciliation.SuggestionView>,
+  part_count: Int,
+  parts: List<Int>,
+}
+
+data TraceView is Json {
+  announcement: announcements.Heading,
+  parts: List<Int>,
+  direct_stations: Int,
+  verdict: TraceVerdict,
+  rows: List<RowView>,
+  suggestions: List<SuggestionView>,
+  excess_votes: Int?,
+  votes_in_question: Int,
+}
+
+fn show_trace(analyst: Analyst, edit tx: Tx, id: Int) -> TraceView {
+  database.allow_long_pauses(edit tx)
+  (contest, announcement) = announcements.find(edit tx, analyst, id)
+  register = stations.load_some(edit tx, analyst, contest, announcement.stations)
+  whole = place(register, announcement) else panic("a station never leaves the register")
+
+  var inside = List<Announced>()
+  announcements.each_possible_part(edit tx, analyst, announcement, other => {
+    if place(register, other) is some(placed) { inside.push(placed) }
+  })
+
+  found = Trace(register, Collation(register.stations.size, inside), whole)
+  direct = register.pick(found.breakdown.direct)
+  TraceView {
+    announcement: announcement.heading,
+    parts: found.breakdown.parts.map(each => each.id),
+    direct_stations: direct.size,
+    verdict: found.verdict(),
+    rows: view_rows(contest, register, whole.votes, found),
+    suggestions: found.own.suggestions.map(suggestion => SuggestionView {
+      as_in_comparison: format.Flat(reconciliation.view_suggestion(contest, direct, suggestion)),
+      part_count: suggestion.part_count,
+      parts: suggestion.part_ids,
+    }),
+    excess_votes: found.own.excess_votes,
+    votes_in_question: found.votes_in_question(),
+  }
+}

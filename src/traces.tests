@@ -1,0 +1,163 @@
+import keys
+import server/scenarios { Reply }
+import ./scenes { Team, named, test_keys, with_four_stations }
+
+with scenarios
+with Keys, keys.KeyChecks = test_keys()
+
+fn add(team: Team, codes: [Str], votes: [Int]) -> Int { team.announce(codes, votes).int_at("id") }
+
+// P agrees with our sheets, and Q gives the missing D4 200 and 300 votes.
+fn add_p(team: Team) -> Int { add(team, ["D1", "D2"], [562, 328]) }
+fn add_q(team: Team) -> Int { add(team, ["D3", "D4"], [505, 421]) }
+
+fn add_total(team: Team, votes: [Int]) -> Int { add(team, ["D1", "D2", "D3", "D4"], votes) }
+
+fn trace_of(team: Team, id: Int) -> Reply { team.analyst.get("/announcements/{id}/trace") }
+
+fn comparison_of(team: Team, id: Int) -> Reply {
+  team.analyst.get("/announcements/{id}/comparison")
+}
+
+// Returns Ama's and Kofi's, as in "160/340".
+fn column(reply: Reply, field: Str) -> Text {
+  reply.json_at("rows.0.{field}") + "/" + reply.json_at("rows.1.{field}")
+}
+
+fn is_made_of(reply: Reply, parts: [Int], direct: Int) -> Bool {
+  reply.json_at("parts") == json.encode(parts) and reply.int_at("direct_stations") == direct
+}
+
+test "votes that are moved between levels are found, though a sheet is missing" {
+  with_four_stations(team => {
+    (p, q, t) = (add_p(team), add_q(team), add_total(team, [1_027, 789]))
+    compared = comparison_of(team, t)
+    expect compared.text_at("verdict") == "incomplete"
+      and column(compared, "difference") == "160/340"
+
+    expect trace_of(team, t).body
+      == `{"announcement":`
+        + compared.json_at("announcement")
+        + `,"parts":[1,2],"direct_stations":0,"verdict":"unexplained","rows":[`
+        + `{"candidate":"Ama","announced":1027,"expected":1067,`
+        + `"introduced":-40,"inherited":200,"is_gap":true},`
+        + `{"candidate":"Kofi","announced":789,"expected":749,`
+        + `"introduced":40,"inherited":300,"is_gap":true}],`
+        + `"suggestions":[],"votes_in_question":80}`
+    expect trace_of(team, p).text_at("verdict") == "adds_up"
+    expect trace_of(team, q).text_at("verdict") == "incomplete"
+
+    expect team.analyst.get("/contests/1/report").json_at("verified_votes") == named([867, 449])
+    expect team.analyst.get("/contests/1/unverified").text_at("stations.0.code") == "D4"
+  })
+}
+
+test "a slip is inherited from a part, until that part is withdrawn" {
+  with_four_stations(team => {
+    (a, b) = (add(team, ["D1"], [142, 98]), add(team, ["D1", "D2"], [292, 328]))
+    before = trace_of(team, b)
+    expect is_made_of(before, [a], direct: 1) and before.text_at("verdict") == "adds_up"
+    expect column(before, "introduced") == "0/0" and column(before, "inherited") == "-270/0"
+
+    expect team.withdraw(a).status() == 204
+    after = trace_of(team, b)
+    expect is_made_of(after, [], direct: 2) and column(after, "introduced") == "-270/0"
+    expect after.json_at("suggestions")
+      == `[{"kind":"swapped_digits","candidates":["Ama"],"fits_subtotal":false,`
+        + `"station_count":1,"stations":["D1"],"part_count":0,"parts":[]}]`
+    expect trace_of(team, a).text_at("verdict") == "possible_copying_error"
+  })
+}
+
+test "an announcement that matches our sheets may not add up" {
+  with_four_stations(team => {
+    (_, p, _) = (add(team, ["D1"], [442, 98]), add_p(team), add(team, ["D3"], [305, 171]))
+    expect comparison_of(team, p).text_at("verdict") == "matches"
+
+    found = trace_of(team, p)
+    expect found.text_at("verdict") == "unexplained" and column(found, "expected") == "592/328"
+    expect column(found, "introduced") == "-30/0" and column(found, "inherited") == "30/0"
+  })
+}
+
+test "of announcements that overlap, the largest and then the newest is a part" {
+  with_four_stations(team => {
+    _ = add_p(team)
+    _ = add(team, ["D2", "D3"], [455, 351])
+    (z, w) = (add(team, ["D2", "D3"], [455, 361]), add(team, ["D1"], [412, 98]))
+    _ = add_q(team)
+    t = add(team, ["D1", "D2", "D3"], [867, 459])
+    _ = add(team, ["D1", "D2", "D3"], [867, 459])
+
+    found = trace_of(team, t)
+    expect is_made_of(found, [z, w], direct: 0)
+    expect found.text_at("verdict") == "adds_up" and column(found, "inherited") == "0/10"
+  })
+}
+
+test "a part may be omitted, repeated or have its rows swapped" {
+  (votes, kind, in_question) = each(
+    ([562, 328], "omitted_station", 926),
+    ([1_572, 1_170], "repeated_station", 926),
+    ([983, 833], "swapped_rows", 168),
+  )
+  with_four_stations(team => {
+    (_, q) = (add_p(team), add_q(team))
+    found = trace_of(team, add_total(team, votes))
+    expect found.text_at("verdict") == "possible_copying_error"
+    expect found.int_at("votes_in_question") == in_question
+    expect found.json_at("suggestions")
+      == "[\{\"kind\":\"{kind}\","
+        + `"candidates":["Ama","Kofi"],"fits_subtotal":false,`
+        + `"station_count":0,"stations":[],"part_count":1,"parts":`
+        + "[{q}]}]"
+  })
+}
+
+test "a direct station may be repeated" {
+  with_four_stations(team => {
+    t = add(team, ["D1", "D2", "D3"], [1_017, 679])
+    at_d2 = `[{"kind":"repeated_station","candidates":["Ama","Kofi"],"fits_subtotal":false,`
+      + `"station_count":1,"stations":["D2"],"part_count":0,"parts":[]}]`
+    expect trace_of(team, t).text_at("verdict") == "possible_copying_error"
+    expect trace_of(team, t).json_at("suggestions") == at_d2
+
+    // D2 is now the first of the direct stations, and keeps its name.
+    _ = add(team, ["D1"], [412, 98])
+    expect trace_of(team, t).json_at("suggestions") == at_d2
+  })
+}
+
+test "an unverified direct station excuses as many extra votes as it has voters" {
+  (votes, verdict, is_gap, excess, in_question) = each(
+    ([1_267, 749], "incomplete", "false/false", 0, 0),
+    ([1_267, 750], "unexplained", "false/false", 1, 1),
+    ([857, 749], "unexplained", "true/false", 0, 10),
+  )
+  with_four_stations(team => {
+    (p, t) = (add_p(team), add_total(team, votes))
+    found = trace_of(team, t)
+    expect is_made_of(found, [p], direct: 2) and column(found, "expected") == "867/449"
+    expect found.text_at("verdict") == verdict and column(found, "is_gap") == is_gap
+    expect found.int_at("excess_votes") == excess
+    expect found.int_at("votes_in_question") == in_question
+  })
+}
+
+test "official figures that agree with each other verify nothing" {
+  with_four_stations(team => {
+    paths = ["/contests/1/report", "/contests/1/unverified", "/contests/1/stations/D4"]
+    before = paths.map(path => team.analyst.get(path).body)
+
+    // These would put Kofi ahead.
+    _ = add(team, ["D4"], [0, 700])
+    t = add_total(team, [867, 1_149])
+    expect trace_of(team, t).text_at("verdict") == "adds_up"
+    expect comparison_of(team, t).text_at("verdict") == "incomplete"
+    expect paths.map(path => team.analyst.get(path).body) == before
+  })
+}
+
+test "what doesn't exist can't be traced" {
+  with_four_stations(team => { expect trace_of(team, 1).status() == 404 })
+}
