@@ -58,11 +58,12 @@ All but `/healthz` need a bearer token. An admin may also do what an analyst may
 | analyst | `POST /sheets/:id/set-aside` | Takes a sheet out of the count, for a `{reason}` |
 | analyst | `POST /contests/:id/announcements` | Adds `{source, stations, votes}` |
 | analyst | `GET /contests/:id/announcements`, `/announcements/:id` | Shows announcements as they were recorded |
-| analyst | `POST /announcements/:id/withdraw` | Takes one out of the gaps report, for a `{reason}` |
+| analyst | `POST /announcements/:id/withdraw` | Takes one out of the gaps report, origins and others' parts, for a `{reason}` |
 | analyst | `GET /announcements/:id/comparison` | Compares one with the verified sheets |
 | analyst | `GET /announcements/:id/trace` | Compares one with the announcements beneath it |
 | analyst | `GET /contests/:id/report` | Gives the verified totals, the missing voters, the ballots at stake and the lead |
 | analyst | `GET /contests/:id/gaps` | Sorts announcements by verdict, and lists the stations that none covers |
+| analyst | `GET /contests/:id/origins` | Lists the announcements at which gaps arose |
 | analyst | `GET /contests/:id/unverified`, `/contests/:id/stations/:code` | Lists the unverified stations, or shows one station's standing |
 
 A list with `items` is a page: pass its `next` as `?after=`, and a size as `?limit=`. A refusal is
@@ -128,6 +129,11 @@ verified station. So only unverified direct stations stop the search for slips o
 and without any there's no `excess_votes`. In place of `matches` the verdict is `adds_up`, since our
 sheets may not bear the parts out. A suggestion also has `part_count`, and `parts` with the 20 lowest
 ids. Its stations are the direct ones, and its subtotal is `expected`.
+
+Origins has the `announcement_id`, `source`, `verdict` and `votes_in_question` of each announcement
+that isn't withdrawn, and whose trace is `unexplained` or `possible_copying_error`. The most votes in
+question come first, and the oldest among equals. An officer who corrects a part's mistake is listed
+too, since their figures don't add up, though their comparison `matches`.
 
 ## What's proved, and what's tested
 ### Proved

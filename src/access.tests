@@ -40,6 +40,7 @@ const who_may_call: List<(Text, Text, List<Role>)> = [
   ("GET", "/contests/1/report", analysts),
   ("GET", "/contests/1/unverified", analysts),
   ("GET", "/contests/1/gaps", analysts),
+  ("GET", "/contests/1/origins", analysts),
 ]
 
 test "each route admits just its own roles" {

@@ -19,6 +19,7 @@ import ./stations
 pub fn add_routes(edit router: http.Router<Login>) {
   router.with(fields.nationwide, group => {
     group.query("GET /announcements/:id/trace", show_trace)
+    group.query("GET /contests/:contest_id/origins", list_origins)
   })
 }
 
@@ -100,5 +101,38 @@ fn show_trace(analyst: Analyst, edit tx: Tx, id: Int) -> TraceView {
     }),
     excess_votes: found.own.excess_votes,
     votes_in_question: found.votes_in_question(),
+  }
+}
+
+data OriginView is Json {
+  announcement_id: Int,
+  source: Text,
+  verdict: TraceVerdict,
+  votes_in_question: Int,
+}
+
+data Origins is Json { origins: List<OriginView> }
+
+fn list_origins(analyst: Analyst, edit tx: Tx, contest_id: Int, request: http.Request) -> Origins {
+  database.allow_long_pauses(edit tx)
+  contest = contests.find(edit tx, contest_id)
+  register = stations.load_all(edit tx, analyst, contest)
+
+  var current = List<Announced>(), sources = Map<Int, Text>()
+  announcements.each_current(edit tx, analyst, contest, announcement => {
+    current.push(place(register, announcement) else panic("a station never leaves the register"))
+    sources[announcement.heading.id] = announcement.heading.source
+  })
+
+  // This can take seconds, for which the clerks' requests on this core shouldn't have to wait.
+  collation = Collation(register.stations.size, current)
+  found = request.compute(() => tracing.origins(register, collation))
+  Origins {
+    origins: found.map(origin => OriginView {
+      announcement_id: origin.id,
+      source: sources.get(origin.id) else panic("each origin was loaded"),
+      verdict: origin.verdict,
+      votes_in_question: origin.votes_in_question,
+    }),
   }
 }

@@ -28,6 +28,19 @@ fn is_made_of(reply: Reply, parts: [Int], direct: Int) -> Bool {
   reply.json_at("parts") == json.encode(parts) and reply.int_at("direct_stations") == direct
 }
 
+// Returns each one's id, verdict and votes in question.
+fn origins(team: Team) -> List<(Int, Text, Int)> {
+  reply = team.analyst.get("/contests/1/origins")
+  List.filled_by(
+    reply.int_at("origins.size"),
+    at => (
+      reply.int_at("origins.{at}.announcement_id"),
+      reply.text_at("origins.{at}.verdict"),
+      reply.int_at("origins.{at}.votes_in_question"),
+    ),
+  )
+}
+
 test "votes that are moved between levels are found, though a sheet is missing" {
   with_four_stations(team => {
     (p, q, t) = (add_p(team), add_q(team), add_total(team, [1_027, 789]))
@@ -46,6 +59,9 @@ test "votes that are moved between levels are found, though a sheet is missing" 
         + `"suggestions":[],"votes_in_question":80}`
     expect trace_of(team, p).text_at("verdict") == "adds_up"
     expect trace_of(team, q).text_at("verdict") == "incomplete"
+    expect team.analyst.get("/contests/1/origins").body
+      == `{"origins":[{"announcement_id":3,"source":"Returning officer",`
+        + `"verdict":"unexplained","votes_in_question":80}]}`
 
     expect team.analyst.get("/contests/1/report").json_at("verified_votes") == named([867, 449])
     expect team.analyst.get("/contests/1/unverified").text_at("stations.0.code") == "D4"
@@ -58,6 +74,7 @@ test "a slip is inherited from a part, until that part is withdrawn" {
     before = trace_of(team, b)
     expect is_made_of(before, [a], direct: 1) and before.text_at("verdict") == "adds_up"
     expect column(before, "introduced") == "0/0" and column(before, "inherited") == "-270/0"
+    expect origins(team) == [(a, "possible_copying_error", 270)]
 
     expect team.withdraw(a).status() == 204
     after = trace_of(team, b)
@@ -65,18 +82,20 @@ test "a slip is inherited from a part, until that part is withdrawn" {
     expect after.json_at("suggestions")
       == `[{"kind":"swapped_digits","candidates":["Ama"],"fits_subtotal":false,`
         + `"station_count":1,"stations":["D1"],"part_count":0,"parts":[]}]`
+    expect origins(team) == [(b, "possible_copying_error", 270)]
     expect trace_of(team, a).text_at("verdict") == "possible_copying_error"
   })
 }
 
 test "an announcement that matches our sheets may not add up" {
   with_four_stations(team => {
-    (_, p, _) = (add(team, ["D1"], [442, 98]), add_p(team), add(team, ["D3"], [305, 171]))
+    (a, p, c) = (add(team, ["D1"], [442, 98]), add_p(team), add(team, ["D3"], [305, 171]))
     expect comparison_of(team, p).text_at("verdict") == "matches"
 
     found = trace_of(team, p)
     expect found.text_at("verdict") == "unexplained" and column(found, "expected") == "592/328"
     expect column(found, "introduced") == "-30/0" and column(found, "inherited") == "30/0"
+    expect origins(team) == [(c, "unexplained", 50), (a, "unexplained", 30), (p, "unexplained", 30)]
   })
 }
 
@@ -92,6 +111,7 @@ test "of announcements that overlap, the largest and then the newest is a part" 
     found = trace_of(team, t)
     expect is_made_of(found, [z, w], direct: 0)
     expect found.text_at("verdict") == "adds_up" and column(found, "inherited") == "0/10"
+    expect origins(team) == [(z, "unexplained", 10)]
   })
 }
 
@@ -141,6 +161,7 @@ test "an unverified direct station excuses as many extra votes as it has voters"
     expect found.text_at("verdict") == verdict and column(found, "is_gap") == is_gap
     expect found.int_at("excess_votes") == excess
     expect found.int_at("votes_in_question") == in_question
+    expect origins(team).size == if verdict == "incomplete" { 0 } else { 1 }
   })
 }
 
@@ -152,12 +173,16 @@ test "official figures that agree with each other verify nothing" {
     // These would put Kofi ahead.
     _ = add(team, ["D4"], [0, 700])
     t = add_total(team, [867, 1_149])
-    expect trace_of(team, t).text_at("verdict") == "adds_up"
+    expect trace_of(team, t).text_at("verdict") == "adds_up" and origins(team).is_empty()
     expect comparison_of(team, t).text_at("verdict") == "incomplete"
     expect paths.map(path => team.analyst.get(path).body) == before
   })
 }
 
-test "what doesn't exist can't be traced" {
-  with_four_stations(team => { expect trace_of(team, 1).status() == 404 })
+test "what doesn't exist can't be traced, and a contest with no announcements has no origins" {
+  with_four_stations(team => {
+    expect trace_of(team, 1).status() == 404
+    expect team.analyst.get("/contests/2/origins").status() == 404
+    expect team.analyst.get("/contests/1/origins").body == `{"origins":[]}`
+  })
 }

@@ -46,3 +46,19 @@ pub fn Trace.votes_in_question(self) -> Int {
   gained = @own.differences.sum(introduced => max(introduced, 0))
   lost + max(gained - @own.verified.unverified_voters, 0)
 }
+
+// An announcement at whose own level a gap arose.
+pub data Origin { id: Int, verdict: TraceVerdict, votes_in_question: Int }
+
+fn Trace.origin(self, id: Int) -> Origin? {
+  verdict = @verdict()
+  if verdict is :adds_up | :incomplete { return none }
+  Origin { id, verdict, votes_in_question: @votes_in_question() }
+}
+
+// The most votes in question come first, and the oldest among equals.
+pub fn origins(register: Register, collation: Collation) -> List<Origin> {
+  collation.ranked
+    .filter_map(each => Trace(register, collation, each).origin(each.id))
+    .sorted_by(origin => (-origin.votes_in_question, origin.id))
+}
