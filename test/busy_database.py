@@ -36,6 +36,8 @@ def count_small_contest(number):
     added = admin.ok("POST", f"/contests/{contest}/announcements", announcement(codes))["id"]
     admin.ok("GET", f"/announcements/{added}/comparison")
     admin.ok("GET", f"/contests/{contest}/gaps")
+    admin.ok("GET", f"/announcements/{added}/trace")
+    admin.ok("GET", f"/contests/{contest}/origins")
 
 
 with running():
@@ -66,7 +68,9 @@ with running():
     verify_and_announce_every_station(contest, on_each_sheet)
     for added in batches:
         assert get(f"/announcements/{added}/comparison")["verdict"] == "matches"
+        assert get(f"/announcements/{added}/trace")["verdict"] == "adds_up"
 
     assert get(f"/contests/{contest}/report")["verified_votes"] == subtotal(codes)
     assert get(f"/contests/{contest}/unverified")["stations"] == []
     assert get(f"/contests/{contest}/gaps")["matching_count"] == len(codes) + len(batches)
+    assert get(f"/contests/{contest}/origins")["origins"] == []
