@@ -42,6 +42,7 @@ type Action =
   | set_aside(Pick)
   | amend(ContestId, Code, Reading)  // It gets just enough voters for that reading.
   | announce(ContestId, Code, Code, Reading)
+  | announce_all(ContestId, Reading, Reading)  // Its figures are those two together.
   | withdraw(Pick)
 
 type Actions = List<Action> where it.size <= 14
@@ -119,6 +120,13 @@ fn Model.enter(edit self, team: Team, id: Int, clerk: Int, reading: Reading, on_
   expect team.analyst.get("/sheets/{id}/entries").int_at("entries.size") == sheet.typed.size
 }
 
+fn Model.announce(edit self, team: Team, contest: Int, batch: [Code], votes: [Int; 3]) {
+  @announced.push(Announced { contest, batch, votes })
+  codes = batch.map(code => code.written())
+  reply = team.announce(codes.map(code => code[..]), votes, contest)
+  expect reply.int_at("id") == @announced.size
+}
+
 fn Model.act(edit self, team: Team, action: Action) {
   match action {
     :submit(contest, code) => {
@@ -150,11 +158,12 @@ fn Model.act(edit self, team: Team, action: Action) {
       expect admin().put("/contests/{contest}/stations/{code.written()}", body).status() == 204
     }
     :announce(contest, first, second, reading) => {
-      batch = Set.of([first, second]).keys()
-      @announced.push(Announced { contest, batch, votes: reading.votes })
-      codes = batch.map(code => code.written())
-      reply = team.announce(codes.map(code => code[..]), reading.votes, contest)
-      expect reply.int_at("id") == @announced.size
+      @announce(team, contest, Set.of([first, second]).keys(), reading.votes)
+    }
+    :announce_all(contest, first, second) => {
+      var votes = first.votes
+      for row in 0..3 { votes[row] += second.votes[row] }
+      @announce(team, contest, Code.all, votes)
     }
     :withdraw(pick) => if pick < @announced.size {
       id = @announced.size - pick
@@ -207,6 +216,61 @@ fn Model.check_announcements(self, contest: Int) {
   expect ids_in(gaps, "possible_copying_errors") == ids_with(verdicts, "possible_copying_error")
 }
 
+// Returns the ids of its parts, and its direct stations.
+fn Model.break_down(self, whole: Announced) -> (List<Int>, List<Code>) {
+  var ids = List<Int>(), direct = whole.batch
+  for size in reverse 1..whole.batch.size {
+    for at, other in reverse @announced {
+      if other.contest != whole.contest or other.is_withdrawn { continue }
+      if other.batch.size == size and other.batch.all(code => direct.has(code)) {
+        ids.push(at + 1)
+        direct.retain(code => not other.batch.has(code))
+      }
+    }
+  }
+
+  (ids.sorted(), direct)
+}
+
+// Returns the votes in question.
+fn Model.check_trace(self, id: Int) -> Int {
+  whole = @announced[id - 1]
+  (parts, direct) = @break_down(whole)
+  found = admin().get("/announcements/{id}/trace")
+  expect found.json_at("parts") == json.encode(parts)
+  expect found.int_at("direct_stations") == direct.size
+
+  var lost = 0, gained = 0
+  for row in 0..3 {
+    in_parts = parts.sum(each => @announced[each - 1].votes[row])
+    introduced = whole.votes[row] - in_parts - @totals(whole.contest, direct)[row]
+    difference = whole.votes[row] - @totals(whole.contest, whole.batch)[row]
+    expect found.int_at("rows.{row}.introduced") == introduced
+    expect found.int_at("rows.{row}.inherited") + introduced == difference
+    if introduced < 0 { lost -= introduced } else { gained += introduced }
+  }
+
+  is_complete = direct.all(code => @counted(whole.contest, code) is not none)
+  expect found.contains("excess_votes") == not is_complete
+  expect (found.text_at("verdict") == "adds_up") == (is_complete and lost + gained == 0)
+
+  in_question = lost + max(gained - @missing_voters(whole.contest, direct), 0)
+  expect found.int_at("votes_in_question") == in_question
+  in_question
+}
+
+fn Model.check_origins(self, contest: Int) {
+  var origins = List<(Int, Int)>()
+  for at, announced in @announced {
+    if announced.contest != contest { continue }
+    in_question = @check_trace(at + 1)
+    if in_question > 0 and not announced.is_withdrawn { origins.push((-in_question, at + 1)) }
+  }
+
+  expect ids_in(admin().get("/contests/{contest}/origins"), "origins")
+    == origins.sorted().map(((_, id)) => id)
+}
+
 fn ids_with(verdicts: [(Text, Int)], wanted: Str) -> List<Int> {
   verdicts.filter(((verdict, _)) => verdict == wanted).map(((_, id)) => id)
 }
@@ -229,6 +293,7 @@ fn compare_with_model(actions: [Action]) {
       for contest in 1..=2 {
         model.check_report(contest)
         model.check_announcements(contest)
+        model.check_origins(contest)
       }
     }
   })
@@ -254,6 +319,25 @@ test "the server agrees with the model through a whole count, and its undoing" {
     :amend(1, :c, :large),
     :agree(1, :b, :more_rejected),
     :set_aside(0),
+    :withdraw(1),
+    :set_aside(1),
+  ])
+}
+
+test "the server agrees with the model as three levels are announced, verified and withdrawn" {
+  set_time_limit(5m)
+  compare_with_model([
+    :announce_all(1, :plain, :large),
+    :announce(2, :b, :c, :plain),
+    :announce(1, :a, :a, :plain),
+    :announce(1, :c, :c, :plain),
+    :announce(1, :b, :a, :large),
+    :announce(1, :b, :c, :swapped),
+    :agree(1, :a, :swapped),
+    :agree(1, :b, :plain),
+    :withdraw(0),
+    :agree(1, :c, :large),
+    :withdraw(2),
     :withdraw(1),
     :set_aside(1),
   ])
