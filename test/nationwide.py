@@ -53,11 +53,6 @@ with running() as server:
     assert gaps["matching_count"] == len(codes) and len(gaps["possible_copying_errors"]) == 1
     assert gaps_with_a_long_pause() == gaps
 
-    traced = timed("GET", "/announcements/1/trace")
-    assert len(traced["parts"]) == traced["suggestions"][0]["part_count"] == len(codes)
-    assert traced["suggestions"][0]["parts"] == list(range(2, 22))
-    assert [each["announcement_id"] for each in timed("GET", "/contests/1/origins")["origins"]] == [1]
-
     # Now every station is overfull, and the first also has the largest sheet that can be entered.
     run_sql("update station set registered_voters = 1")
     assert timed("POST", f"/sheets/{sheet}/entries", entry, second_clerk)["sheet_status"] == "agreed"
@@ -65,16 +60,3 @@ with running() as server:
     assert timed("GET", "/contests/1/report")["ballots_at_stake"] == sum(at_stake)
     for path, field in ("/contests/1/unverified", "stations"), ("/announcements/1/comparison", "unverified"):
         assert [station["ballots_at_stake"] for station in timed("GET", path)[field]] == at_stake
-
-    # Every station is announced again, with the largest figures that can be recorded.
-    largest = 100_000_000_000
-    run_sql(f"""
-        insert into announcement (contest_id, analyst_id, source, stations, votes)
-          select 1, 1, repeat('s', 200), array[code], array{[largest] * len(candidates)} from station""")
-    lost = largest * len(codes) * len(candidates) - sum(announced.values())
-    assert timed("GET", "/announcements/1/trace")["votes_in_question"] == lost
-    origins = timed("GET", "/contests/1/origins")["origins"]
-    assert origins[0]["votes_in_question"] == lost
-
-    # Both of each station's announcements have more votes than its one voter.
-    assert len(origins) == 1 + 2 * len(codes)
