@@ -239,10 +239,10 @@ pub proof fn real_gap_is_never_excused(
   require totals.is_each_once(stations) and found == compare(announced, stations)
   require row < announced.size and announced[row] != verified_votes(stations, row)
 
+  claim found.expected == found.verified.votes
   claim found.verdict == :unexplained
     or 0 < announced[row] - verified_votes(stations, row) <= unverified_voters(stations)
     or any slip: Slip {
-      slip.bears_on(row)
-        and slip.fits_somewhere(stations, [], found.verified.votes, found.differences)
+      slip.bears_on(row) and slip.fits_somewhere(stations, [], found.expected, found.differences)
     }
 }

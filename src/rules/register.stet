@@ -96,6 +96,13 @@ pub type Positions = List<Size> where every at in 1..it.size { it[at - 1] < it[a
 
 // Returns none if any of the codes isn't in the register.
 pub fn Register.locate(self, codes: [Text]) -> Positions? {
+  claim if result is some(located) {
+    every at in located { at < @stations.size and codes.has(@stations[at].code) }
+      and every code in codes {
+        located.any(at => at < @stations.size and @stations[at].code == code)
+      }
+  }
+
   var found = List<Size>()
   for code in codes { found.push(try @positions.get(code)) }
   found.sort()
