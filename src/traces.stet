@@ -47,6 +47,16 @@ fn view_rows(
   announced: [Int],
   found: Trace,
 ) -> List<RowView> {
+  claim result.size == contest.candidates.size
+  claim every row in 0..result.size {
+    result[row].candidate == contest.candidates[row]
+      and announced.get(row) == result[row].announced
+      and found.own.expected.get(row) == result[row].expected
+      and found.own.differences.get(row) == result[row].introduced
+      and found.inherited(register).get(row) == result[row].inherited
+      and found.own.is_gap.get(row) == result[row].is_gap
+  }
+
   inherited = found.inherited(register)
   List.filled_by(contest.candidates.size, row => RowView {
     candidate: contest.candidates[row],

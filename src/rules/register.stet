@@ -110,8 +110,32 @@ pub fn Register.locate(self, codes: [Text]) -> Positions? {
   found
 }
 
+pub spec fn Register.votes_of(self, at: Int, row: Int) -> Int {
+  if @stations.get(at) is some(station) { votes_at(station, row) } else { 0 }
+}
+
+pub spec fn Register.missing_voters_of(self, at: Int) -> Int {
+  if @stations.get(at) is some(station) and station.standing is :unverified(_) {
+    station.registered
+  } else {
+    0
+  }
+}
+
+pub spec fn Register.votes_in(self, positions: [Size], row: Int) -> Int {
+  positions.sum(at => @votes_of(at, row))
+}
+
+pub spec fn Register.missing_voters_in(self, positions: [Size]) -> Int {
+  positions.sum(at => @missing_voters_of(at))
+}
+
 pub fn Register.pick(self, positions: Positions) -> List<Station> {
   claim is_each_once(result)
+  claim result.size == positions.size
+    and every at in 0..result.size { @stations.get(positions[at]) == result[at] }
+  claim every row: Int { verified_votes(result, row) == @votes_in(positions, row) }
+  claim totals.unverified_voters(result) == @missing_voters_in(positions)
 
   positions.map(at => @stations[at])
 }
