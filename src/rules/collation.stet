@@ -77,12 +77,13 @@ pub fn Collation.break_down(self, whole: Announced) -> Breakdown {
   var parts = List<Announced>()
   ranks = @ranks_to_try(whole)
   for tried, rank in ranks {
+    // Each of the whole's stations is in one part so far, or is still free.
     invariant every at: Size {
       parts.count(each => each.stations.has(at)) + one_if(is_free.get(at) == true)
         == one_if(whole.stations.has(at))
     }
 
-    invariant every each in parts { @ranked.has(each) and each.is_inside(whole) }
+    // What's taken goes before all that's left, and what was skipped had to be.
     invariant every each in parts {
       every later in tried..ranks.size {
         ranks[later] >= @ranked.size or each.goes_before(@ranked[ranks[later]])

@@ -138,8 +138,6 @@ pub proof fn difference_is_inherited_or_introduced(
   claim inherited[row] + found.own.differences[row] == compared.differences[row]
 
   difference_by_parts(register, whole, found.breakdown, row)
-  prove compared.differences[row] == difference(register, whole, row)
-  prove found.own.differences[row] == introduced(register, whole, found.breakdown, row)
 }
 
 // The harm to rule out: the gaps report flags an announcement, and origins names nobody to

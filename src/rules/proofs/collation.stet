@@ -1,12 +1,6 @@
 // Why anything that's added up over an announcement's stations can be added up part by part.
 part of collation
 
-proof fn rises_throughout(stations: Positions) {
-  claim every at in 0..stations.size {
-    every earlier in 0..at { stations[earlier] < stations[at] }
-  }
-}
-
 proof fn sum_at_one(only: Int, count: Size, weight: fn(Int) -> Int) {
   claim range_list(0, count).sum(at => if at == only { weight(at) } else { 0 })
     == if 0 <= only < count { weight(only) } else { 0 }
@@ -28,8 +22,6 @@ proof fn sum_over_register(stations: [Size], count: Size, weight: fn(Int) -> Int
     rest = stations[..stations.size - 1]
     sum_over_register(rest, count, weight)
     sum_at_one(last, count, weight)
-    prove not covers(rest, last)
-    prove every at in 0..count { covers(stations, at) == (covers(rest, at) or at == last) }
   }
 }
 
@@ -45,17 +37,13 @@ pub proof fn sum_by_parts(found: Breakdown, whole: Announced, count: Size, weigh
     == found.direct.sum(at => weight(at))
       + found.parts.sum(each => each.stations.sum(at => weight(at)))
 
-  rises_throughout(whole.stations)
   sum_over_register(whole.stations, count, weight)
-  rises_throughout(found.direct)
   prove every at in found.direct { whole.stations.has(at) }
   sum_over_register(found.direct, count, weight)
   prove every each in found.parts {
     each.stations.sum(at => weight(at))
       == range_list(0, count).sum(at => if covers(each.stations, at) { weight(at) } else { 0 })
   } by {
-    rises_throughout(each.stations)
-    prove every at in each.stations { whole.stations.has(at) }
     sum_over_register(each.stations, count, weight)
   }
 

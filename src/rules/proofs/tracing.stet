@@ -83,13 +83,6 @@ proof fn flagged_is_not_borne_out(register: Register, whole: Announced, compared
   prove every row in 0..whole.votes.size {
     compared.differences[row] == difference(register, whole, row)
   }
-
-  sum_by_row(compared.differences, row => difference(register, whole, row))
-}
-
-proof fn sum_by_row(figures: [Int], in_row: fn(Int) -> Int) {
-  require every row in 0..figures.size { figures[row] == in_row(row) }
-  claim figures.sum() == range_list(0, figures.size).sum(in_row)
 }
 
 proof fn gap_of_no_part_is_flagged(
@@ -111,14 +104,8 @@ proof fn gap_of_no_part_is_flagged(
       found.own.differences[row] == introduced(register, whole, found.breakdown, row)
     }
 
-    sum_by_row(found.own.differences, row => introduced(register, whole, found.breakdown, row))
     sound_parts_make_a_sound_whole(register, whole, found.breakdown, rows)
   }
-}
-
-proof fn inside_is_registered(inner: Announced, whole: Announced, count: Size) {
-  require inner.is_inside(whole) and every at in whole.stations { at < count }
-  claim every at in inner.stations { at < count }
 }
 
 proof fn gap_leads_to_origin(
@@ -147,7 +134,6 @@ proof fn gap_leads_to_origin(
   if found.breakdown.parts.first_where(each => not is_borne_out(register, each, rows))
       is some(inner) {
     prove beneath.has(inner) and inner.is_inside(whole)
-    inside_is_registered(inner, whole, register.stations.size)
     gap_leads_to_origin(register, collation, listed, beneath, inner, rows)
   } else {
     gap_of_no_part_is_flagged(register, collation, whole, found, rows)
