@@ -1,7 +1,10 @@
 # Notes
 
 ## Open questions
-None.
+- Should a running tally be a part of a final result? As the ticket words it, one that's larger than
+  a region displaces the regions that it overlaps. The nation is then listed in origins for a figure
+  that it faithfully took from a region, if the tally didn't have it. No gap is lost, but the wrong
+  officer may be challenged too. We follow the ticket, and withdrawing the tallies puts it right.
 
 ## Rules that must always hold
 1. A station counts only after two different clerks agree on every figure of one of its sheets.

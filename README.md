@@ -83,6 +83,22 @@ an announcement for each station, and about 40 ms more for each that covers them
 those it failed, since a request is stopped after 30 s, or after 10 s of computing without a break.
 At the limits, one announcement that's hard to explain took 5 s, and four made the report fail.
 
+Traces and origins were timed on four cores, with those 41,000 stations announced singly, in 276
+constituencies, in 16 regions and as a whole. The running tallies grow evenly from a few stations to
+nearly all. Each costs about 11 ms, or twice that if it covers the whole country.
+
+| With | A constituency's trace | The nation's trace | Origins |
+|-|-|-|-|
+| No running tallies | 0.1 s | 0.9 s | 1 s |
+| 146 in each constituency | 0.1 s | 3 s | 4 s |
+| 300 national ones | 0.2 s | 4 s | 4 s |
+| 800 | 0.4 s | 9 s | 10 s |
+| 2,000 | 1 s | 19 s | 22 s |
+| 3,500 | 2 s | 504 after 30 s | 504 after 30 s |
+
+A tally that's withdrawn isn't loaded. With 100,000 stations and 40 candidates, a trace that's hard
+to explain took 6 s, and so did origins with one of those.
+
 ## Reading the reports
 An unverified station's `reason` is `no_sheet`, `awaiting_entries`, `clerks_disagree`,
 `sheets_conflict` or `more_ballots_than_voters`. Its `ballots_at_stake` are its registered voters,
@@ -182,6 +198,18 @@ Comparisons:
 - An announcement that's added to the gaps report goes under its own verdict and no other. If that's
   `unexplained` or `possible_copying_error`, each of its differences is shown.
 
+Traces and origins:
+- The parts are those that the rule above picks from the announcements that were loaded, in the order
+  of their ids. Each of the announcement's stations is in exactly one part or is direct.
+- `expected`, `introduced` and `inherited` are as the table says, under each candidate's own name.
+  The last two add up to the `difference` of a comparison with the same stations.
+- A trace is judged by the same function as a comparison, so the rules for verdicts, gaps and slips
+  hold with its parts counted in. A slip fits each part that it names, and its count of them is right.
+- Origins lists just the announcements whose traces are unexplained or possible copying errors, with
+  the most votes in question first and the oldest among equals. That figure itself is only tested.
+- If a comparison calls one of the loaded announcements either of those, origins lists it or one
+  beneath it.
+
 ### Checked at run time, and tested
 The database refuses any insert, update or delete that breaks one of these, whoever sends it:
 - A contest lists a station once and has a picture once, and a clerk enters a sheet once.
@@ -204,7 +232,10 @@ That a contest's candidates have different names is checked whenever it's added 
 - Who may call each route. A new one has to refuse clerks and observers until the test lists it.
   Each listed write has to refuse a token that ends while its body is arriving.
 - That the suggestions which are chosen leave the fewest gaps, against a search of every choice.
-- Which 20 stations a suggestion names, and turning its rows and stations into names.
+- Which 20 stations and parts a suggestion names, and turning its rows and stations into names.
+- That a trace loads every announcement that could be a part, its `votes_in_question`, and the name
+  that its verdict is shown by.
+- That official figures never verify a station or change the report, which loads no announcement.
 - `may_omit_unverified`, the stations that no announcement covers, and writing replies as JSON.
 - Clerks who race or retry, observers who upload at once, and the largest contest, both alone and
   among many small ones.
