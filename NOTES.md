@@ -1,10 +1,13 @@
 # Notes
 
 ## Open questions
-- Should a running tally be a part of a final result? As the ticket words it, one that's larger than
-  a region displaces the regions that it overlaps. The nation is then listed in origins for a figure
-  that it faithfully took from a region, if the tally didn't have it. No gap is lost, but the wrong
-  officer may be challenged too. We follow the ticket, and withdrawing the tallies puts it right.
+- Should clerks see why a sheet was moved? The ticket shows each move with its `reason`, but a moved
+  sheet is still being entered, and the reason could quote a colleague's figures. We keep rule 3, so
+  clerks get each move without its `reason`. Analysts, admins and the sheet's observer get all of it.
+- Should an entry that was saved before a move still count? Its clerk gave the old station's code.
+  The ticket lets any open sheet move, so we let the entry stand, and its clerk gets no second try.
+  The sheet can then be agreed when only the analyst and one clerk have given the new code. An
+  analyst who wants two clerks to read it can set the sheet aside instead.
 
 ## Rules that must always hold
 1. A station counts only after two different clerks agree on every figure of one of its sheets.
@@ -28,6 +31,9 @@
     copying error, origins lists it or one beneath it: a part, a part's part, and so on.
 14. Official figures that agree with each other never verify a station, or change the verified totals
     or the lead.
+15. A sheet is filed under exactly one station at a time, and never leaves its contest.
+16. A sheet changes station only by a move that stays on record, with who made it and why. A refused
+    move changes nothing.
 
 ## Other rules
 - Two clerks are two accounts. Admins are trusted to give each person one, and to keep the register
@@ -49,6 +55,9 @@
 - A team with only two clerks settles a disagreement by setting the sheet aside and submitting it
   again.
 - A contest refuses a file that it already has, even for another station, unless that was set aside.
+- A move with a bad reason, or a body that can't be read, gets 400 before any other refusal, as
+  setting aside does. A `station` that isn't in the form of a code is one that isn't in the register.
+- A running tally can be a part, since the figures can't tell us what an officer added up.
 - Announcements may overlap. Of two, the newer is the one with the higher id, whenever the officers
   made them.
 - A comparison only looks for copying errors once all of an announcement's stations are verified, and

@@ -130,8 +130,9 @@ first, and the newest among equals, skipping any that shares a station with one 
 Stations in no part are **direct**. A withdrawn announcement can still be traced.
 
 **Parts are inferred on each request, so they may not be what the officer really added up.** For
-instance, a running tally that's larger than a region is taken ahead of it. Look at `parts` before
-challenging anyone.
+instance, a running tally that's larger than a region is taken ahead of it. Origins can then list the
+wrong officer too, for a figure that they faithfully took from that region. Withdrawing the tallies
+puts it right. Look at `parts` before challenging anyone.
 
 | In a trace | Meaning |
 |-|-|
