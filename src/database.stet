@@ -187,6 +187,39 @@ pub Migrations is db.Schema {
           where status <> 'set_aside' group by contest_id, station, observer_id
         """,
     ),
+    db.step(
+      "create_sheet_move",
+      """
+        create table sheet_move (
+          id bigserial primary key,
+          sheet_id bigint not null references sheet,
+          from_station text not null,
+          to_station text not null,
+          analyst_id bigint not null references account,
+          reason text not null,
+          constraint move_changes_station check (from_station <> to_station));
+        create index move_by_sheet on sheet_move (sheet_id, id)
+        """,
+    ),
+    db_rules.on_update("move_is_final", "sheet_move", "false"),
+    db_rules.on_delete("move_is_kept", "sheet_move", "false"),
+    // It has to be the sheet's latest move, or one record could vouch for two changes.
+    db_rules.on_update(
+      "sheet_moves_on_record",
+      "sheet",
+      """
+        new.station = old.station or (old.station, new.station) = (
+          select from_station, to_station from sheet_move where sheet_move.sheet_id = new.id
+          order by sheet_move.id desc limit 1)
+        """,
+    ),
+    db_rules.on_update(
+      "closed_sheet_stays_at_station",
+      "sheet",
+      "new.station = old.station or old.status = 'open'",
+    ),
+    db_rules.on_update("sheet_stays_in_contest", "sheet", "new.contest_id = old.contest_id"),
+    db_rules.drop("sheet_stays_at_station"),
   ]
 }
 

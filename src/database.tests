@@ -94,13 +94,57 @@ test "the database refuses to close a sheet that isn't agreed, or to open one th
 
 test "the database keeps each sheet, station, ballot and role as it was recorded" {
   with_records(() => {
-    expect breaks("sheet_stays_at_station", "update sheet set station = 'C' where id = 2")
+    expect breaks("sheet_moves_on_record", "update sheet set station = 'C' where id = 2")
     expect breaks("sheet_is_kept", "delete from sheet where id = 4")
     expect breaks("station_stays_in_contest", "update station set code = 'D' where code = 'C'")
     expect breaks("station_is_kept", "delete from station where code = 'C'")
     expect breaks("ballot_is_final", "update contest set candidates = array['Kofi', 'Ama', 'Yaw']")
     expect breaks("role_is_final", "update account set role = 'clerk' where name = 'esi'")
     expect is_allowed("update contest set name = 'Ho Central'")
+  })
+}
+
+// Records a move and carries it out. Returns the database's refusal, or "" if there's none.
+fn refusal_of_move(id: Int, from: Str, to: Str) -> Text {
+  with db.Pool = db.new_pool(), db.Db = test_db.of_scene() {
+    _ = db.execute(db.unchecked("""
+      with recorded as (
+        insert into sheet_move (sheet_id, from_station, to_station, analyst_id, reason)
+        values ({id}, {from}, {to}, 1, 'Misfiled'))
+      update sheet set station = {to} where id = {id}
+      """)) catch error.Error(refusal) {
+      return refusal.detail()
+    }
+  }
+
+  ""
+}
+
+test "the database lets a sheet change station only while it's open, and by a move on record" {
+  with_records(() => {
+    expect breaks("sheet_moves_on_record", "update sheet set station = 'C' where id = 4")
+    expect refusal_of_move(4, "A", "C").contains("sheet_moves_on_record")
+    expect refusal_of_move(4, "B", "B").contains("move_changes_station")
+    for id in [1, 2] {
+      refusal = refusal_of_move(id, "A", "C")
+      expect refusal.contains("closed_sheet_stays_at_station")
+    }
+
+    // Neither another sheet's move nor an earlier one of its own will do.
+    expect refusal_of_move(4, "B", "C") == ""
+    expect breaks("sheet_moves_on_record", "update sheet set station = 'C' where id = 3")
+    expect refusal_of_move(4, "C", "B") == ""
+    expect breaks("sheet_moves_on_record", "update sheet set station = 'C' where id = 4")
+  })
+}
+
+test "the database keeps each move as it was recorded, and each sheet in its contest" {
+  with_records(() => {
+    _ = scenes.add_contest("President")
+    expect refusal_of_move(4, "B", "C") == ""
+    expect breaks("move_is_final", "update sheet_move set reason = 'Blurred'")
+    expect breaks("move_is_kept", "delete from sheet_move")
+    expect breaks("sheet_stays_in_contest", "update sheet set contest_id = 2 where id = 4")
   })
 }
 
