@@ -56,6 +56,7 @@ All but `/healthz` need a bearer token. An admin may also do what an analyst may
 | clerk | `POST /sheets/:id/entries` | Enters `{station, votes, rejected}` |
 | analyst | `GET /sheets/:id/entries` | Shows what each clerk entered |
 | analyst | `POST /sheets/:id/set-aside` | Takes a sheet out of the count, for a `{reason}` |
+| analyst | `POST /sheets/:id/move` | Files an open sheet under another station: `{station, reason}` |
 | analyst | `POST /contests/:id/announcements` | Adds `{source, stations, votes}` |
 | analyst | `GET /contests/:id/announcements`, `/announcements/:id` | Shows announcements as they were recorded |
 | analyst | `POST /announcements/:id/withdraw` | Takes one out of the gaps report, origins and others' parts, for a `{reason}` |
@@ -71,8 +72,13 @@ A list with `items` is a page: pass its `next` as `?after=`, and a size as `?lim
 
 An entry's `station` is the code as the clerk reads it on the paper. If the sheet was filed under
 another, an entry that would otherwise be taken gets 409 `wrong_station`. Nothing is saved, and the
-clerk keeps their try. They should tell an analyst, who sets the sheet aside so that it can be
-submitted again. This can't catch clerks who copy the code from the queue.
+clerk keeps their try. They should tell an analyst, who can move the sheet. This can't catch clerks
+who copy the code from the queue.
+
+A moved sheet keeps its id, picture, observer, time, entries and place in the queue, and counts
+toward its observer's copies at the new station alone. A move is refused with the first of these:
+404, 409 `sheet_closed` if it's agreed or set aside, 400 if `station` isn't in its contest's
+register, 409 `same_station`, and 409 `too_many_copies`.
 
 A contest may have 40 candidates and 100,000 stations, and a station's figures go up to a million.
 A sheet may take 20 MiB, and an observer may have 20 at one station.
@@ -217,7 +223,9 @@ The database refuses any insert, update or delete that breaks one of these, whoe
 - The figures of entries and announcements are never changed or deleted.
 - Setting a sheet aside and withdrawing an announcement each record who and why, and are final.
 - An update can't close a sheet unless two clerks agree on it, or reopen one.
-- A sheet stays at its station, a station stays in its contest, and neither is deleted.
+- A sheet has exactly one station, both stay in their contest, and neither is deleted.
+- A sheet changes station only while it's open, and by a move that records who and why. A move is
+  never changed or deleted.
 - A contest's candidates and an account's role never change, and account 1 has no stored token.
 
 That a contest's candidates have different names is checked whenever it's added or loaded.

@@ -145,7 +145,7 @@ pub type Sheets {}
 
 Sheets is tables.Shared {
   name = "sheet"
-  fixed = ["contest_id", "station", "observer_id", "submitted_at", "media_type", "picture"]
+  fixed = ["contest_id", "observer_id", "submitted_at", "media_type", "picture"]
 }
 
 // An observer sees only the sheets that they submitted. A clerk sees none that's set aside, since
@@ -166,6 +166,13 @@ pub fn sheets_to_review(_: Analyst) -> sql.Writable<Sheets, sql.Everyone> { Shee
 
 pub fn sheets_to_enter(_: Clerk) -> sql.Writable<Sheets, sql.Everyone> { Sheets.rows() }
 
+pub type Moves {}
+Moves is tables.Shared { name = "sheet_move" }
+
+pub fn moves_to_record(analyst: Analyst) -> sql.Writable<Moves, sql.Everyone> {
+  Moves.rows().restrict_to("analyst_id = {analyst.id}")
+}
+
 pub type Quotas {}
 Quotas is tables.Shared { name = "quota" }
 
@@ -173,7 +180,7 @@ pub fn own_quotas(observer: Observer) -> sql.Writable<Quotas, sql.Everyone> {
   Quotas.rows().restrict_to("observer_id = {observer.id}")
 }
 
-pub fn quotas_to_restore(_: Analyst) -> sql.Writable<Quotas, sql.Everyone> { Quotas.rows() }
+pub fn quotas_to_adjust(_: Analyst) -> sql.Writable<Quotas, sql.Everyone> { Quotas.rows() }
 
 pub type Entries {}
 Entries is tables.Shared { name = "entry" }

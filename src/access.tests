@@ -30,6 +30,7 @@ const who_may_call: List<(Text, Text, List<Role>)> = [
   ("POST", "/sheets/1/entries", [:clerk]),
   ("GET", "/sheets/1/entries", analysts),
   ("POST", "/sheets/1/set-aside", analysts),
+  ("POST", "/sheets/1/move", analysts),
   ("GET", "/contests/1/announcements", analysts),
   ("POST", "/contests/1/announcements", analysts),
   ("GET", "/announcements/1", analysts),
@@ -96,7 +97,8 @@ fn set_up_team(name: Str) -> Customer {
   }
 
   _ = team.agree("A", [152, 98, 4], contest_id)
-  sheet_id = scenes.submit(team.observer, "B", name, contest_id).int_at("id")
+  sheet_id = scenes.submit(team.observer, "C", name, contest_id).int_at("id")
+  expect scenes.move(team.analyst, sheet_id, "B").status() == 204
   expect scenes.enter(team.clerks[0], sheet_id, [411, 300, 13], station: "B").status() == 201
   _ = team.announce(["A", "B"], [125, 98, 4], contest_id)
 
@@ -108,6 +110,7 @@ fn set_up_team(name: Str) -> Customer {
       ([team.analyst, team.observer], "select * from entry"),
       (field_staff, "select * from announcement"),
       (field_staff, "select id from sheet where status = 'set_aside'"),
+      (field_staff, "select * from sheet_move"),
       (people, "select * from station"),
       (people, "select id, role, token_hash::text from account"),
     ],
@@ -140,6 +143,7 @@ test "entering a sheet does no other role's work" {
 fn others_work() -> List<List<Text?>> {
   test_db.rows("select * from announcement")
     + test_db.rows("select id from sheet where status = 'set_aside'")
+    + test_db.rows("select * from sheet_move")
     + test_db.rows("select * from station order by code")
     + test_db.rows("select id, role, token_hash::text from account order by id")
 }
@@ -181,6 +185,7 @@ fn compare_two_worlds(is_agreed: Bool) {
     // Kwame is one figure away in one world and far off in the other, and reuses Efua's key.
     _ = scenes.enter(kwame.with_header("idempotency-key", "k"), 1, [152, 98, 5])
     _ = scenes.enter(kwame, 1, [152, 98, 4])
+    for outsider in [kwame, adjoa, team.observer] { _ = scenes.move(outsider, 1, "B") }
     worlds.also_get(["/contests/1/sheets?status=open", "/contests/1/sheets?status=agreed"])
   })
 }
@@ -197,8 +202,11 @@ test "nothing that a clerk is sent depends on an analyst's words or figures" {
   set_time_limit(10m)
   two_worlds.run(with_server, worlds => {
     team = scenes.set_up()
-    _ = scenes.submit(team.observer, "A", "chapel")
-    _ = scenes.enter(team.clerks[0], 1, [152, 98, 4])
+    for content in ["chapel", "school"] {
+      id = scenes.submit(team.observer, "A", content).int_at("id")
+      _ = scenes.enter(team.clerks[0], id, [152, 98, 4])
+    }
+
     _ = worlds.secretly_either(
       owner: team.analyst,
       outsiders: team.clerks[..2],
@@ -207,6 +215,7 @@ test "nothing that a clerk is sent depends on an analyst's words or figures" {
     )
 
     _ = scenes.submit(team.observer, "A", "chapel")
+    for clerk in team.clerks[..2] { _ = scenes.move(clerk, 2, "C") }
     worlds.also_get(["/contests/1/sheets?status=set_aside"])
   })
 }
@@ -222,5 +231,6 @@ fn write_everywhere(analyst: scenarios.TestClient, votes: [Int; 3]) -> scenarios
   expect announced.status() == 201
   expect analyst.post("/announcements/1/withdraw", reason).status() == 204
   expect analyst.post("/sheets/1/set-aside", reason).status() == 204
+  expect scenes.move(analyst, 2, "B", words).status() == 204
   announced
 }

@@ -18,6 +18,7 @@ import ./reconciliation
 import ./announcements
 import ./reports
 import ./entries
+import ./moves
 import ./sheets
 import ./traces
 
@@ -25,6 +26,7 @@ fn add_routes(edit router: http.Router<Login>) {
   accounts.add_routes(edit router)
   contests.add_routes(edit router)
   sheets.add_routes(edit router)
+  moves.add_routes(edit router)
   entries.add_routes(edit router)
   reports.add_routes(edit router)
   announcements.add_routes(edit router)

@@ -50,6 +50,11 @@ pub fn set_aside(analyst: TestClient, sheet_id: Int) -> Reply {
   analyst.post("/sheets/{sheet_id}/set-aside", `{"reason": "It's another station's."}`)
 }
 
+pub fn move(analyst: TestClient, sheet_id: Int, station: Str, reason: Str = "Misfiled") -> Reply {
+  body = json.object().text("station", station).text("reason", reason).finish()
+  analyst.post("/sheets/{sheet_id}/move", body)
+}
+
 // A ballot of two has no Yaw.
 pub fn named(votes: [Int]) -> Text {
   names: List<Text> = ["Ama", "Kofi", "Yaw"]
@@ -76,7 +81,7 @@ pub fn set_up() -> Team {
   hire_team()
 }
 
-fn hire_team() -> Team {
+pub fn hire_team() -> Team {
   Team {
     observer: add_person("abena", :observer),
     clerks: ["efua", "kwame", "adjoa"].map(name => add_person(name, :clerk)),

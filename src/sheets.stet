@@ -127,9 +127,41 @@ fn set_aside(analyst: Analyst, edit tx: Tx, id: Int, given: Justification) {
     set status = 'set_aside', set_aside_by = {analyst.id}, set_aside_reason = {given.reason}
     where id = {id}
     """)
+  release_copy(edit tx, analyst, sheet)
+}
+
+// Stops counting a sheet toward its observer's quota at `sheet.station`.
+fn release_copy(edit tx: Tx, analyst: Analyst, sheet: Sheet) {
   tx.execute("""
-    update {access.quotas_to_restore(analyst)} set copies = copies - 1
+    update {access.quotas_to_adjust(analyst)} set copies = copies - 1
     where contest_id = {sheet.contest_id} and station = {sheet.station}
       and observer_id = {sheet.observer_id}
     """)
+}
+
+// Counts a sheet toward its observer's quota at `to` instead, or fails with 409 if that's full.
+pub fn transfer_copy(edit tx: Tx, analyst: Analyst, sheet: Sheet, to: Str) {
+  quotas = access.quotas_to_adjust(analyst)
+
+  // Both are locked in order, or moves in opposite directions could deadlock.
+  _ = tx.all<Int>("""
+    select copies from {quotas}
+    where contest_id = {sheet.contest_id} and station in ({sheet.station}, {to})
+      and observer_id = {sheet.observer_id}
+    order by station for update
+    """)
+
+  release_copy(edit tx, analyst, sheet)
+  copies = row.required(tx.execute_one<Int>("""
+    insert into {quotas} (contest_id, station, observer_id, copies)
+    values ({sheet.contest_id}, {to}, {sheet.observer_id}, 1)
+    on conflict (contest_id, station, observer_id) do update set copies = quota.copies + 1
+    returning copies
+    """))
+  if copies > max_copies {
+    fail error.conflict(
+      "its observer already has {max_copies} copies at that station",
+      code: "too_many_copies",
+    )
+  }
 }

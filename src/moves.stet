@@ -1,0 +1,50 @@
+// An analyst moves a sheet that was filed under the wrong station. Each move stays on record.
+import error
+import json { Json }
+import server/db { Tx }
+import server/http
+import server/verbs { Verbs }
+import ./access { Analyst, Login }
+import ./fields { Name, StationCode }
+import ./sheets { Sheet }
+
+pub fn add_routes(edit router: http.Router<Login>) {
+  router.change("POST /sheets/:id/move", move_sheet)
+}
+
+// `station` is any text, since a missing or closed sheet is refused ahead of a bad code.
+data NewMove is Json { station: Text, reason: Name }
+
+fn move_sheet(analyst: Analyst, edit tx: Tx, id: Int, new: NewMove) {
+  sheet = error.found(tx.find<Sheet>(access.sheets_to_review(analyst), id))
+  to = destination(sheet, find_station(edit tx, sheet.contest_id, new.station))
+
+  tx.must_change("update {access.sheets_to_review(analyst)} set station = {to} where id = {id}")
+  sheets.transfer_copy(edit tx, analyst, sheet, to)
+  tx.execute("""
+    insert into {access.moves_to_record(analyst)}
+      (sheet_id, from_station, to_station, analyst_id, reason)
+    values ({id}, {sheet.station}, {to}, {analyst.id}, {new.reason})
+    """)
+}
+
+fn find_station(edit tx: Tx, contest_id: Int, given: Text) -> Text? {
+  code = try StationCode.of(given)
+  tx.one<Text>(
+    "select code from {access.stations()} where contest_id = {contest_id} and code = {code}"
+  )
+}
+
+// `listed` is the station that was asked for, if it's in the register of the sheet's contest.
+fn destination(sheet: Sheet, listed: Text?) -> Text {
+  if sheet.status != :open {
+    fail error.conflict("only an open sheet can be moved", code: "sheet_closed")
+  }
+
+  to = listed else fail fields.invalid("station", "it isn't in the contest's register")
+  if to == sheet.station {
+    fail error.conflict("it's already filed under that station", code: "same_station")
+  }
+
+  to
+}

@@ -1,0 +1,170 @@
+import keys
+import server/scenarios { Reply }
+import server/test_db
+import ./scenes { Team, admin, test_keys }
+
+with scenarios
+with Keys, keys.KeyChecks = test_keys()
+
+// Runs a scene with just Ama and Kofi, and stations D1 to D3. Sheet 1 is filed under D1.
+fn with_sheet(scene: fn(Team)) {
+  scenes.with_server(() => {
+    contest = """
+      \{"name": "Ho West", "candidates": ["Ama", "Kofi"], "stations": [
+        \{"code": "D1", "name": "Chapel", "registered_voters": 700},
+        \{"code": "D2", "name": "Market", "registered_voters": 700},
+        \{"code": "D3", "name": "School", "registered_voters": 700}]}
+      """
+    expect admin().post("/contests", contest).status() == 201
+    team = scenes.hire_team()
+    expect scenes.submit(team.observer, "D1", "market").int_at("id") == 1
+    scene(team)
+  })
+}
+
+fn submit_copies(team: Team, station: Str, count: Int) {
+  for number in 0..count {
+    expect scenes.submit(team.observer, station, "{station} {number}").status() == 201
+  }
+}
+
+fn is_conflict(reply: Reply, code: Str) -> Bool {
+  reply.status() == 409 and reply.text_at("code") == code
+}
+
+fn is_invalid(reply: Reply, field: Str) -> Bool {
+  reply.status() == 400 and reply.text_at("field") == field
+}
+
+// All that a move writes.
+fn filing() -> List<List<Text?>> {
+  test_db.rows("select id, contest_id, station, status from sheet order by id")
+    + test_db.rows("select * from quota order by contest_id, station, observer_id")
+    + test_db.rows("select * from sheet_move order by id")
+}
+
+test "a sheet that's moved to its right station can be entered, and counts there" {
+  with_sheet(team => {
+    refused = scenes.enter(team.clerks[0], 1, [150, 230], station: "D2")
+    expect is_conflict(refused, "wrong_station")
+    expect scenes.move(team.analyst, 1, "D2").status() == 204
+    expect team.analyst.get("/contests/1/stations/D1").text_at("reason") == "no_sheet"
+    expect team.analyst.get("/contests/1/stations/D2").text_at("reason") == "awaiting_entries"
+
+    for clerk in team.clerks[..2] {
+      expect scenes.enter(clerk, 1, [150, 230], station: "D2").status() == 201
+    }
+
+    report = team.analyst.get("/contests/1/report")
+    expect report.json_at("verified_votes") == scenes.named([150, 230])
+    expect report.int_at("verified_stations") == 1 and report.int_at("unverified_voters") == 1_400
+  })
+}
+
+test "a moved sheet keeps its id, picture, observer, time and place in the queue" {
+  with_sheet(team => {
+    before = team.analyst.get("/contests/1/sheets")
+    _ = scenes.submit(team.observer, "D3", "school")
+    scenarios.wait(5s)
+    expect scenes.move(team.analyst, 1, "D2").status() == 204
+
+    queue = team.clerks[0].get("/contests/1/queue")
+    expect queue.int_at("items.0.id") == 1 and queue.text_at("items.0.station") == "D2"
+    expect queue.int_at("items.1.id") == 2 and queue.text_at("items.1.station") == "D3"
+
+    expect team.analyst.get("/contests/1/sheets?station=D1").int_at("items.size") == 0
+    after = team.analyst.get("/contests/1/sheets?station=D2")
+    for field in ["id", "observer_id", "submitted_at"] {
+      expect after.json_at("items.0.{field}") == before.json_at("items.0.{field}")
+    }
+
+    expect team.observer.get("/sheets/1/picture").body == "%PDF-market"
+    refused = scenes.enter(team.clerks[0], 1, [150, 230], station: "D1")
+    expect is_conflict(refused, "wrong_station")
+  })
+}
+
+test "an entry from before a move stands, and its clerk gets no second try" {
+  with_sheet(team => {
+    [efua, kwame, _] = team.clerks else panic("there are three clerks")
+    expect scenes.enter(efua, 1, [150, 230], station: "D1").status() == 201
+    expect scenes.move(team.analyst, 1, "D2").status() == 204
+    expect is_conflict(scenes.enter(efua, 1, [150, 230], station: "D2"), "already_entered")
+    expect is_conflict(scenes.enter(kwame, 1, [150, 230], station: "D1"), "wrong_station")
+    expect scenes.enter(kwame, 1, [150, 230], station: "D2").text_at("sheet_status") == "agreed"
+    expect team.analyst.get("/contests/1/stations/D1").text_at("reason") == "no_sheet"
+    expect team.analyst.get("/contests/1/stations/D2").json_at("is_verified") == "true"
+  })
+}
+
+test "a moved sheet counts toward its observer's copies at the new station, and not the old" {
+  with_sheet(team => {
+    for station in ["D1", "D2"] { submit_copies(team, station, 19) }
+    expect scenes.move(team.analyst, 1, "D2").status() == 204
+
+    before = filing()
+    expect is_conflict(scenes.move(team.analyst, 2, "D2"), "too_many_copies")
+    expect is_conflict(scenes.move(team.analyst, 1, "D2"), "same_station")
+    expect filing() == before
+
+    expect is_conflict(scenes.submit(team.observer, "D2", "one more"), "too_many_copies")
+    expect scenes.submit(team.observer, "D1", "one more").status() == 201
+    expect is_conflict(scenes.submit(team.observer, "D1", "two more"), "too_many_copies")
+
+    // Another observer has their own quota there.
+    kojos = scenes.submit(scenes.add_person("kojo", :observer), "D1", "kojo's").int_at("id")
+    expect scenes.move(team.analyst, kojos, "D2").status() == 204
+
+    expect scenes.set_aside(team.analyst, 1).status() == 204
+    expect scenes.submit(team.observer, "D2", "two more").status() == 201
+  })
+}
+
+test "a refused move changes nothing" {
+  with_sheet(team => {
+    other_contest = scenes.add_contest("President")
+    z9 = `{"name": "Clinic", "registered_voters": 700}`
+    expect admin().put("/contests/{other_contest}/stations/Z9", z9).status() == 204
+    before = filing()
+
+    expect is_conflict(scenes.move(team.analyst, 1, "D1"), "same_station")
+    for station in ["Z9", "d2", "", "D2\0"] {
+      expect is_invalid(scenes.move(team.analyst, 1, station), "station")
+    }
+
+    for reason in ["", " ", "x".repeat(201)] {
+      expect is_invalid(scenes.move(team.analyst, 1, "D2", reason), "reason")
+    }
+
+    for person in [team.clerks[0], team.observer] {
+      expect scenes.move(person, 1, "D2").status() == 403
+    }
+
+    for station in ["D2", "Z9", "d2"] {
+      expect scenes.move(team.analyst, 2, station).status() == 404
+    }
+
+    expect filing() == before
+    listed = team.analyst.get("/contests/1/sheets")
+    expect listed.text_at("items.0.station") == "D1" and not listed.contains("moves")
+  })
+}
+
+test "a closed sheet is refused as such, whichever station is asked for" {
+  status = each("set_aside", "agreed")
+  with_sheet(team => {
+    if status == "set_aside" {
+      _ = scenes.set_aside(team.analyst, 1)
+    } else {
+      for clerk in team.clerks[..2] { _ = scenes.enter(clerk, 1, [150, 230], station: "D1") }
+    }
+
+    before = filing()
+    for station in ["D2", "D1", "Z9", "d2"] {
+      expect is_conflict(scenes.move(team.analyst, 1, station), "sheet_closed")
+    }
+
+    expect filing() == before
+    expect team.analyst.get("/contests/1/sheets?station=D1").text_at("items.0.status") == status
+  })
+}
