@@ -80,6 +80,9 @@ toward its observer's copies at the new station alone. A move is refused with th
 404, 409 `sheet_closed` if it's agreed or set aside, 400 if `station` isn't in its contest's
 register, 409 `same_station`, and 409 `too_many_copies`.
 
+Wherever a moved sheet is shown, it has `moves`, oldest first, each with `from`, `to`, `analyst_id`
+and `reason`. Clerks don't get the `reason`, since it could quote a colleague's figures.
+
 A contest may have 40 candidates and 100,000 stations, and a station's figures go up to a million.
 A sheet may take 20 MiB, and an observer may have 20 at one station.
 

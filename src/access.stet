@@ -10,6 +10,7 @@ import server/db { Tx }
 import server/http { SignedIn, Staff }
 import server/tables
 import server/verbs
+import ./moves { StoredMove }
 import ./rules/verification { Entry }
 import ./sheets { Sheet }
 
@@ -53,7 +54,7 @@ fn look_up(token_hash: [u8; 32]) -> auth.LookupResult<Login> {
   :found(Login { account_id: owner.id, token_hash }, Int(owner.role))
 }
 
-fn role_of(caller: SignedIn<Login>) -> Role { Role.all[caller.role] }
+pub fn role_of(caller: SignedIn<Login>) -> Role { Role.all[caller.role] }
 
 // Returns the caller's account, or fails with 403 if their role isn't one of those allowed. It
 // fails with 401 if their token has ended since `sign_in`, which ran before their body arrived.
@@ -168,6 +169,17 @@ pub fn sheets_to_enter(_: Clerk) -> sql.Writable<Sheets, sql.Everyone> { Sheets.
 
 pub type Moves {}
 Moves is tables.Shared { name = "sheet_move" }
+
+// Returns the moves of sheets that have already been loaded for a caller with this role. A clerk
+// gets no reasons, since one may quote what the other clerks entered.
+pub fn moves_of(sheets: [Sheet], viewer: Role) -> sql.Rows<StoredMove> {
+  ids = sheets.map(sheet => sheet.id)
+  """
+    select id, sheet_id, from_station as "from", to_station as "to", analyst_id,
+      case when {viewer != :clerk} then reason end as reason
+    from {Moves.rows()} where sheet_id = any({ids})
+    """
+}
 
 pub fn moves_to_record(analyst: Analyst) -> sql.Writable<Moves, sql.Everyone> {
   Moves.rows().restrict_to("analyst_id = {analyst.id}")

@@ -9,6 +9,7 @@ import server/verbs { Verbs }
 import ./access { Analyst, Clerk, Login }
 import ./contests
 import ./fields { Paging, StationCode }
+import ./moves { SheetView }
 import ./rules/verification { Count }
 import ./sheets { Sheet }
 
@@ -19,13 +20,14 @@ pub fn add_routes(edit router: http.Router<Login>) {
 }
 
 // The open sheets that this clerk hasn't entered, oldest first.
-fn list_queue(clerk: Clerk, edit tx: Tx, contest_id: Int, paging: Paging) -> Page<Sheet> {
+fn list_queue(clerk: Clerk, edit tx: Tx, contest_id: Int, paging: Paging) -> Page<SheetView> {
   contest = contests.find(edit tx, contest_id)
   waiting = access.sheets_to_enter(clerk).where("""
     contest_id = {contest.id} and status = 'open'
     and not exists (select 1 from {access.own_entries(clerk)} own where own.sheet_id = sheet.id)
     """)
-  tx.page<Sheet>(waiting, "id", paging.page())
+  page = tx.page<Sheet>(waiting, "id", paging.page())
+  moves.view_page(edit tx, :clerk, page)
 }
 
 // `station` is the code as the clerk reads it on the paper.
@@ -74,7 +76,7 @@ data EntryView is Json {
   rejected: Int,
 }
 
-data SheetEntries is Json { sheet: Sheet, entries: List<EntryView> }
+data SheetEntries is Json { sheet: SheetView, entries: List<EntryView> }
 
 fn list_entries(analyst: Analyst, edit tx: Tx, id: Int) -> SheetEntries {
   sheet = error.found(tx.find<Sheet>(access.sheets_to_review(analyst), id))
@@ -90,5 +92,5 @@ fn list_entries(analyst: Analyst, edit tx: Tx, id: Int) -> SheetEntries {
     rejected: entry.rejected,
   })
 
-  SheetEntries { sheet, entries }
+  SheetEntries { sheet: moves.view_all(edit tx, :analyst, [sheet])[0], entries }
 }

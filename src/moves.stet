@@ -1,10 +1,13 @@
 // An analyst moves a sheet that was filed under the wrong station. Each move stays on record.
 import error
+import format
 import json { Json }
-import server/db { Tx }
+import sql { Row }
+import server/db { Page, Tx }
 import server/http
 import server/verbs { Verbs }
-import ./access { Analyst, Login }
+import ./access { Analyst, Login, Role }
+import ./database
 import ./fields { Name, StationCode }
 import ./sheets { Sheet }
 
@@ -47,4 +50,29 @@ fn destination(sheet: Sheet, listed: Text?) -> Text {
   }
 
   to
+}
+
+pub data Move is Json, Row { from: Text, to: Text, analyst_id: Int, reason: Text? }
+pub data StoredMove is Row { id: Int, sheet_id: Int, move: Move }
+
+// A sheet that was never moved has no `moves`.
+pub data SheetView is Json { sheet: format.Flat<Sheet>, moves: List<Move>? }
+
+// Returns the sheets as a caller with this role is shown them.
+pub fn view_all(edit tx: Tx, viewer: Role, listed: [Sheet]) -> List<SheetView> {
+  database.plan_for_values(edit tx)
+  attach(
+    listed,
+    tx.all<StoredMove>("select * from {access.moves_of(listed, viewer)} moves order by id"),
+  )
+}
+
+pub fn view_page(edit tx: Tx, viewer: Role, page: Page<Sheet>) -> Page<SheetView> {
+  Page { items: view_all(edit tx, viewer, page.items), next: page.next }
+}
+
+fn attach(listed: [Sheet], stored: [StoredMove]) -> List<SheetView> {
+  var by_sheet = Map<Int, List<Move>>()
+  for each in stored { by_sheet.get_or_insert(each.sheet_id, []).push(each.move) }
+  listed.map(sheet => SheetView { sheet: format.Flat(sheet), moves: by_sheet.get(sheet.id) })
 }

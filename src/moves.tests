@@ -168,3 +168,40 @@ test "a closed sheet is refused as such, whichever station is asked for" {
     expect team.analyst.get("/contests/1/sheets?station=D1").text_at("items.0.status") == status
   })
 }
+
+// Esi is account 6, and the admin is account 1.
+test "a moved sheet is shown with its moves, oldest first, and others are shown as before" {
+  with_sheet(team => {
+    _ = scenes.submit(team.observer, "D3", "school")
+    never_moved = team.analyst.get("/contests/1/sheets").json_at("items.1")
+    expect not never_moved.contains("moves")
+    expect scenes.move(team.analyst, 1, "D2", "Picked from the wrong line").status() == 204
+    expect scenes.move(admin(), 1, "D3", "The code ends in 3").status() == 204
+
+    expected = `[{"from":"D1","to":"D2","analyst_id":6,"reason":"Picked from the wrong line"},`
+      + `{"from":"D2","to":"D3","analyst_id":1,"reason":"The code ends in 3"}]`
+    for person in [team.analyst, admin(), team.observer] {
+      first = person.get("/contests/1/sheets?limit=1")
+      expect first.text_at("items.0.station") == "D3" and first.json_at("items.0.moves") == expected
+      second = person.get("/contests/1/sheets?after={first.text_at("next")}")
+      expect second.json_at("items.0") == never_moved
+    }
+
+    // The record outlasts the sheet's part in the count.
+    _ = scenes.set_aside(team.analyst, 1)
+    expect team.analyst.get("/sheets/1/entries").json_at("sheet.moves") == expected
+    expect team.analyst.get("/sheets/2/entries").json_at("sheet") == never_moved
+  })
+}
+
+test "a clerk sees that a sheet was moved, but can't read a colleague's figures in the reason" {
+  with_sheet(team => {
+    _ = scenes.enter(team.clerks[0], 1, [150, 230], station: "D1")
+    reason = "Efua typed 150 and 230, which are D2's."
+    expect scenes.move(team.analyst, 1, "D2", reason).status() == 204
+    for path in ["/contests/1/queue", "/contests/1/sheets"] {
+      expect team.clerks[1].get(path).json_at("items.0.moves")
+        == `[{"from":"D1","to":"D2","analyst_id":6}]`
+    }
+  })
+}

@@ -9,6 +9,7 @@ import server/verbs { Verbs }
 import ./access { Analyst, Login, Observer }
 import ./contests
 import ./fields { Added, Justification, Paging, StationCode }
+import ./moves { SheetView }
 
 pub fn add_routes(edit router: http.Router<Login>) {
   router.with(http.Options { max_body: 20 << 20 }, group => {
@@ -99,12 +100,13 @@ fn list_sheets(
   contest_id: Int,
   filter: Filter,
   paging: Paging,
-) -> Page<Sheet> {
+) -> Page<SheetView> {
   contest = contests.find(edit tx, contest_id)
   var rows = access.visible_sheets(caller).where("contest_id = {contest.id}")
   if filter.station is some(code) { rows = rows.where("station = {code}") }
   if filter.status is some(status) { rows = rows.where("status = {status}") }
-  tx.page<Sheet>(rows, "id", paging.page())
+  page = tx.page<Sheet>(rows, "id", paging.page())
+  moves.view_page(edit tx, access.role_of(caller), page)
 }
 
 data Picture is Row { id: Int, media_type: Text, picture: List<u8> }
