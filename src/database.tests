@@ -151,7 +151,7 @@ test "the database keeps each move as it was recorded, and each sheet in its con
 test "a database from before those rules is upgraded, and its count goes on" {
   old_rows: Sql = """
     insert into contest (name, candidates) values ('Ho West', array['Ama', 'Kofi', 'Yaw']);
-    insert into station values (1, 'A', 'Chapel', 1000);
+    insert into station values (1, 'A', 'Chapel', 1000), (1, 'B', 'School', 800);
     insert into sheet
       (contest_id, station, observer_id, media_type, picture, status, set_aside_by, set_aside_reason)
     values (1, 'A', 1, 'image/png', 'a', 'set_aside', 1, 'Blurred'),
@@ -162,6 +162,10 @@ test "a database from before those rules is upgraded, and its count goes on" {
     values (1, 1, 'EC', array['A'], array[1, 2, 3], 1, 'Late')
     """
   test_db.run(main.main, Migrations.steps[..12], inserts: [old_rows], () => {
+    for station in ["B", "A"] {
+      expect scenes.move(scenes.admin(), 2, station).status() == 204
+    }
+
     efua = scenes.add_person("efua", :clerk)
     expect scenes.enter(efua, 2, [152, 98, 4]).text_at("sheet_status") == "agreed"
     expect breaks(

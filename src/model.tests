@@ -40,6 +40,7 @@ type Action =
   | enter_paper(Pick, ClerkNumber, Reading, Paper)
   | agree(ContestId, Code, Reading)
   | set_aside(Pick)
+  | move(Pick, Paper)
   | amend(ContestId, Code, Reading)  // It gets just enough voters for that reading.
   | announce(ContestId, Code, Code, Reading)
   | announce_all(ContestId, Reading, Reading)  // Its figures are those two together.
@@ -52,6 +53,7 @@ data Sheet {
   code: Code,
   typed: Map<Int, Reading> = Map(),
   is_set_aside: Bool = false,
+  moves: List<(Code, Code)> = [],
 }
 
 data Announced { contest: Int, batch: List<Code>, votes: [Int; 3], is_withdrawn: Bool = false }
@@ -120,6 +122,23 @@ fn Model.enter(edit self, team: Team, id: Int, clerk: Int, reading: Reading, on_
   expect team.analyst.get("/sheets/{id}/entries").int_at("entries.size") == sheet.typed.size
 }
 
+// No run is long enough to fill a quota.
+fn Model.move(edit self, team: Team, id: Int, on_paper: Str) {
+  edit sheet = @sheets[id - 1]
+  reply = scenes.move(team.analyst, id, on_paper)
+  if sheet.is_set_aside or sheet.agreed() is not none {
+    expect reply.status() == 409 and reply.text_at("code") == "sheet_closed"
+  } else if on_paper == sheet.code.written() {
+    expect reply.status() == 409 and reply.text_at("code") == "same_station"
+  } else if Code.all.first_where(code => code.written() == on_paper) is some(to) {
+    expect reply.status() == 204
+    sheet.moves.push((sheet.code, to))
+    sheet.code = to
+  } else {
+    expect reply.status() == 400 and reply.text_at("field") == "station"
+  }
+}
+
 fn Model.announce(edit self, team: Team, contest: Int, batch: [Code], votes: [Int; 3]) {
   @announced.push(Announced { contest, batch, votes })
   codes = batch.map(code => code.written())
@@ -151,6 +170,7 @@ fn Model.act(edit self, team: Team, action: Action) {
       was_set_aside = replace(edit @sheets[id - 1].is_set_aside, true)
       expect scenes.set_aside(team.analyst, id).status() == if was_set_aside { 409 } else { 204 }
     }
+    :move(pick, paper) => if pick < @sheets.size { @move(team, @sheets.size - pick, paper.code) }
     :amend(contest, code, reading) => {
       @voters[contest - 1][Int(code)] = reading.ballots()
       body =
@@ -169,6 +189,26 @@ fn Model.act(edit self, team: Team, action: Action) {
       id = @announced.size - pick
       was_withdrawn = replace(edit @announced[id - 1].is_withdrawn, true)
       expect team.withdraw(id).status() == if was_withdrawn { 409 } else { 204 }
+    }
+  }
+}
+
+// Each sheet is listed once, in its own contest, with its station and its own moves.
+fn Model.check_sheets(self, contest: Int) {
+  sheets = @sheets.filter(sheet => sheet.contest == contest)
+  listed = admin().get("/contests/{contest}/sheets")
+  expect listed.int_at("items.size") == sheets.size
+  for at, sheet in sheets {
+    expect listed.text_at("items.{at}.station") == sheet.code.written()
+    if sheet.moves.is_empty() {
+      expect not listed.json_at("items.{at}").contains("moves")
+      continue
+    }
+
+    expect listed.int_at("items.{at}.moves.size") == sheet.moves.size
+    for number, (from, to) in sheet.moves {
+      expect listed.text_at("items.{at}.moves.{number}.from") == from.written()
+      expect listed.text_at("items.{at}.moves.{number}.to") == to.written()
     }
   }
 }
@@ -291,6 +331,7 @@ fn compare_with_model(actions: [Action]) {
     for action in actions {
       model.act(team, action)
       for contest in 1..=2 {
+        model.check_sheets(contest)
         model.check_report(contest)
         model.check_announcements(contest)
         model.check_origins(contest)
@@ -373,5 +414,26 @@ test "the server agrees with the model whichever code is read, at each point in 
     :enter_paper(0, 1, :plain, paper),
     :set_aside(0),
     :enter_paper(0, 1, :plain, paper),
+  ])
+}
+
+test "the server agrees with the model wherever a sheet is moved, at each point in its life" {
+  set_time_limit(5m)
+  paper = each(Paper.all)
+  compare_with_model([
+    :announce(1, :a, :b, :plain),
+    :agree(1, :b, :swapped),
+    :submit(2, :a),
+    :submit(1, :a),
+    :move(0, paper),
+    :move(1, :c),
+    :enter(0, 0, :plain),
+    :move(0, :c),
+    :enter(0, 1, :swapped),
+    :move(0, paper),
+    :enter(0, 2, :plain),
+    :move(0, :a),
+    :set_aside(0),
+    :move(0, paper),
   ])
 }

@@ -1,4 +1,5 @@
 import keys
+import tasks
 import server/scenarios { Reply }
 import server/test_db
 import ./scenes { Team, admin, test_keys }
@@ -203,5 +204,87 @@ test "a clerk sees that a sheet was moved, but can't read a colleague's figures 
       expect team.clerks[1].get(path).json_at("items.0.moves")
         == `[{"from":"D1","to":"D2","analyst_id":6}]`
     }
+  })
+}
+
+fn quotas_match_sheets() -> Bool {
+  test_db.rows("select station, copies from quota where copies <> 0 order by station")
+    == test_db.rows("""
+      select station, count(*) from sheet where status <> 'set_aside'
+      group by station order by station
+      """)
+}
+
+test "moves of one sheet that are sent at once leave an unbroken record" {
+  with_sheet(team => {
+    statuses = simulate(only: [], () => tasks.map(["D2", "D3", "D2"], station => {
+      scenes.move(team.analyst, 1, station).status()
+    }))
+
+    shown = team.analyst.get("/sheets/1/entries")
+    count = shown.int_at("sheet.moves.size")
+    expect statuses.sorted() == [204, 204, if count == 3 { 204 } else { 409 }]
+    var station: Text = "D1"
+    for at in 0..count {
+      expect shown.text_at("sheet.moves.{at}.from") == station
+      station = shown.text_at("sheet.moves.{at}.to")
+    }
+
+    expect shown.text_at("sheet.station") == station and quotas_match_sheets()
+  })
+}
+
+test "when two moves and an upload race for an observer's last copy, one gets it" {
+  set_time_limit(5m)
+  with_sheet(team => {
+    _ = scenes.submit(team.observer, "D3", "school")
+    submit_copies(team, "D2", 19)
+    replies = simulate(only: [], () => tasks.map_index(3, i => {
+      if i == 0 { return scenes.submit(team.observer, "D2", "one more") }
+      scenes.move(team.analyst, i, "D2")
+    }))
+
+    expect replies.count(reply => reply.status() < 300) == 1
+    expect replies.count(reply => is_conflict(reply, "too_many_copies")) == 2
+    expect quotas_match_sheets()
+  })
+}
+
+test "a sheet that's moved as a clerk is closing it is either moved or agreed, and not both" {
+  with_sheet(team => {
+    _ = scenes.enter(team.clerks[0], 1, [150, 230], station: "D1")
+    replies = simulate(only: [], () => tasks.map_index(2, i => {
+      if i == 0 { return scenes.move(team.analyst, 1, "D2") }
+      scenes.enter(team.clerks[1], 1, [150, 230], station: "D1")
+    }))
+
+    shown = team.analyst.get("/sheets/1/entries")
+    if shown.text_at("sheet.station") == "D2" {
+      expect replies[0].status() == 204 and is_conflict(replies[1], "wrong_station")
+      expect shown.text_at("sheet.status") == "open"
+    } else {
+      expect is_conflict(replies[0], "sheet_closed") and replies[1].status() == 201
+    }
+  })
+}
+
+test "a sheet that's set aside as it's being moved gives back its copy once" {
+  with_sheet(team => {
+    replies = simulate(only: [], () => tasks.map_index(2, i => {
+      if i == 0 { scenes.move(team.analyst, 1, "D2") } else { scenes.set_aside(admin(), 1) }
+    }))
+
+    was_moved = team.analyst.get("/sheets/1/entries").text_at("sheet.station") == "D2"
+    expect replies.map(reply => reply.status()) == [if was_moved { 204 } else { 409 }, 204]
+    expect quotas_match_sheets()
+  })
+}
+
+test "an analyst's retry is one move, even if a reply is lost" {
+  with_sheet(team => {
+    esi = team.analyst.with_header("idempotency-key", "k")
+    _ = simulate(only: [:lost_reply], () => scenes.move(esi, 1, "D2"))
+    expect scenes.move(esi, 1, "D2").status() == 204
+    expect team.analyst.get("/sheets/1/entries").int_at("sheet.moves.size") == 1
   })
 }

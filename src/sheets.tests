@@ -66,15 +66,17 @@ test "a picture is stored once, whatever is being done at other stations" {
     _ = add_contest("President")
     _ = scenes.submit(team.observer, "C", "to enter")
     _ = scenes.submit(team.observer, "C", "to set aside")
+    _ = scenes.submit(team.observer, "C", "to move", 2)
     _ = scenes.enter(team.clerks[0], 1, [40, 31, 1], station: "C")
 
     places = [(1, "A"), (1, "B"), (2, "A")]
-    replies = simulate(only: [], () => tasks.map_index(5, i => {
+    replies = simulate(only: [], () => tasks.map_index(6, i => {
       if i == 3 {
         return scenes.enter(team.clerks[1], 1, [40, 31, 1], station: "C")
       }
 
       if i == 4 { return scenes.set_aside(team.analyst, 2) }
+      if i == 5 { return scenes.move(team.analyst, 3, "B") }
       observer = if sends_key {
         team.observer.with_header("idempotency-key", "{i}")
       } else {
@@ -84,8 +86,8 @@ test "a picture is stored once, whatever is being done at other stations" {
       scenes.submit(observer, places[i].1, "picture {i}", places[i].0)
     }))
 
-    expect replies.map(reply => reply.status()) == [201, 201, 201, 201, 204]
-    expect replies[..3].map(reply => reply.int_at("id")).sorted() == [3, 4, 5]
+    expect replies.map(reply => reply.status()) == [201, 201, 201, 201, 204, 204]
+    expect replies[..3].map(reply => reply.int_at("id")).sorted() == [4, 5, 6]
   })
 }
 
