@@ -62,3 +62,8 @@ with running():
     assert trace(national + TALLIES)["verdict"] == "adds_up"
     assert trace(seats[0])["votes_in_question"] == 600
     assert origins() == [("Nation", 2_600), ("Seat 0", 600)]
+
+    # The nation is now blamed for the constituency's 600 too, until the tallies are withdrawn.
+    for tally in range(national + 1, national + TALLIES + 1):
+        admin.ok("POST", f"/announcements/{tally}/withdraw", {"reason": "A running tally"})
+    assert origins() == [("Nation", 2_000), ("Seat 0", 600)]
