@@ -84,7 +84,8 @@ Wherever a moved sheet is shown, it has `moves`, oldest first, each with `from`,
 and `reason`. Clerks don't get the `reason`, since it could quote a colleague's figures.
 
 A contest may have 40 candidates and 100,000 stations, and a station's figures go up to a million.
-A sheet may take 20 MiB, and an observer may have 20 at one station.
+A sheet may take 20 MiB, and an observer may have 20 at one station. It may be moved any number of
+times. A page of 1,000 sheets took 0.3 s with 50 moves each, and failed with 200 each.
 
 With 41,000 stations and 13 candidates, adding an announcement, comparing it and reporting the totals
 each took under a second, even just after 400 small contests. The gaps report took up to 1.5 s with

@@ -41,7 +41,8 @@ with running() as server:
 
     verify_and_announce_every_station(1, on_each_sheet)
     picture = b"%PDF-" + os.urandom((20 << 20) - 5)
-    sheet = timed("POST", f"/contests/1/stations/{codes[0]}/sheets", picture, observer)["id"]
+    sheet = timed("POST", f"/contests/1/stations/{codes[-1]}/sheets", picture, observer)["id"]
+    timed("POST", f"/sheets/{sheet}/move", {"station": codes[0], "reason": "r" * 200})
     assert timed("GET", f"/sheets/{sheet}/picture", client=clerk) == picture
     assert [each["id"] for each in timed("GET", "/contests/1/queue", client=clerk)["items"]] == [sheet]
     entry = {"station": codes[0], "votes": dict.fromkeys(candidates, 1_000_000), "rejected": 1_000_000}
