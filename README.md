@@ -182,6 +182,13 @@ The count:
   That a refused entry saves nothing is only tested.
 - Votes that are sent by name are put in the order of the ballot, with none lost or added.
 
+Moves:
+- The check of a move passes exactly when the sheet is open, and the station was found and isn't its
+  own. Finding it in the register, the quota and the order of refusals are only tested.
+- A station that gains or loses a sheet which no two clerks agree on stays verified with the same
+  figures, or stays unverified with the same ballots on its largest agreed sheet.
+- Each sheet is shown with all of its own moves that were loaded, in that order, and no others.
+
 The report:
 - The total under each candidate's name is the sum of their votes at the verified stations. The
   counts of stations, of missing voters and of ballots at stake are right too.
@@ -250,7 +257,8 @@ That a contest's candidates have different names is checked whenever it's added 
   that its verdict is shown by.
 - That official figures never verify a station or change the report, which loads no announcement.
 - `may_omit_unverified`, the stations that no announcement covers, and writing replies as JSON.
-- Clerks who race or retry, observers who upload at once, and the largest contest, both alone and
-  among many small ones.
+- That a refused move changes nothing, and that a move is recorded with its caller and their reason.
+- Clerks and analysts who race or retry, observers who upload at once, and the largest contest, both
+  alone and among many small ones.
 
 NOTES.md has the rules that must always hold, and the smaller ones.

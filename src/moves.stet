@@ -40,6 +40,9 @@ fn find_station(edit tx: Tx, contest_id: Int, given: Text) -> Text? {
 
 // `listed` is the station that was asked for, if it's in the register of the sheet's contest.
 fn destination(sheet: Sheet, listed: Text?) -> Text {
+  claim succeeds == (sheet.status == :open and listed is some(code) and code != sheet.station)
+  claim if succeeds { listed == result }
+
   if sheet.status != :open {
     fail error.conflict("only an open sheet can be moved", code: "sheet_closed")
   }
@@ -71,8 +74,23 @@ pub fn view_page(edit tx: Tx, viewer: Role, page: Page<Sheet>) -> Page<SheetView
   Page { items: view_all(edit tx, viewer, page.items), next: page.next }
 }
 
+spec fn own_moves(sheet_id: Int, stored: [StoredMove]) -> [Move] {
+  stored.filter(each => each.sheet_id == sheet_id).map(each => each.move)
+}
+
 fn attach(listed: [Sheet], stored: [StoredMove]) -> List<SheetView> {
+  // Each sheet keeps its place, and has all of its own moves, in order, and no others.
+  claim result.size == listed.size and every at in 0..listed.size {
+    result[at].sheet.value == listed[at]
+      and (result[at].moves else []) == own_moves(listed[at].id, stored)
+  }
+
   var by_sheet = Map<Int, List<Move>>()
-  for each in stored { by_sheet.get_or_insert(each.sheet_id, []).push(each.move) }
+  for at, each in stored {
+    invariant every id: Int { (by_sheet.get(id) else []) == own_moves(id, stored[..at]) }
+
+    by_sheet.get_or_insert(each.sheet_id, []).push(each.move)
+  }
+
   listed.map(sheet => SheetView { sheet: format.Flat(sheet), moves: by_sheet.get(sheet.id) })
 }

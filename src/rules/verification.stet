@@ -176,3 +176,32 @@ pub proof fn closing_tells_only_of_a_match(earlier: [Entry], own: Entry, entries
 
   claim closes_sheet(entries) == earlier.any(other => other.figures == own.figures)
 }
+
+// The harm to rule out: an analyst changes the count just by moving a sheet. `others` are a
+// station's entries without the open sheet, and `together` are its entries with it.
+pub proof fn open_sheet_never_changes_the_count(
+  on_sheet: [Entry],
+  others: [Entry],
+  together: [Entry],
+  registered: Count,
+  has_other_sheet: Bool,
+) {
+  require not closes_sheet(on_sheet)
+  require every own in on_sheet {
+    every other in others { other.sheet_id != own.sheet_id }
+  }
+
+  require every entry in others { together.has(entry) }
+  require every entry in together { on_sheet.has(entry) or others.has(entry) }
+
+  claim match standing(registered, has_other_sheet, others) {
+    :verified(figures) => standing(registered, true, together) == :verified(figures)
+    :unverified(without) => standing(registered, true, together) is :unverified(pending)
+      and pending.agreed_ballots == without.agreed_ballots
+  }
+
+  // Its entries confirm nothing, so the same figures are agreed with it as without.
+  prove every figures: Figures {
+    two_clerks_agree(together, figures) == two_clerks_agree(others, figures)
+  }
+}
