@@ -164,30 +164,32 @@ too, since their figures don't add up, though their comparison `matches`.
 
 ## What's proved, and what's tested
 ### Proved
-The proofs start from the rows that a statement returned, whatever those are. They end at the
-records that a reply is written from, and cover the calls that return.
+The proofs cover the decisions and the arithmetic. Loading the right records from the database,
+saving what was decided and copying it into a reply are only tested. No proof promises that a request
+gets an answer.
 
 The count:
-- Each station that was loaded counts once, and is judged by all of its own entries and no others.
-  No route can add up a list of stations without proving that none is in it twice.
+- Each station counts once, and is judged by all of its own entries and no others. Only the clerks'
+  reading of the code keeps a second photo of its paper from counting at another station.
 - A station is verified exactly when two different clerks agree on every figure of one sheet, no
-  other agreed figures differ, and it has no more ballots than voters. The reason that any other is
-  given is true, though choosing between `awaiting_entries` and `clerks_disagree` is only tested.
-- An unverified station is shown with its ballots at stake, which are the greater of its voters and
-  the ballots on its largest agreed sheet.
+  other agreed figures differ, and it has no more ballots than voters.
+- An unverified station's `reason` is true, though choosing between `awaiting_entries` and
+  `clerks_disagree` is only tested. Its ballots at stake are the greater of its voters and the
+  ballots on its largest agreed sheet.
 - A sheet's entries close it exactly when two different clerks agree. Unless it's set aside, its
   figures then count, or its station's reason is `sheets_conflict` or `more_ballots_than_voters`.
 - Whether an entry closes a sheet depends only on whether a colleague typed just the same.
-- The check of an entry's `station` passes exactly when it's the code that the sheet was filed under.
-  That a refused entry saves nothing is only tested.
+- The check of an entry's `station` passes exactly when it's the code that the sheet was filed under
+  at the time. That a refused entry saves nothing is only tested.
 - Votes that are sent by name are put in the order of the ballot, with none lost or added.
 
 Moves:
 - The check of a move passes exactly when the sheet is open, and the station was found and isn't its
   own. Finding it in the register, the quota and the order of refusals are only tested.
 - A station that gains or loses a sheet which no two clerks agree on stays verified with the same
-  figures, or stays unverified with the same ballots on its largest agreed sheet.
-- Each sheet is shown with all of its own moves that were loaded, in that order, and no others.
+  figures, or stays unverified with the same ballots at stake.
+- Each sheet is shown with all of its own moves, and no others. That the oldest comes first is only
+  tested.
 
 The report:
 - The total under each candidate's name is the sum of their votes at the verified stations. The
@@ -198,35 +200,39 @@ The report:
   stake. So a safe lead always exceeds the voters at the unverified stations.
 - A safe lead can't be tied or lost, whether each unverified station ends up with one of the sheets
   that are already agreed there, or with any result that its registered voters allow. That supposes
-  that the verified figures stand, and that no station is added.
+  that the register doesn't change, and that verified stations stay verified. One stops counting if
+  clerks agree on a conflicting copy, or if its agreed sheets are set aside.
 
 Comparisons:
 - The verified figures and the differences come from the recorded numbers, whatever is suggested,
   and each row is shown under its own candidate's name.
-- A suggested slip gives exactly the announced figures in its rows, in the subtotal if it says so
-  and at each station that it names. Its count of stations is right. Once all of an announcement's
-  stations are verified, every slip that fits is suggested.
-- `matches` and `incomplete` are given exactly when the table above says so.
+- A suggested slip would give exactly the announced figures in its rows. Its `fits_subtotal` and its
+  count of stations are right. Naming its kind, its candidates and those stations is only tested.
+- Once all of an announcement's stations are verified, every slip of the four kinds that fits is
+  suggested. Two slips in one row aren't looked for.
+- `matches` and `incomplete` are given exactly when the table of verdicts says so.
   `possible_copying_error` needs suggestions that share no row, and that between them account for
   every difference. That such a set is found whenever there is one is only tested.
-- When all the stations are verified, `is_gap` marks just the differences that the chosen ones
-  leave. Until then it marks those that are negative or beyond the missing voters, and
-  `excess_votes` is how far the extra votes together exceed those voters.
-- So a wrong figure is always `unexplained`, unless a slip gives it or the missing voters could.
-- An announcement that's added to the gaps report goes under its own verdict and no other. If that's
+- When all the stations are verified, `is_gap` marks just the differences that are left by one
+  set of suggestions which share no row. Until then it marks those that are negative or beyond the
+  missing voters, and `excess_votes` is how far the extra votes together exceed those voters.
+- So a figure that differs from the verified total makes its announcement `unexplained`, unless a
+  slip gives it or the missing voters could.
+- The gaps report puts each announcement under its own verdict and no other. If that's
   `unexplained` or `possible_copying_error`, each of its differences is shown.
 
 Traces and origins:
-- The parts are those that the rule above picks from the announcements that were loaded, in the order
-  of their ids. Each of the announcement's stations is in exactly one part or is direct.
+- Parts are chosen as "Tracing a gap" says, and listed by id. Each of the announcement's stations is
+  in exactly one part or is direct.
 - `expected`, `introduced` and `inherited` are as the table says, under each candidate's own name.
   The last two add up to the `difference` of a comparison with the same stations.
-- A trace is judged by the same function as a comparison, so the rules for verdicts, gaps and slips
-  hold with its parts counted in. A slip fits each part that it names, and its count of them is right.
-- Origins lists just the announcements whose traces are unexplained or possible copying errors, with
-  the most votes in question first and the oldest among equals. That figure itself is only tested.
-- If a comparison calls one of the loaded announcements either of those, origins lists it or one
-  beneath it.
+- A comparison's rules for gaps and slips hold for a trace too, with each part standing as a verified
+  station. A slip fits each part that it names, and its count of them is right.
+- Origins lists just the announcements whose unverified direct stations, if any, can't make up their
+  `introduced` figures. The most votes in question come first, and the oldest among equals. The
+  `verdict` and `votes_in_question` that traces and origins show are only tested.
+- If an announcement's comparison is `unexplained` or `possible_copying_error`, origins lists it or
+  one beneath it: a part, a part's part, and so on.
 
 ### Checked at run time, and tested
 The database refuses any insert, update or delete that breaks one of these, whoever sends it:
@@ -242,9 +248,9 @@ The database refuses any insert, update or delete that breaks one of these, whoe
 That a contest's candidates have different names is checked whenever it's added or loaded.
 
 ### Only tested
-- Which rows the statements save and load, such as that sheets which are set aside and withdrawn
-  announcements are left out, and what each handler passes to the proved functions. Generated work
-  is compared with a plain model in src/model.tests.
+- Which records are saved and loaded, such as that sheets which are set aside and withdrawn
+  announcements are left out. Also what each route passes to the proved functions, and what it does
+  with their answers. Generated work is compared with a plain model in src/model.tests.
 - That a clerk never learns another's figures, since a proof can't see what a statement returns.
   Every route, including any new one, has to give clerks and observers the same replies in two
   worlds that differ only in those figures, even for an entry with the wrong station. It has to give
@@ -252,9 +258,8 @@ That a contest's candidates have different names is checked whenever it's added 
 - Who may call each route. A new one has to refuse clerks and observers until the test lists it.
   Each listed write has to refuse a token that ends while its body is arriving.
 - That the suggestions which are chosen leave the fewest gaps, against a search of every choice.
-- Which 20 stations and parts a suggestion names, and turning its rows and stations into names.
-- That a trace loads every announcement that could be a part, its `votes_in_question`, and the name
-  that its verdict is shown by.
+- Which 20 stations and parts a suggestion names.
+- That a trace loads every announcement that could be a part.
 - That official figures never verify a station or change the report, which loads no announcement.
 - `may_omit_unverified`, the stations that no announcement covers, and writing replies as JSON.
 - That a refused move changes nothing, and that a move is recorded with its caller and their reason.
