@@ -85,16 +85,61 @@ test "a moved sheet keeps its id, picture, observer, time and place in the queue
   })
 }
 
-test "an entry from before a move stands, and its clerk gets no second try" {
+fn status_after(clerk: scenarios.TestClient, votes: [Int], station: Str) -> Text {
+  scenes.enter(clerk, 1, votes, rejected: 3, station: station).text_at("sheet_status")
+}
+
+fn reason_at(station: Str) -> Text {
+  admin().get("/contests/1/stations/{station}").text_at("reason")
+}
+
+test "a second photo of D1's paper doesn't verify D2 by a wrong move and one clerk" {
   with_sheet(team => {
-    [efua, kwame, _] = team.clerks else panic("there are three clerks")
-    expect scenes.enter(efua, 1, [150, 230], station: "D1").status() == 201
+    _ = team.agree("D1", [412, 98], rejected: 3)
+    _ = status_after(team.clerks[0], [412, 98], "D1")
     expect scenes.move(team.analyst, 1, "D2").status() == 204
-    expect is_conflict(scenes.enter(efua, 1, [150, 230], station: "D2"), "already_entered")
+    _ = status_after(team.clerks[1], [412, 98], "D2")
+
+    report = team.analyst.get("/contests/1/report")
+    expect report.json_at("verified_votes") == scenes.named([412, 98])
+    expect report.json_at("lead.is_safe") == "false"
+  })
+}
+
+test "an entry from before a move is kept but doesn't count, and its clerk gets no second try" {
+  with_sheet(team => {
+    [efua, kwame, adjoa] = team.clerks else panic("there are three clerks")
+    expect status_after(efua, [150, 230], "D1") == "open"
+    expect scenes.move(team.analyst, 1, "D2").status() == 204
     expect is_conflict(scenes.enter(kwame, 1, [150, 230], station: "D1"), "wrong_station")
-    expect scenes.enter(kwame, 1, [150, 230], station: "D2").text_at("sheet_status") == "agreed"
-    expect team.analyst.get("/contests/1/stations/D1").text_at("reason") == "no_sheet"
-    expect team.analyst.get("/contests/1/stations/D2").json_at("is_verified") == "true"
+    expect status_after(kwame, [150, 230], "D2") == "open"
+    expect reason_at("D1") == "no_sheet" and reason_at("D2") == "awaiting_entries"
+    expect team.analyst.get("/contests/1/report").int_at("verified_stations") == 0
+    expect is_conflict(scenes.enter(efua, 1, [150, 230], station: "D2"), "already_entered")
+
+    kept = team.analyst.get("/sheets/1/entries")
+    expect kept.text_at("entries.0.station") == "D1" and kept.text_at("entries.1.station") == "D2"
+
+    expect status_after(adjoa, [150, 230], "D2") == "agreed"
+    report = team.analyst.get("/contests/1/report")
+    expect report.json_at("verified_votes") == scenes.named([150, 230])
+    expect report.int_at("verified_stations") == 1
+  })
+}
+
+test "an entry counts again when its sheet is moved back to the station that it named" {
+  with_sheet(team => {
+    expect status_after(team.clerks[0], [150, 230], "D1") == "open"
+    expect scenes.move(team.analyst, 1, "D2").status() == 204
+    expect status_after(team.clerks[1], [151, 230], "D2") == "open"
+    expect reason_at("D2") == "awaiting_entries"
+
+    expect scenes.move(team.analyst, 1, "D1").status() == 204
+    expect status_after(team.clerks[2], [151, 230], "D1") == "open"
+    expect reason_at("D1") == "clerks_disagree"
+
+    expect status_after(scenes.add_person("yaa", :clerk), [150, 230], "D1") == "agreed"
+    expect admin().get("/contests/1/stations/D1").json_at("votes") == scenes.named([150, 230])
   })
 }
 
