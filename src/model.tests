@@ -51,7 +51,7 @@ type Actions = List<Action> where it.size <= 14
 data Sheet {
   contest: Int,
   code: Code,
-  typed: Map<Int, Reading> = Map(),
+  typed: Map<Int, (Code, Reading)> = Map(),  // Each clerk named a station too.
   is_set_aside: Bool = false,
   moves: List<(Code, Code)> = [],
 }
@@ -69,13 +69,29 @@ fn Code.written(self) -> Text { @name.upper_ascii() }
 fn Reading.ballots(self) -> Int { @votes.sum() + @rejected }
 
 fn Sheet.agreed(self) -> Reading? {
-  Reading.all.first_where(reading => @typed.count((_, typed) => typed == reading) >= 2)
+  Reading.all.first_where(reading => @typed.count((_, typed) => typed == (@code, reading)) >= 2)
+}
+
+fn Model.sheets_at(self, contest: Int, code: Code) -> List<Sheet> {
+  @sheets.filter(
+    sheet => sheet.contest == contest and sheet.code == code and not sheet.is_set_aside
+  )
 }
 
 fn Model.agreed_at(self, contest: Int, code: Code) -> List<Reading> {
-  @sheets
-    .filter(sheet => sheet.contest == contest and sheet.code == code and not sheet.is_set_aside)
-    .filter_map(sheet => sheet.agreed())
+  @sheets_at(contest, code).filter_map(sheet => sheet.agreed())
+}
+
+// Returns why a station is unverified, given that it is.
+fn Model.reason(self, contest: Int, code: Code) -> Text {
+  sheets = @sheets_at(contest, code)
+  is_disputed = sheets.any(sheet => sheet.typed.count((_, typed) => typed.0 == code) >= 2)
+  match Set.of(@agreed_at(contest, code)).size {
+    0 if sheets.is_empty() => "no_sheet"
+    0 => if is_disputed { "clerks_disagree" } else { "awaiting_entries" }
+    1 => "more_ballots_than_voters"
+    else => "sheets_conflict"
+  }
 }
 
 fn Model.counted(self, contest: Int, code: Code) -> Reading? {
@@ -115,7 +131,7 @@ fn Model.enter(edit self, team: Team, id: Int, clerk: Int, reading: Reading, on_
   } else if on_paper != sheet.code.written() {
     expect reply.status() == 409 and reply.text_at("code") == "wrong_station"
   } else {
-    sheet.typed[clerk] = reading
+    sheet.typed[clerk] = (sheet.code, reading)
     expect reply.text_at("sheet_status") == if sheet.agreed() is none { "open" } else { "agreed" }
   }
 
@@ -228,7 +244,12 @@ fn Model.check_report(self, contest: Int) {
   expect report.int_at("lead.margin") == margin
   expect report.json_at("lead.is_safe") == "{margin > stakes.sum()}"
   expect report.int_at("ballots_at_stake") == stakes.sum()
-  expect stakes_in(admin().get("/contests/{contest}/unverified"), "stations") == stakes
+
+  unverified = admin().get("/contests/{contest}/unverified")
+  expect stakes_in(unverified, "stations") == stakes
+  for at, code in Code.all.filter(code => @counted(contest, code) is none) {
+    expect unverified.text_at("stations.{at}.reason") == @reason(contest, code)
+  }
 }
 
 // Each announcement is compared with its own stations, and the gaps report lists it as that says.
@@ -436,4 +457,17 @@ test "the server agrees with the model wherever a sheet is moved, at each point 
     :set_aside(0),
     :move(0, paper),
   ])
+}
+
+// Three clerks enter one sheet, which is filed under A or B for each of them, and then once more.
+test "the server agrees with the model whichever stations a sheet's clerks named" {
+  set_time_limit(5m)
+  var actions: List<Action> = [:submit(1, :a), :enter(0, 0, :plain)]
+  for clerk in 1..3 {
+    actions.push(:move(0, each(Paper.a, Paper.b)))
+    actions.push(:enter(0, clerk, each(Reading.plain, Reading.swapped)))
+  }
+
+  actions.push(:move(0, each(Paper.a, Paper.b)))
+  compare_with_model(actions)
 }
