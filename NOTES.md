@@ -1,16 +1,8 @@
 # Notes
 
-## Open questions
-- Should clerks see why a sheet was moved? The ticket shows each move with its `reason`, but a moved
-  sheet is still being entered, and the reason could quote a colleague's figures. We keep rule 3, so
-  clerks get each move without its `reason`. Analysts, admins and the sheet's observer get all of it.
-- Should an entry that was saved before a move still count? Its clerk gave the old station's code.
-  The ticket lets any open sheet move, so we let the entry stand, and its clerk gets no second try.
-  The sheet can then be agreed when only the analyst and one clerk have given the new code. An
-  analyst who wants two clerks to read it can set the sheet aside instead.
-
 ## Rules that must always hold
-1. A station counts only after two different clerks agree on every figure of one of its sheets.
+1. A station counts only after two different clerks who both named it agree on every figure of one
+   of its sheets.
 2. A station counts once, however many sheets, entries or announcements it has.
 3. A clerk never sees the figures that another clerk entered, or an analyst's words about them.
 4. Nothing alters the figures of an entry or an announcement, least of all a suggested explanation.
@@ -47,7 +39,7 @@
 - If the first two disagree, more clerks enter the sheet, until some two agree on every figure. No
   clerk gets a second try, since that would let them guess at a match.
 - A closed sheet, or one that the clerk has already entered, is refused as such whichever station
-  the entry names. Entries that were saved without a station's code stand.
+  the entry names.
 - A clerk may learn that their entry closed a sheet, and so that a colleague typed the same figures.
 - A station whose agreed sheet has more ballots than it has registered voters stays unverified. So
   does one whose agreed sheets conflict, until an analyst sets aside those that are wrong.

@@ -54,7 +54,7 @@ All but `/healthz` need a bearer token. An admin may also do what an analyst may
 | any | `GET /contests/:id/sheets`, `/sheets/:id/picture` | Shows sheets, filtered by `?station=` or `?status=` (`open`, `agreed`, `set_aside`). Observers see only their own, and clerks none that are set aside |
 | clerk | `GET /contests/:id/queue` | Lists the open sheets that this clerk hasn't entered |
 | clerk | `POST /sheets/:id/entries` | Enters `{station, votes, rejected}` |
-| analyst | `GET /sheets/:id/entries` | Shows what each clerk entered |
+| analyst | `GET /sheets/:id/entries` | Shows what each clerk entered, with the `station` that they named |
 | analyst | `POST /sheets/:id/set-aside` | Takes a sheet out of the count, for a `{reason}` |
 | analyst | `POST /sheets/:id/move` | Files an open sheet under another station: `{station, reason}` |
 | analyst | `POST /contests/:id/announcements` | Adds `{source, stations, votes}` |
@@ -79,6 +79,13 @@ A moved sheet keeps its id, picture, observer, time, entries and place in the qu
 toward its observer's copies at the new station alone. A move is refused with the first of these:
 404, 409 `sheet_closed` if it's agreed or set aside, 400 if `station` isn't in its contest's
 register, 409 `same_station`, and 409 `too_many_copies`.
+
+Only entries that named a sheet's present station count toward closing it, and toward that station's
+standing. The others stay on record, and count again if it's moved back. Their clerks get no second
+try. **Entries that were saved before the service recorded their `station` are taken to name their
+sheet's station at the upgrade,** even if it had been moved, so check any such sheet that has `moves`.
+An older build won't start on the upgraded database. Stop any that's still serving, since it would
+count every entry.
 
 Wherever a moved sheet is shown, it has `moves`, oldest first, each with `from`, `to`, `analyst_id`
 and `reason`. Clerks don't get the `reason`, since it could quote a colleague's figures.
@@ -169,15 +176,17 @@ saving what was decided and copying it into a reply are only tested. No proof pr
 gets an answer.
 
 The count:
-- Each station counts once, and is judged by all of its own entries and no others. Only the clerks'
-  reading of the code keeps a second photo of its paper from counting at another station.
-- A station is verified exactly when two different clerks agree on every figure of one sheet, no
-  other agreed figures differ, and it has no more ballots than voters.
+- Each station counts once, and is judged by all the entries on its sheets that named it, and no
+  others. Only two clerks' reading of the code keeps a second photo of its paper from counting at
+  another station.
+- A station is verified exactly when two different clerks who both named it agree on every figure of
+  one sheet, no other agreed figures differ, and it has no more ballots than voters.
 - An unverified station's `reason` is true, though choosing between `awaiting_entries` and
   `clerks_disagree` is only tested. Its ballots at stake are the greater of its voters and the
   ballots on its largest agreed sheet.
 - A sheet's entries close it exactly when two different clerks agree. Unless it's set aside, its
   figures then count, or its station's reason is `sheets_conflict` or `more_ballots_than_voters`.
+  That closing it goes by just the entries that named its station is tested, and checked at run time.
 - Whether an entry closes a sheet depends only on whether a colleague typed just the same.
 - The check of an entry's `station` passes exactly when it's the code that the sheet was filed under
   at the time. That a refused entry saves nothing is only tested.
@@ -186,8 +195,8 @@ The count:
 Moves:
 - The check of a move passes exactly when the sheet is open, and the station was found and isn't its
   own. Finding it in the register, the quota and the order of refusals are only tested.
-- A station that gains or loses a sheet which no two clerks agree on stays verified with the same
-  figures, or stays unverified with the same ballots at stake.
+- A station that gains or loses a sheet stays verified with the same figures, or stays unverified
+  with the same ballots at stake, so long as no two clerks who named it agree on that sheet.
 - Each sheet is shown with all of its own moves, and no others. That the oldest comes first is only
   tested.
 
@@ -239,7 +248,7 @@ The database refuses any insert, update or delete that breaks one of these, whoe
 - A contest lists a station once and has a picture once, and a clerk enters a sheet once.
 - The figures of entries and announcements are never changed or deleted.
 - Setting a sheet aside and withdrawing an announcement each record who and why, and are final.
-- An update can't close a sheet unless two clerks agree on it, or reopen one.
+- An update can't close a sheet unless two clerks who named its station agree on it, or reopen one.
 - A sheet has exactly one station, both stay in their contest, and neither is deleted.
 - A sheet changes station only while it's open, and by a move that records who and why. A move is
   never changed or deleted.

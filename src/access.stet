@@ -220,10 +220,13 @@ pub fn entries_to_add(
   Entries.rows().restrict_to("clerk_id = {clerk.id} and sheet_id = {sheet.id}")
 }
 
-// A clerk's request can ask whether two clerks agree on a sheet, but can't read what they entered.
-pub fn is_sheet_agreed(edit tx: Tx, _: Clerk, sheet_id: Int) -> Bool {
+// A clerk's request can ask whether two clerks who named a sheet's station agree on it, but can't
+// read what they entered.
+pub fn is_sheet_agreed(edit tx: Tx, _: Clerk, sheet: Sheet) -> Bool {
   verification.closes_sheet(
-    tx.all<Entry>("select * from {Entries.rows()} where sheet_id = {sheet_id}")
+    tx.all<Entry>(
+      "select * from {Entries.rows()} where sheet_id = {sheet.id} and station = {sheet.station}"
+    )
   )
 }
 

@@ -220,6 +220,36 @@ pub Migrations is db.Schema {
     ),
     db_rules.on_update("sheet_stays_in_contest", "sheet", "new.contest_id = old.contest_id"),
     db_rules.drop("sheet_stays_at_station"),
+    // An entry's `station` is the one that its clerk named. Those that were saved without it get
+    // their sheet's, as do any that an older build is still adding. Such a build would count every
+    // entry, so it mustn't start again.
+    db.step(
+      "add_entry_station",
+      """
+        alter table entry add column station text;
+        alter table entry disable trigger user;
+        update entry set station = sheet.station from sheet where sheet.id = entry.sheet_id;
+        alter table entry enable trigger user;
+        alter table entry alter column station set not null;
+        create function name_station_of_sheet() returns trigger language plpgsql as $$
+          begin
+            new.station = (select station from sheet where id = new.sheet_id);
+            return new;
+          end $$;
+        create trigger entry_names_station before insert on entry
+          for each row when (new.station is null) execute function name_station_of_sheet()
+        """,
+    ).block_rollback(),
+    db_rules.on_update(
+      "sheet_closes_on_agreement_at_station",
+      "sheet",
+      """
+        new.status = 'set_aside' or (new.status = 'agreed') = exists (
+          select 1 from entry where entry.sheet_id = new.id and entry.station = new.station
+          group by votes, rejected having count(distinct clerk_id) >= 2)
+        """,
+    ),
+    db_rules.drop("sheet_closes_on_agreement"),
   ]
 }
 

@@ -138,6 +138,15 @@ test "the database lets a sheet change station only while it's open, and by a mo
   })
 }
 
+test "the database refuses to close a sheet on an entry that named another station" {
+  with_records(() => {
+    expect refusal_of_move(3, "B", "C") == ""
+    yaa = scenes.add_person("yaa", :clerk)
+    expect scenes.enter(yaa, 3, [411, 300, 13], station: "C").status() == 201
+    expect breaks("sheet_closes_on_agreement", "update sheet set status = 'agreed' where id = 3")
+  })
+}
+
 test "the database keeps each move as it was recorded, and each sheet in its contest" {
   with_records(() => {
     _ = scenes.add_contest("President")
@@ -172,6 +181,30 @@ test "a database from before those rules is upgraded, and its count goes on" {
       "withdrawal_is_final",
       "update announcement set withdrawn_by = null, withdrawn_reason = null",
     )
+  })
+}
+
+test "an entry that's saved without a station, before the upgrade or after, names its sheet's" {
+  old_rows: Sql = """
+    insert into contest (name, candidates) values ('Ho West', array['Ama', 'Kofi', 'Yaw']);
+    insert into station values (1, 'A', 'Chapel', 1000), (1, 'B', 'School', 800);
+    insert into sheet (contest_id, station, observer_id, media_type, picture)
+    values (1, 'B', 1, 'image/png', 'a');
+    insert into entry (sheet_id, clerk_id, votes, rejected) values (1, 1, array[152, 98, 4], 2);
+    insert into sheet_move (sheet_id, from_station, to_station, analyst_id, reason)
+    values (1, 'A', 'B', 1, 'Misfiled')
+    """
+  test_db.run(main.main, Migrations.steps[..32], inserts: [old_rows], () => {
+    expect scenes.move(scenes.admin(), 1, "A").status() == 204
+    _ = scenes.add_person("efua", :clerk)
+    expect is_allowed(
+      "insert into entry (sheet_id, clerk_id, votes, rejected) values (1, 2, array[152, 98, 4], 2)"
+    )
+
+    kept = scenes.admin().get("/sheets/1/entries")
+    expect kept.text_at("entries.0.station") == "B" and kept.text_at("entries.1.station") == "A"
+    expect scenes.admin().get("/contests/1/stations/A").text_at("reason") == "awaiting_entries"
+    expect breaks("entry_is_final", "update entry set station = 'A'")
   })
 }
 

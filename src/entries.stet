@@ -47,11 +47,11 @@ fn enter(clerk: Clerk, edit tx: Tx, id: Int, new: NewEntry) -> Created<Entered> 
 
   entries = access.entries_to_add(clerk, sheet, new.station)
   entry_id = row.required(tx.execute_one<Int>("""
-    insert into {entries} (sheet_id, clerk_id, votes, rejected)
-    values ({id}, {clerk.id}, {votes}::bigint[], {new.rejected}) returning id
+    insert into {entries} (sheet_id, clerk_id, station, votes, rejected)
+    values ({id}, {clerk.id}, {new.station}, {votes}::bigint[], {new.rejected}) returning id
     """))
 
-  if not access.is_sheet_agreed(edit tx, clerk, id) {
+  if not access.is_sheet_agreed(edit tx, clerk, sheet) {
     return Created(Entered { id: entry_id, sheet_status: :open })
   }
 
@@ -64,6 +64,7 @@ data StoredEntry is Row {
   id: Int,
   clerk_id: Int,
   entered_at: Moment,
+  station: Text,
   votes: List<Int>,
   rejected: Int,
 }
@@ -72,6 +73,7 @@ data EntryView is Json {
   id: Int,
   clerk_id: Int,
   entered_at: Moment,
+  station: Text,
   votes: Map<Text, Int>,
   rejected: Int,
 }
@@ -88,6 +90,7 @@ fn list_entries(analyst: Analyst, edit tx: Tx, id: Int) -> SheetEntries {
     id: entry.id,
     clerk_id: entry.clerk_id,
     entered_at: entry.entered_at,
+    station: entry.station,
     votes: contest.by_name(entry.votes),
     rejected: entry.rejected,
   })

@@ -32,7 +32,7 @@ fn load(edit tx: Tx, analyst: Analyst, contest: Contest, only: [Text]?) -> Regis
     tx.all<Listed>("select * from {wanted} order by code"),
     tx.all<Text>("select station from {sheets}"),
     tx.all<Filed>("""
-      select station, sheet_id, clerk_id, votes, rejected
+      select sheet.station, entry.station as named, sheet_id, clerk_id, votes, rejected
       from {access.all_entries(analyst)} join {sheets} on sheet.id = entry.sheet_id
       """),
   )

@@ -1,15 +1,26 @@
 // Puts a contest's stored rows together, so that each station is there once with its own standing.
 import sql { Row }
 import ./totals { Lead, Station, is_each_once, verified_votes, votes_at }
-import ./verification { Count, Entry }
+import ./verification { Count, Entry, Figures }
 
 pub data Listed is Row { code: Text, name: Text, registered_voters: Count }
 
-// An entry, and the station that its sheet was filed under.
-pub data Filed is Row { station: Text, entry: Entry }
+// An entry, the station that its sheet is filed under, and the one that its clerk named. Those may
+// differ once the sheet has been moved, and the entry then counts at neither.
+pub data Filed is Row { station: Text, named: Text, entry: Entry }
 
 pub spec fn entries_at(code: Str, filed: [Filed]) -> [Entry] {
-  filed.filter(each => each.station == code).map(each => each.entry)
+  filed.filter(each => each.station == code and each.named == code).map(each => each.entry)
+}
+
+spec fn two_clerks_named(code: Str, figures: Figures, filed: [Filed]) -> Bool {
+  any first in filed {
+    first.named == code and first.entry.figures == figures and any second in filed {
+      second.named == code
+        and second.entry.figures == figures
+        and second.entry.clerk_id != first.entry.clerk_id
+    }
+  }
 }
 
 pub type Register { pub readonly stations: List<Station>, positions: Map<Text, Size> }
@@ -41,7 +52,12 @@ pub fn Register.new(listed: [Listed], with_sheet: [Text], take filed: List<Filed
     )
   }
 
-  // So its largest agreed sheet is what a safe lead has to allow for.
+  // The harm to rule out: a station counts on the word of a clerk who was reading another's paper.
+  claim every station in result.stations {
+    if station.standing is :verified(figures) { two_clerks_named(station.code, figures, old filed) }
+  }
+
+  // Its largest agreed sheet is what a safe lead has to allow for.
   claim every station in result.stations {
     if station.standing is :unverified(pending) {
       verification.is_most_agreed(pending.agreed_ballots, entries_at(station.code, old filed))
@@ -71,8 +87,8 @@ fn by_station(take filed: List<Filed>) -> Map<Text, List<Entry>> {
       (entries.get(code) else []) == entries_at(code, (old filed)[..at])
     }
 
-    Filed { station, entry } = take each
-    entries.get_or_insert(station, []).push(entry)
+    Filed { station, named, entry } = take each
+    if named == station { entries.get_or_insert(station, []).push(entry) }
   }
 
   entries

@@ -1,10 +1,11 @@
 import ./totals
-import ./verification { Figures, Pending }
+import ./verification { Pending }
 
 fn listed(code: Str) -> Listed { Listed { code, name: code, registered_voters: 100 } }
 
 fn filed(station: Str, sheet_id: Int, clerk_id: Int, take votes: List<Count>) -> Filed {
-  Filed { station, entry: Entry { sheet_id, clerk_id, figures: Figures { votes, rejected: 0 } } }
+  entry = Entry { sheet_id, clerk_id, figures: Figures { votes, rejected: 0 } }
+  Filed { station, named: station, entry }
 }
 
 // A has two agreed sheets, B has one entry, and C has no sheet. D isn't in the register.

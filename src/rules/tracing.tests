@@ -21,7 +21,11 @@ fn register_of(polls: [Poll]) -> Register {
     listed.push(Listed { code, name: code, registered_voters: voters })
     if not poll.has_sheet { continue }
     for clerk_id in 1..=2 {
-      filed.push(Filed { station: code, entry: Entry { sheet_id: at, clerk_id, figures } })
+      filed.push(Filed {
+        station: code,
+        named: code,
+        entry: Entry { sheet_id: at, clerk_id, figures },
+      })
     }
   }
 

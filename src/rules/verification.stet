@@ -91,7 +91,7 @@ pub fn closes_sheet(entries: [Entry]) -> Bool {
   entries.any(entry => is_confirmed(entry, entries))
 }
 
-// `entries` are those of all the station's sheets that haven't been set aside.
+// `entries` are those that named the station, on all its sheets that haven't been set aside.
 pub fn standing(registered: Count, has_sheet: Bool, entries: [Entry]) -> Standing {
   claim if result is :verified(figures) { two_clerks_agree(entries, figures) }
 
