@@ -126,7 +126,7 @@ pub fn with_four_stations(scene: fn(Team)) {
 
 // Submits a sheet that two clerks then agree on, and returns its id.
 pub fn Team.agree(self, station: Str, votes: [Int], contest_id: Int = 1, rejected: Int = 2) -> Int {
-  id = submit(@observer, station, "{station} {votes}", contest_id).int_at("id")
+  id = submit(@observer, station, "{station} {votes} {rejected}", contest_id).int_at("id")
   for clerk in @clerks[..2] {
     expect enter(clerk, id, votes, rejected, station).status() == 201
   }

@@ -186,3 +186,91 @@ test "what doesn't exist can't be traced, and a contest with no announcements ha
     expect team.analyst.get("/contests/1/origins").body == `{"origins":[]}`
   })
 }
+
+// Runs a scene with just Ama and Kofi, in which D1 has an agreed sheet at 412/98, and D2 has none.
+fn with_d1_agreed(d1_voters: Int, d2_voters: Int, scene: fn(Team)) {
+  scenes.with_server(() => {
+    contest = """
+      \{"name": "Ho West", "candidates": ["Ama", "Kofi"], "stations": [
+        \{"code": "D1", "name": "Chapel", "registered_voters": {d1_voters}},
+        \{"code": "D2", "name": "Market", "registered_voters": {d2_voters}}]}
+      """
+    expect scenes.admin().post("/contests", contest).status() == 201
+    team = scenes.hire_team()
+    _ = team.agree("D1", [412, 98], rejected: 3)
+    scene(team)
+  })
+}
+
+// Returns the verdict, the gaps, the excess votes and the votes in question of one that has no
+// parts.
+fn judgment(team: Team, id: Int) -> (Text, Text, Int, Int) {
+  (compared, traced) = (comparison_of(team, id), trace_of(team, id))
+  expect traced.text_at("verdict") == compared.text_at("verdict")
+  expect column(traced, "is_gap") == column(compared, "is_gap")
+  (
+    compared.text_at("verdict"),
+    column(compared, "is_gap"),
+    compared.int_at("excess_votes"),
+    traced.int_at("votes_in_question"),
+  )
+}
+
+test "a second copy that differs only in rejected ballots doesn't make a gap vanish" {
+  with_d1_agreed(700, 700, team => {
+    _ = team.agree("D1", [412, 98], rejected: 8)
+    _ = team.agree("D2", [100, 50], rejected: 3)
+    (single, batch) = (add(team, ["D1"], [50, 600]), add(team, ["D1", "D2"], [150, 650]))
+    gaps = team.analyst.get("/contests/1/gaps")
+    for at, id in [single, batch] {
+      found = comparison_of(team, id)
+      expect found.text_at("verdict") == "unexplained" and found.int_at("excess_votes") == 0
+      expect column(found, "difference") == "50/600" and column(found, "is_gap") == "true/true"
+      expect gaps.int_at("unexplained.{at}.announcement_id") == id
+    }
+
+    expect trace_of(team, batch).text_at("verdict") == "adds_up"
+    expect origins(team) == [(single, "unexplained", 864)]
+    expect judgment(team, add(team, ["D1"], [412, 280])) == ("unexplained", "false/true", 0, 182)
+    expect judgment(team, add(team, ["D1"], [412, 98])) == ("incomplete", "false/false", 0, 0)
+  })
+}
+
+test "a difference has to lie within the sum of its unverified stations' ranges" {
+  with_d1_agreed(700, 100, team => {
+    other_copy = team.agree("D1", [400, 110], rejected: 3)
+    for (votes, verdict, is_gap, in_question) in [
+      ([400, 98], "incomplete", "false/false", 0),
+      ([512, 210], "incomplete", "false/false", 0),
+      ([399, 98], "unexplained", "true/false", 1),
+      ([513, 98], "unexplained", "true/false", 1),
+      ([412, 211], "unexplained", "false/true", 1),
+    ] {
+      expect judgment(team, add(team, ["D1", "D2"], votes)) == (verdict, is_gap, 0, in_question)
+    }
+
+    expect scenes.set_aside(team.analyst, other_copy).status() == 204
+    found = comparison_of(team, 1)
+    expect found.text_at("verdict") == "unexplained" and column(found, "difference") == "-12/0"
+  })
+}
+
+test "an overfull sheet doesn't hide a gap, and what was flagged stays flagged" {
+  with_d1_agreed(500, 700, team => {
+    expect judgment(team, add(team, ["D1"], [10, 480])) == ("unexplained", "true/true", 0, 784)
+    expect judgment(team, add(team, ["D1"], [412, 98])) == ("unexplained", "false/false", 10, 10)
+    expect team.analyst.get("/contests/1/stations/D1").json_at("is_verified") == "false"
+  })
+}
+
+test "a station whose agreed votes were left out is a gap, though no figure differs" {
+  with_d1_agreed(500, 700, team => {
+    _ = team.agree("D2", [100, 50])
+    id = add(team, ["D1", "D2"], [100, 50])
+    expect judgment(team, id) == ("unexplained", "true/true", 0, 510)
+    expect comparison_of(team, id).json_at("may_omit_unverified") == "true"
+    expect team.analyst.get("/contests/1/gaps").json_at("unexplained.0.rows")
+      == `[{"candidate":"Ama","announced":100,"verified":100,"difference":0,"is_gap":true},`
+        + `{"candidate":"Kofi","announced":50,"verified":50,"difference":0,"is_gap":true}]`
+  })
+}
