@@ -121,6 +121,18 @@ fn Model.stakes(self, contest: Int, batch: [Code]) -> List<Int> {
   })
 }
 
+// Returns how far a candidate's votes lie outside the sum of the unverified stations' ranges.
+fn Model.outside(self, contest: Int, batch: [Code], row: Int, votes: Int) -> Int {
+  var low = 0, high = 0
+  for code in batch.filter(code => @counted(contest, code) is none) {
+    figures = @agreed_at(contest, code).map(reading => reading.votes[row])
+    low += figures.min() else 0
+    high += figures.max() else @voters[contest - 1][Int(code)]
+  }
+
+  if votes < low { low - votes } else if votes > high { votes - high } else { 0 }
+}
+
 fn Model.enter(edit self, team: Team, id: Int, clerk: Int, reading: Reading, on_paper: Str) {
   edit sheet = @sheets[id - 1]
   reply = scenes.enter(team.clerks[clerk], id, reading.votes, reading.rejected, on_paper)
@@ -261,7 +273,12 @@ fn Model.check_announcements(self, contest: Int) {
     missing = @missing_voters(contest, announced.batch)
     found = admin().get("/announcements/{at + 1}/comparison")
     for row in 0..3 {
-      expect found.int_at("rows.{row}.difference") == announced.votes[row] - totals[row]
+      difference = announced.votes[row] - totals[row]
+      expect found.int_at("rows.{row}.difference") == difference
+      if missing == 0 { continue }
+      is_gap = difference > missing or @outside(contest, announced.batch, row, difference) > 0
+      expect found.json_at("rows.{row}.is_gap") == "{is_gap}"
+      if is_gap { expect found.text_at("verdict") == "unexplained" }
     }
 
     expect found.int_at("unverified_voters") == missing
@@ -301,7 +318,7 @@ fn Model.check_trace(self, id: Int) -> Int {
   expect found.json_at("parts") == json.encode(parts)
   expect found.int_at("direct_stations") == direct.size
 
-  var lost = 0, gained = 0
+  var lost = 0, gained = 0, outside = 0
   for row in 0..3 {
     in_parts = parts.sum(each => @announced[each - 1].votes[row])
     introduced = whole.votes[row] - in_parts - @totals(whole.contest, direct)[row]
@@ -309,13 +326,14 @@ fn Model.check_trace(self, id: Int) -> Int {
     expect found.int_at("rows.{row}.introduced") == introduced
     expect found.int_at("rows.{row}.inherited") + introduced == difference
     if introduced < 0 { lost -= introduced } else { gained += introduced }
+    outside += @outside(whole.contest, direct, row, introduced)
   }
 
   is_complete = direct.all(code => @counted(whole.contest, code) is not none)
   expect found.contains("excess_votes") == not is_complete
   expect (found.text_at("verdict") == "adds_up") == (is_complete and lost + gained == 0)
 
-  in_question = lost + max(gained - @missing_voters(whole.contest, direct), 0)
+  in_question = max(lost + max(gained - @missing_voters(whole.contest, direct), 0), outside)
   expect found.int_at("votes_in_question") == in_question
   in_question
 }

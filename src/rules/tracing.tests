@@ -67,3 +67,73 @@ test "every difference is introduced or inherited, and every gap has an origin" 
     }
   }
 }
+
+type Few = Int where 0 <= it <= 9
+
+// A station, and the sheets that clerks have agreed on there. They may conflict or be overfull.
+data Paper { votes: [Votes; 2], rejected: Votes }
+data Copied { voters: Few, copies: [Paper?; 3] }
+
+fn register_of_copies(stations: [Copied]) -> Register {
+  var listed = List<Listed>(), filed = List<Filed>()
+  for at, station in stations {
+    code = "S{at}"
+    listed.push(Listed { code, name: code, registered_voters: station.voters })
+    for number, sheet in station.copies.filter_map(each => each) {
+      figures = Figures { votes: [sheet.votes[0], sheet.votes[1]], rejected: sheet.rejected }
+      for clerk_id in 1..=2 {
+        entry = Entry { sheet_id: 3 * at + number, clerk_id, figures }
+        filed.push(Filed { station: code, named: code, entry })
+      }
+    }
+  }
+
+  Register(listed, filed.map(each => each.station), filed)
+}
+
+// Returns every total that a candidate could get, if each station ends up with one of its agreed
+// sheets, or with any result if it has none.
+fn possible_totals(stations: [Copied], row: Int) -> List<Int> {
+  var reached: List<Int> = [0]
+  for station in stations {
+    var figures = station.copies.filter_map(each => each.map(sheet => Int(sheet.votes[row])))
+    if figures.is_empty() {
+      figures = List.filled_by(station.voters + 1, votes => Int(votes))
+    }
+
+    reached = reached.flat_map(total => figures.map(votes => total + votes))
+  }
+
+  reached
+}
+
+type CoverOfThree = Int where 1 <= it < 8
+data Drawn { cover: CoverOfThree, votes: [Few; 2] }
+
+test "a figure that's above or below all that its sheets allow is flagged, and has an origin" (
+  stations: [Copied; 3],
+  drawn: [Drawn; 4],
+) {
+  register = register_of_copies(stations)
+  collation = Collation(3, List.filled_by(4, id => Announced {
+    id,
+    stations: List.filled_by(3, at => Size(at)).filter(at => ((drawn[id].cover >> at) & 1) == 1),
+    votes: drawn[id].votes.map(votes => Int(votes)),
+  }))
+
+  listed = origins(register, collation)
+
+  for whole in collation.ranked {
+    compared = comparison.compare(whole.votes, register.batch(whole.stations.map(at => "S{at}")))
+    for row, votes in whole.votes {
+      possible = possible_totals(whole.stations.map(at => stations[at]), row)
+      if possible.all(total => total < votes) or possible.all(total => total > votes) {
+        expect compared.verdict is :unexplained | :possible_copying_error
+        expect listed.any(origin => ids_from(collation, whole).has(origin.id))
+      }
+    }
+
+    in_question = Trace(register, collation, whole).votes_in_question()
+    expect listed.any(origin => origin.id == whole.id) == (in_question > 0)
+  }
+}
