@@ -26,6 +26,8 @@
 15. A sheet is filed under exactly one station at a time, and never leaves its contest.
 16. A sheet changes station only by a move that stays on record, with who made it and why. A refused
     move changes nothing.
+17. An announcement is never `incomplete` if a difference lies outside its stations' ranges, and
+    origins then lists it or one beneath it, unless it's withdrawn.
 
 ## Other rules
 - Two clerks are two accounts. Admins are trusted to give each person one, and to keep the register
@@ -54,6 +56,9 @@
   made them.
 - A comparison only looks for copying errors once all of an announcement's stations are verified, and
   a trace once all of its direct stations are. An unverified one stops the search even with 0 voters.
+- Ranges are for each candidate alone, so an announcement that takes Ama's figure from one agreed
+  sheet and Kofi's from another can still be `incomplete`.
+- `may_omit_unverified` is true even if the agreed sheets that were left out make it `unexplained`.
 - A station that's added twice fits where the differences aren't all zero, and are exactly its votes.
   So it also fits an announcement for that station alone, whose figures are all doubled.
 - A slip that fits only at some station of a batch still gives `possible_copying_error`, though it

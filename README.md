@@ -126,12 +126,20 @@ their sum under the same name, and a lead is safe exactly when its margin exceed
 A comparison has a row for each candidate, whose `difference` is announced less verified. It goes by
 registered voters and not by ballots at stake, so that more votes than voters still stand out.
 
+Each candidate has a **range** at each unverified station: from their lowest to their highest figure
+on its agreed sheets that aren't set aside, or from 0 to its registered voters if there are none.
+While an announcement has unverified stations, a row is a gap if its `difference` is negative, beyond
+their voters, or outside the sum of their ranges. So even a difference of 0 can be a gap. **A wrong
+agreed sheet can cause or hide such a gap until it's set aside.**
+
 | Verdict | Meaning |
 |-|-|
 | `matches` | Every station is verified, and every figure is the same |
-| `incomplete` | Some stations are unverified, and could make up the differences. `may_omit_unverified` says that the announcement has no votes for them at all |
+| `incomplete` | Some stations are unverified, and could make up the differences |
 | `possible_copying_error` | Suggestions account exactly for every difference |
 | `unexplained` | Nothing accounts for the rows marked `is_gap`, or there are `excess_votes` beyond the unverified stations' voters |
+
+`may_omit_unverified` says that the announcement has no votes at all for its unverified stations.
 
 A suggestion is `swapped_digits`, `swapped_rows`, `omitted_station` or `repeated_station`, which is
 one that was added twice. It says whether the slip `fits_subtotal`, counts the stations at any one of
@@ -156,7 +164,7 @@ puts it right. Look at `parts` before challenging anyone.
 | `expected` | The parts' announced votes, plus the verified votes at direct stations |
 | `introduced` | Announced less expected: the difference that arose at this level |
 | `inherited` | The parts' announced votes, less the verified votes at their stations |
-| `votes_in_question` | The size of all negative `introduced` figures, plus however far the positive ones together exceed the voters at unverified direct stations |
+| `votes_in_question` | The size of all negative `introduced` figures, plus however far the positive ones together exceed the voters at unverified direct stations. If it's more, the total by which the `introduced` figures lie outside those stations' ranges |
 
 A trace judges `introduced` as a comparison does `difference`, with each part standing as one
 verified station. So only unverified direct stations stop the search for slips or excuse extra votes,
@@ -183,7 +191,7 @@ The count:
   one sheet, no other agreed figures differ, and it has no more ballots than voters.
 - An unverified station's `reason` is true, though choosing between `awaiting_entries` and
   `clerks_disagree` is only tested. Its ballots at stake are the greater of its voters and the
-  ballots on its largest agreed sheet.
+  ballots on its largest agreed sheet. Its ranges come from all of its agreed sheets, and no others.
 - A sheet's entries close it exactly when two different clerks agree. Unless it's set aside, its
   figures then count, or its station's reason is `sheets_conflict` or `more_ballots_than_voters`.
   That closing it goes by just the entries that named its station is tested, and checked at run time.
@@ -223,12 +231,14 @@ Comparisons:
   `possible_copying_error` needs suggestions that share no row, and that between them account for
   every difference. That such a set is found whenever there is one is only tested.
 - When all the stations are verified, `is_gap` marks just the differences that are left by one
-  set of suggestions which share no row. Until then it marks those that are negative or beyond the
-  missing voters, and `excess_votes` is how far the extra votes together exceed those voters.
-- So a figure that differs from the verified total makes its announcement `unexplained`, unless a
+  set of suggestions which share no row. Until then it marks those that are negative, beyond the
+  missing voters or outside their ranges, and `excess_votes` is how far the extra votes together
+  exceed those voters.
+- An announcement is never `incomplete` if a difference lies outside its stations' ranges.
+- A figure that differs from the verified total makes its announcement `unexplained`, unless a
   slip gives it or the missing voters could.
 - The gaps report puts each announcement under its own verdict and no other. If that's
-  `unexplained` or `possible_copying_error`, each of its differences is shown.
+  `unexplained` or `possible_copying_error`, each of its differences and gaps is shown.
 
 Traces and origins:
 - Parts are chosen as "Tracing a gap" says, and listed by id. Each of the announcement's stations is

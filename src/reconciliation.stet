@@ -118,7 +118,7 @@ fn show_comparison(analyst: Analyst, edit tx: Tx, id: Int) -> ComparisonView {
   }
 }
 
-// `rows` has only the candidates whose figures differ.
+// `rows` has only the candidates whose figures differ or are gaps.
 data Finding is Json { announcement_id: Int, source: Text, rows: List<RowView>, excess_votes: Int? }
 
 data Gaps is Json {
@@ -130,7 +130,7 @@ data Gaps is Json {
 }
 
 // Returns true if `after` is `before` and one more finding, which has all of this announcement's
-// differences.
+// differences and gaps.
 spec fn gains_finding(
   before: [Finding],
   after: [Finding],
@@ -143,7 +143,7 @@ spec fn gains_finding(
     and added.announcement_id == announcement.heading.id
     and added.excess_votes == found.excess_votes
     and every row in 0..contest.candidates.size {
-      found.differences.get(row) == 0
+      (found.differences.get(row) == 0 and found.is_gap.get(row) == false)
         or added.rows.any(shown => shown.shows(row, contest, announcement.votes, found))
     }
 }
@@ -178,7 +178,8 @@ fn Gaps.add(edit self, contest: Contest, announcement: Announcement, found: Comp
   finding = Finding {
     announcement_id: announcement.heading.id,
     source: announcement.heading.source,
-    rows: view_rows(contest, announcement.votes, found).filter(row => row.difference != 0),
+    rows: view_rows(contest, announcement.votes, found)
+      .filter(row => row.difference != 0 or row.is_gap),
     excess_votes: found.excess_votes,
   }
 

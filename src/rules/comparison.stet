@@ -3,7 +3,7 @@ import json { Json }
 import ./collation { Announced }
 import ./pairing
 import ./slips { Slip, Suggestion }
-import ./totals { Station, Totals, unverified_voters, verified_votes }
+import ./totals { Station, Totals, outside_ranges, unverified_voters, verified_votes }
 
 pub type Verdict =
   | matches
@@ -27,6 +27,9 @@ pub data Comparison {
   // How many of the extra votes the unverified stations have no voters for. It's none if all the
   // stations are verified.
   excess_votes: Int?,
+  // The total by which the differences lie outside the unverified stations' ranges, if there are
+  // any.
+  outside_votes: Int = 0,
 }
 
 pub spec fn announced_votes(parts: [Announced], row: Int) -> Int {
@@ -46,6 +49,7 @@ pub spec fn is_reachable(
 ) -> Bool {
   every row in 0..announced.size { announced[row] >= expected_votes(stations, parts, row) }
     and differences.sum(difference => max(difference, 0)) <= unverified_voters(stations)
+    and every row in 0..differences.size { outside_ranges(differences[row], stations, row) == 0 }
 }
 
 pub spec fn share_a_row(one: Slip, other: Slip, rows: Int) -> Bool {
@@ -82,7 +86,8 @@ pub fn compare(announced: [Int], stations: [Station], parts: [Announced] = []) -
     == (stations.all(station => station.standing is :verified(_))
       and every row in 0..announced.size { announced[row] == expected_votes(stations, parts, row) })
 
-  // A missing station is no excuse for votes that have vanished, or that it has no voters for.
+  // A missing station is no excuse for votes that have vanished, that it has no voters for, or that
+  // its agreed sheets rule out.
   claim (result.verdict == :incomplete)
     == (stations.any(station => station.standing is :unverified(_))
       and is_reachable(announced, stations, parts, result.differences))
@@ -120,9 +125,19 @@ pub fn compare(announced: [Int], stations: [Station], parts: [Announced] = []) -
         0,
       )
       and every row in 0..announced.size {
-        result.is_gap[row] == not (0 <= result.differences[row] <= unverified_voters(stations))
+        result.is_gap[row]
+          == (not (0 <= result.differences[row] <= unverified_voters(stations))
+            or outside_ranges(result.differences[row], stations, row) > 0)
       }
   }
+
+  claim result.outside_votes
+    == if is_complete {
+      0
+    } else {
+      range_list(0, announced.size)
+        .sum(row => outside_ranges(result.differences[row], stations, row))
+    }
 
   claim (result.verdict == :possible_copying_error)
     == (is_complete
@@ -136,7 +151,7 @@ pub fn compare(announced: [Int], stations: [Station], parts: [Announced] = []) -
     List.filled_by(announced.size, row => verified.votes[row] + parts.sum(each => each.votes[row]))
   differences = List.filled_by(announced.size, row => announced[row] - expected[row])
   if verified.unverified_stations > 0 {
-    compare_partial(verified, expected, differences)
+    compare_partial(verified, expected, differences, stations)
   } else {
     compare_complete(verified, expected, differences, stations, parts)
   }
@@ -147,11 +162,19 @@ fn compare_partial(
   take verified: Totals,
   take expected: List<Int>,
   take differences: List<Int>,
+  stations: [Station],
 ) -> Comparison {
   voters = verified.unverified_voters
   excess_votes = max(differences.sum(difference => max(difference, 0)) - voters, 0)
-  is_possible = excess_votes == 0 and differences.all(difference => difference >= 0)
-  is_gap = differences.map(difference => difference < 0 or difference > voters)
+  outside = List.filled_by(
+    differences.size,
+    row => totals.distance_from_ranges(differences[row], stations, row),
+  )
+  is_gap = List.filled_by(
+    differences.size,
+    row => not (0 <= differences[row] <= voters) or outside[row] > 0,
+  )
+  is_possible = excess_votes == 0 and not is_gap.has(true)
   Comparison {
     verified,
     expected,
@@ -161,6 +184,7 @@ fn compare_partial(
     chosen: [],
     is_gap,
     excess_votes,
+    outside_votes: outside.sum(),
   }
 }
 
@@ -225,7 +249,7 @@ fn take_in_turn(suggestions: [Suggestion], rows: Size) -> List<Slip> {
 // Returns true if the announced figures are just those of the verified stations, as they would be
 // if the others had been left out.
 pub fn Comparison.may_omit_unverified(self) -> Bool {
-  @verdict == :incomplete and @differences.all(difference => difference == 0)
+  @verified.unverified_stations > 0 and @differences.all(difference => difference == 0)
 }
 
 // The harm to rule out: a candidate's figure is wrong, for no reason that the sheets bear out, and

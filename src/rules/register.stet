@@ -57,10 +57,11 @@ pub fn Register.new(listed: [Listed], with_sheet: [Text], take filed: List<Filed
     if station.standing is :verified(figures) { two_clerks_named(station.code, figures, old filed) }
   }
 
-  // Its largest agreed sheet is what a safe lead has to allow for.
+  // Its largest agreed sheet is what a safe lead has to allow for, and they all give its ranges.
   claim every station in result.stations {
     if station.standing is :unverified(pending) {
       verification.is_most_agreed(pending.agreed_ballots, entries_at(station.code, old filed))
+        and verification.is_all_agreed(pending.agreed_votes, entries_at(station.code, old filed))
     }
   }
 
@@ -138,6 +139,14 @@ pub spec fn Register.missing_voters_of(self, at: Int) -> Int {
   }
 }
 
+pub spec fn Register.lowest_of(self, at: Int, row: Int) -> Int {
+  if @stations.get(at) is some(station) { totals.lowest_at(station, row) } else { 0 }
+}
+
+pub spec fn Register.highest_of(self, at: Int, row: Int) -> Int {
+  if @stations.get(at) is some(station) { totals.highest_at(station, row) } else { 0 }
+}
+
 pub spec fn Register.votes_in(self, positions: [Size], row: Int) -> Int {
   positions.sum(at => @votes_of(at, row))
 }
@@ -146,12 +155,21 @@ pub spec fn Register.missing_voters_in(self, positions: [Size]) -> Int {
   positions.sum(at => @missing_voters_of(at))
 }
 
+pub spec fn Register.is_in_ranges(self, votes: Int, positions: [Size], row: Int) -> Bool {
+  positions.sum(at => @lowest_of(at, row)) <= votes <= positions.sum(at => @highest_of(at, row))
+}
+
 pub fn Register.pick(self, positions: Positions) -> List<Station> {
   claim is_each_once(result)
   claim result.size == positions.size
     and every at in 0..result.size { @stations.get(positions[at]) == result[at] }
   claim every row: Int { verified_votes(result, row) == @votes_in(positions, row) }
   claim totals.unverified_voters(result) == @missing_voters_in(positions)
+  claim every votes: Int {
+    every row: Int {
+      (totals.outside_ranges(votes, result, row) == 0) == @is_in_ranges(votes, positions, row)
+    }
+  }
 
   positions.map(at => @stations[at])
 }

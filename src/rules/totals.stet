@@ -82,6 +82,41 @@ fn add_up_row(stations: [Station], row: Size) -> Int {
   total
 }
 
+// A candidate's range at an unverified station is from their lowest figure on its agreed sheets to
+// their highest, or from 0 to its voters if it has none. A verified station has no more to add.
+pub spec fn lowest_at(station: Station, row: Int) -> Int {
+  :unverified(pending) = station.standing else return 0
+  pending.agreed_votes.map(votes => Int(votes.get(row) else 0)).min() else 0
+}
+
+pub spec fn highest_at(station: Station, row: Int) -> Int {
+  :unverified(pending) = station.standing else return 0
+  pending.agreed_votes.map(votes => Int(votes.get(row) else 0)).max() else Int(station.registered)
+}
+
+// Returns how far these votes lie outside the sum of the unverified stations' ranges.
+pub spec fn outside_ranges(votes: Int, stations: [Station], row: Int) -> Int {
+  max(stations.sum(station => lowest_at(station, row)) - votes, 0)
+    + max(votes - stations.sum(station => highest_at(station, row)), 0)
+}
+
+pub fn distance_from_ranges(votes: Int, stations: [Station], row: Size) -> Int {
+  claim result == outside_ranges(votes, stations, row)
+
+  var low = 0, high = 0
+  for at, station in stations {
+    invariant low == stations[..at].sum(each => lowest_at(each, row))
+    invariant high == stations[..at].sum(each => highest_at(each, row))
+
+    :unverified(pending) = station.standing else continue
+    figures = pending.agreed_votes.map(agreed => Int(agreed[row]))
+    low += figures.min() else 0
+    high += figures.max() else Int(station.registered)
+  }
+
+  max(low - votes, 0) + max(votes - high, 0)
+}
+
 // `leader` is none in a tie for first place. `margin` is the lead over the nearest rival.
 pub data Lead { leader: Size?, margin: Int, is_safe: Bool }
 

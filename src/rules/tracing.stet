@@ -71,11 +71,12 @@ pub fn Trace.verdict(self) -> TraceVerdict {
   }
 }
 
-// Returns the votes that vanished at this level, and the extra ones that it has no voters for.
+// Returns the votes that vanished at this level, and the extra ones that it has no voters for, or
+// else the votes that lie outside its stations' ranges if those are more.
 pub fn Trace.votes_in_question(self) -> Int {
   lost = @own.differences.sum(introduced => max(-introduced, 0))
   gained = @own.differences.sum(introduced => max(introduced, 0))
-  lost + max(gained - @own.verified.unverified_voters, 0)
+  max(lost + max(gained - @own.verified.unverified_voters, 0), @own.outside_votes)
 }
 
 // An announcement at whose own level a gap arose.

@@ -15,7 +15,8 @@ pub Entry is Row
 pub type Standing = verified(Figures) | unverified(Pending)
 
 // `agreed_ballots` is the ballots on the station's largest agreed sheet, or 0 if it has none.
-pub data Pending { reason: Reason, agreed_ballots: Int = 0 }
+// `agreed_votes` has the votes on each of its agreed sheets.
+pub data Pending { reason: Reason, agreed_ballots: Int = 0, agreed_votes: List<List<Count>> = [] }
 
 pub type Reason =
   | no_sheet
@@ -84,6 +85,18 @@ pub spec fn is_most_agreed(ballots: Int, entries: [Entry]) -> Bool {
     })
 }
 
+// Returns true if `listed` has the votes on every agreed sheet, and no others.
+pub spec fn is_all_agreed(listed: [List<Count>], entries: [Entry]) -> Bool {
+  every entry in entries {
+    if two_clerks_agree(entries, entry.figures) { listed.has(entry.figures.votes) }
+  }
+    and every votes in listed {
+      any entry in entries {
+        two_clerks_agree(entries, entry.figures) and entry.figures.votes == votes
+      }
+    }
+}
+
 // Returns true if a sheet with these entries needs no more.
 pub fn closes_sheet(entries: [Entry]) -> Bool {
   claim result == any entry in entries { two_clerks_agree(entries, entry.figures) }
@@ -117,18 +130,27 @@ pub fn standing(registered: Count, has_sheet: Bool, entries: [Entry]) -> Standin
   claim if result is :unverified(pending) {
     is_true_reason(pending.reason, registered, has_sheet, entries)
       and is_most_agreed(pending.agreed_ballots, entries)
+      and is_all_agreed(pending.agreed_votes, entries)
   }
 
   agreed = entries.first_where(entry => is_confirmed(entry, entries))
     else return :unverified(Pending { reason: why_not_agreed(has_sheet, entries) })
 
   if entries.any(entry => entry.figures != agreed.figures and is_confirmed(entry, entries)) {
-    return :unverified(Pending { reason: :sheets_conflict, agreed_ballots: most_agreed(entries) })
+    return :unverified(Pending {
+      reason: :sheets_conflict,
+      agreed_ballots: most_agreed(entries),
+      agreed_votes: all_agreed(entries),
+    })
   }
 
   agreed_ballots = agreed.figures.ballots()
   if agreed_ballots > registered {
-    return :unverified(Pending { reason: :more_ballots_than_voters, agreed_ballots })
+    return :unverified(Pending {
+      reason: :more_ballots_than_voters,
+      agreed_ballots,
+      agreed_votes: [agreed.figures.votes],
+    })
   }
 
   :verified(agreed.figures)
@@ -143,6 +165,17 @@ fn most_agreed(entries: [Entry]) -> Int {
   }
 
   most
+}
+
+fn all_agreed(entries: [Entry]) -> List<List<Count>> {
+  claim is_all_agreed(result, entries)
+
+  var listed = List<List<Count>>()
+  for entry in entries {
+    if is_confirmed(entry, entries) { listed.push_unique(entry.figures.votes) }
+  }
+
+  listed
 }
 
 fn why_not_agreed(has_sheet: Bool, entries: [Entry]) -> Reason {

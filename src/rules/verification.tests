@@ -35,14 +35,21 @@ test "a second agreed sheet changes nothing, unless its figures differ" {
   expect with_100_voters(first + [entry(2, 1, [60, 30]), entry(2, 3, [60, 30])]) == counted
   expect with_100_voters(first + [entry(2, 1, [50, 40])]) == counted
   expect with_100_voters(first + [entry(2, 1, [50, 40]), entry(2, 3, [50, 40])])
-    == :unverified(Pending { reason: :sheets_conflict, agreed_ballots: 92 })
+    == :unverified(Pending {
+      reason: :sheets_conflict,
+      agreed_ballots: 92,
+      agreed_votes: [[60, 30], [50, 40]],
+    })
 }
 
 test "every voter may vote, but there can't be one ballot more" {
   entries = [entry(1, 1, [60, 30]), entry(1, 2, [60, 30])]
   expect standing(92, true, entries) == counted
-  expect standing(91, true, entries)
-    == :unverified(Pending { reason: :more_ballots_than_voters, agreed_ballots: 92 })
+  expect standing(91, true, entries) == :unverified(Pending {
+    reason: :more_ballots_than_voters,
+    agreed_ballots: 92,
+    agreed_votes: [[60, 30]],
+  })
 }
 
 test "the largest agreed sheet is found in any order, and figures that aren't agreed play no part" {
@@ -50,5 +57,8 @@ test "the largest agreed sheet is found in any order, and figures that aren't ag
   large: List<Entry> = [entry(2, 1, [1, 2], rejected: 500), entry(2, 2, [1, 2], rejected: 500)]
   unconfirmed: List<Entry> = [entry(2, 3, [900, 900])]
   expect with_100_voters(each(small + large + unconfirmed, unconfirmed + large + small))
-    == :unverified(Pending { reason: :sheets_conflict, agreed_ballots: 503 })
+      is :unverified(pending)
+    and pending.reason == :sheets_conflict
+    and pending.agreed_ballots == 503
+    and pending.agreed_votes.sorted() == [[1, 2], [60, 30]]
 }

@@ -12,6 +12,9 @@ spec fn is_borne_out(register: Register, announced: Announced, rows: Int) -> Boo
   every row in 0..rows { difference(register, announced, row) >= 0 }
     and range_list(0, rows).sum(row => difference(register, announced, row))
       <= register.missing_voters_in(announced.stations)
+    and every row in 0..rows {
+      register.is_in_ranges(difference(register, announced, row), announced.stations, row)
+    }
 }
 
 proof fn flagged_unless_within(announced: [Int], stations: [totals.Station], parts: [Announced]) {
@@ -20,7 +23,10 @@ proof fn flagged_unless_within(announced: [Int], stations: [totals.Station], par
   claim if comparison.compare(announced, stations, parts) returns found {
     is_flagged(found)
       != (every row in 0..announced.size { found.differences[row] >= 0 }
-        and found.differences.sum() <= totals.unverified_voters(stations))
+        and found.differences.sum() <= totals.unverified_voters(stations)
+        and every row in 0..announced.size {
+          totals.outside_ranges(found.differences[row], stations, row) == 0
+        })
   }
 }
 
@@ -35,6 +41,32 @@ proof fn difference_by_parts(register: Register, whole: Announced, found: Breakd
   collation.sum_by_parts(found, whole, register.stations.size, at => register.votes_of(at, row))
 }
 
+proof fn ranges_by_parts(register: Register, whole: Announced, found: Breakdown, row: Int) {
+  require found.counts_each_once(whole)
+    and every at in whole.stations { at < register.stations.size }
+  require every each in found.parts {
+    register.is_in_ranges(difference(register, each, row), each.stations, row)
+  }
+
+  require register.is_in_ranges(introduced(register, whole, found, row), found.direct, row)
+
+  claim register.is_in_ranges(difference(register, whole, row), whole.stations, row)
+
+  difference_by_parts(register, whole, found, row)
+  collation.sum_by_parts(found, whole, register.stations.size, at => register.lowest_of(at, row))
+  collation.sum_by_parts(found, whole, register.stations.size, at => register.highest_of(at, row))
+  sum_le(
+    found.parts,
+    each => each.stations.sum(at => register.lowest_of(at, row)),
+    each => difference(register, each, row),
+  )
+  sum_le(
+    found.parts,
+    each => difference(register, each, row),
+    each => each.stations.sum(at => register.highest_of(at, row)),
+  )
+}
+
 proof fn sound_parts_make_a_sound_whole(
   register: Register,
   whole: Announced,
@@ -47,8 +79,17 @@ proof fn sound_parts_make_a_sound_whole(
   require every row in 0..rows { introduced(register, whole, found, row) >= 0 }
   require range_list(0, rows).sum(row => introduced(register, whole, found, row))
     <= register.missing_voters_in(found.direct)
+  require every row in 0..rows {
+    register.is_in_ranges(introduced(register, whole, found, row), found.direct, row)
+  }
 
   claim is_borne_out(register, whole, rows)
+
+  prove every row in 0..rows {
+    register.is_in_ranges(difference(register, whole, row), whole.stations, row)
+  } by {
+    ranges_by_parts(register, whole, found, row)
+  }
 
   prove every row in 0..rows {
     difference(register, whole, row)
