@@ -77,6 +77,95 @@ test "no write is let in if its token ends while its body is on the way" {
   })
 }
 
+// Sends a write that would succeed, and differs for each `number`. Sheets 1 and 2 are open, and
+// announcements 1 and 2 aren't withdrawn. Accounts 2 and 3 are someone else's.
+fn send_write(person: scenarios.TestClient, path: Str, number: Int) -> scenarios.Reply {
+  reason = `{"reason": "A mistake"}`
+  station = `"name": "Clinic", "registered_voters": 700`
+  match path {
+    "/accounts" => person.post(path, `{"name": "Yaa", "role": "clerk"}`)
+    "/accounts/9/token" => person.post("/accounts/{number + 1}/token", "")
+    "/contests" => person.post(
+      path,
+      "\{\"name\": \"Seat {number}\", \"candidates\": [\"Ama\", \"Kofi\"], "
+        + "\"stations\": [\{\"code\": \"A\", {station}}]}",
+    )
+    "/contests/1/stations/A" => person.put("{path}{number}", "\{{station}}")
+    "/contests/1/stations/A/sheets" => scenes.submit(person, ["B", "C"][number - 1], "{number}")
+    "/sheets/1/entries" => scenes.enter(person, number, [152, 98, 4])
+    "/sheets/1/set-aside" => scenes.set_aside(person, number)
+    "/sheets/1/move" => scenes.move(person, number, "B")
+    "/contests/1/announcements" => person.post(
+      path,
+      `{"source": "EC", "stations": ["A"], "votes": {"Ama": 1, "Kofi": 2, "Yaw": 3}}`,
+    )
+    "/announcements/1/withdraw" => person.post("/announcements/{number}/withdraw", reason)
+    else => panic("each write needs a case here")
+  }
+}
+
+// Holds up every write that `send_write` makes for 2 s, as a large picture would hold up its own.
+fn hold_up_writes() {
+  with db.Pool = db.new_pool(), db.Db = test_db.of_scene() {
+    db.transaction_no_retry(tx => {
+      _ = tx.execute_and_count(
+        db.unchecked("lock table contest, station, sheet, entry, announcement in share mode")
+      )
+      _ = tx.execute_and_count(
+        db.unchecked("select id from account where id in (2, 3) for no key update")
+      )
+      _ = tx.execute_and_count(
+        db.unchecked(
+          "insert into account (id, name, role) values (8, 'Yaa', 'clerk'), (9, 'Yaa', 'clerk')"
+        )
+      )
+      scenarios.wait(2s)
+      tx.rollback()
+    })
+  }
+}
+
+test "a token ends ahead of any later write, and one that it had begun isn't saved afterward" {
+  set_time_limit(5m)
+  (_, path, allowed) = each(who_may_call.filter(((method, _, _)) => method is "POST" | "PUT"))
+  (way_to_end, status) = each(("DELETE", 204), ("POST", 201))
+  with_server(() => {
+    team = scenes.set_up()
+    for content in ["chapel", "another photo"] {
+      _ = scenes.submit(team.observer, "A", content)
+      _ = team.announce(["A"], [152, 98, 4])
+    }
+
+    holder = add_person("holder", allowed[0])
+    (_, begun, (ended, saved), later) = tasks.all(
+      () => hold_up_writes(),
+      () => after(400ms, () => send_write(holder, path, 1).status()),
+      () => after(
+        800ms,
+        () => (admin().call(way_to_end, "/accounts/7/token", "").status(), all_saved()),
+      ),
+      () => after(1200ms, () => send_write(holder, path, 2).status()),
+    )
+
+    expect ended == status and later == 401 and all_saved() == saved
+
+    // If the first write conflicts with the admin's, it's run again, and so comes after it.
+    expect begun is 201 | 204 | 401
+    expect send_write(add_person("successor", allowed[0]), path, 2).status() is 201 | 204
+  })
+}
+
+fn after<R>(delay: Duration, step: fn() -> R) -> R {
+  scenarios.wait(delay)
+  step()
+}
+
+fn all_saved() -> List<List<Text?>> {
+  others_work()
+    + test_db.rows("select * from entry")
+    + test_db.rows("select * from sheet order by id")
+}
+
 // A route that's added later has to refuse these roles, until it's listed here.
 const closed_to_field_staff: Text = "/* except /healthz /contests /contests/:contest_id"
   + " /contests/:contest_id/stations /contests/:contest_id/sheets /sheets/:id/picture"
