@@ -12,7 +12,8 @@
    its rows, and a difference that nothing accounts for is reported as unexplained.
 7. A sheet is closed as agreed only by the agreement that would count it.
 8. Setting a sheet aside and withdrawing an announcement each need a reason, and can't be undone.
-9. Once a token is revoked or replaced, a request that was still arriving with it saves nothing.
+9. Once a token has ended, nothing more is saved with it, even by a request that had already begun.
+   Its holder can't keep it from ending.
 10. A safe lead can't be tied or lost, whether each unverified station ends up with one of its
     agreed sheets or with any result that its registered voters allow.
 11. An entry that names another station than its sheet's is never saved, and tells the clerk nothing

@@ -70,6 +70,10 @@ All but `/healthz` need a bearer token. An admin may also do what an analyst may
 A list with `items` is a page: pass its `next` as `?after=`, and a size as `?limit=`. A refusal is
 `{"error": …}`, often with a `code` or a `field`. Send an `Idempotency-Key` to retry a write safely.
 
+Revoking or replacing a token waits for the writes that it has in hand, and any that come later get
+401. That took about 0.1 s while its holder sent 1 MB pictures over 200 connections, and 1.4 s with
+20 MB over 32. A report that it had already begun is still sent.
+
 An entry's `station` is the code as the clerk reads it on the paper. If the sheet was filed under
 another, an entry that would otherwise be taken gets 409 `wrong_station`. Nothing is saved, and the
 clerk keeps their try. They should tell an analyst, who can move the sheet. This can't catch clerks
@@ -275,7 +279,8 @@ That a contest's candidates have different names is checked whenever it's added 
   worlds that differ only in those figures, even for an entry with the wrong station. It has to give
   clerks the same whatever an analyst wrote, too. That doesn't compare how long a reply takes.
 - Who may call each route. A new one has to refuse clerks and observers until the test lists it.
-  Each listed write has to refuse a token that ends while its body is arriving.
+  Each listed write has to refuse a token that ends while its body is arriving. One that's
+  already in the database can't be saved once the token has ended, or let a later write in first.
 - That the suggestions which are chosen leave the fewest gaps, against a search of every choice.
 - Which 20 stations and parts a suggestion names.
 - That a trace loads every announcement that could be a part.

@@ -60,14 +60,35 @@ pub fn role_of(caller: SignedIn<Login>) -> Role { Role.all[caller.role] }
 // fails with 401 if their token has ended since `sign_in`, which ran before their body arrived.
 fn admit_as(edit tx: Tx, caller: SignedIn<Login>, allowed: [Role]) -> Int {
   if not allowed.has(role_of(caller)) { fail error.forbidden() }
-  if caller.id.token_hash is some(hash) {
-    own = Accounts.readable(caller.owner())
-    if tx.one<Int>("select id from {own} where token_hash = {hash}") is none {
-      fail error.new(401, "sign in to do this")
-    }
+  if caller.id.token_hash is some(hash) and not hold_token(edit tx, caller, hash) {
+    fail error.new(401, "sign in to do this")
   }
 
   caller.id.account_id
+}
+
+// Returns false if the token has ended. Otherwise, if this transaction can write, the token can't
+// end until it's over. A read takes no lock, so that a long report can't hold up a revocation.
+fn hold_token(edit tx: Tx, caller: SignedIn<Login>, hash: [u8; 32]) -> Bool {
+  own = Accounts.writable(caller.owner())
+  has_locked = tx.one<Bool>("""
+    select case when current_setting('transaction_read_only')::bool then false
+      else pg_advisory_xact_lock_shared(hashtextextended(current_schema(), id)) is not null end
+    from {own} where token_hash = {hash}
+    """)
+    else return false
+
+  // That goes by the account as it was before any wait. Locking its row notices a later change.
+  not has_locked
+    or tx.one<Int>("select id from {own} where token_hash = {hash} for share") is not none
+}
+
+// Changes a token, or fails with 404. It waits for the writes that hold the token, and any that
+// come later wait for it. That takes an advisory lock, which is granted in turn, since new sharers
+// of a row's lock can keep an update waiting forever.
+pub fn set_token(edit tx: Tx, admin: Admin, id: Int, hash: [u8; 32]?) {
+  _ = tx.one<Text>("select pg_advisory_xact_lock(hashtextextended(current_schema(), {id}))::text")
+  tx.must_change("update {accounts(admin)} set token_hash = {hash} where id = {id}")
 }
 
 pub check Observer { pub id: Int }

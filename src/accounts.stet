@@ -34,18 +34,18 @@ fn refuse_first_admin(id: Int) {
   }
 }
 
-// The account's last token stops working. `must_change` fails with 404 if no row matches.
+// The account's last token stops working.
 fn replace_token(admin: Admin, edit tx: Tx, id: Int) -> http.Response {
   refuse_first_admin(id)
   token = auth.new_token()
-  tx.must_change("update {access.accounts(admin)} set token_hash = {token.hash} where id = {id}")
+  access.set_token(edit tx, admin, id, token.hash)
   http.json_with_token(201, "token", token)
 }
 
 // This is for someone who has left. The work that they did still stands.
 fn revoke_token(admin: Admin, edit tx: Tx, id: Int) {
   refuse_first_admin(id)
-  tx.must_change("update {access.accounts(admin)} set token_hash = null where id = {id}")
+  access.set_token(edit tx, admin, id, none)
 }
 
 data Account is Json, Row { id: Int, name: Text, role: Role }
