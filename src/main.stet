@@ -19,8 +19,12 @@ import ./announcements
 import ./reports
 import ./entries
 import ./moves
+import ./rules/comparison
 import ./sheets
 import ./traces
+
+// The search for slips can take seconds, so it never runs on a core that serves requests.
+claim before comparison.compare(_, _, _) inside http.Request.compute { true }
 
 fn add_routes(edit router: http.Router<Login>) {
   accounts.add_routes(edit router)
