@@ -29,6 +29,7 @@
     move changes nothing.
 17. An announcement is never `incomplete` if a difference lies outside its stations' ranges, and
     origins then lists it or one beneath it, unless it's withdrawn.
+18. No report makes a clerk's or an observer's call fail, or wait for seconds.
 
 ## Other rules
 - Two clerks are two accounts. Admins are trusted to give each person one, and to keep the register

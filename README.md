@@ -101,8 +101,13 @@ times. A page of 1,000 sheets took 0.3 s with 50 moves each, and failed with 200
 With 41,000 stations and 13 candidates, adding an announcement, comparing it and reporting the totals
 each took under a second, even just after 400 small contests. The gaps report took up to 1.5 s with
 an announcement for each station, and about 40 ms more for each that covers them all. With 800 of
-those it failed, since a request is stopped after 30 s, or after 10 s of computing without a break.
-At the limits, one announcement that's hard to explain took 5 s, and four made the report fail.
+those it failed, since a request is stopped after 30 s. At the limits, each announcement that's hard
+to explain takes about 3 s.
+
+The totals, the unverified stations, gaps, origins, comparisons and traces are worked out beside the
+other calls. While one ran, clerks and observers waited 0.2 s at most. A server runs eight at once,
+and four for one account, and the rest wait their turn within their 30 s. Each holds one of its 16
+connections to the database, so don't set `SQL_POOL` any lower.
 
 Traces and origins were timed on four cores, with those 41,000 stations announced singly, in 276
 constituencies, in 16 regions and as a whole. The running tallies grow evenly from a few stations to
@@ -257,6 +262,11 @@ Traces and origins:
 - If an announcement's comparison is `unexplained` or `possible_copying_error`, origins lists it or
   one beneath it: a part, a part's part, and so on.
 
+Load:
+- Every search for slips runs in the library's call for long work, and so off the cores that serve
+  requests. Loading a whole contest always waits its turn among the reports. That other calls then
+  don't have to wait is only tested.
+
 ### Checked at run time, and tested
 The database refuses any insert, update or delete that breaks one of these, whoever sends it:
 - A contest lists a station once and has a picture once, and a clerk enters a sheet once.
@@ -289,5 +299,7 @@ That a contest's candidates have different names is checked whenever it's added 
 - That a refused move changes nothing, and that a move is recorded with its caller and their reason.
 - Clerks and analysts who race or retry, observers who upload at once, and the largest contest, both
   alone and among many small ones.
+- That a token in heavy use can be ended, and that people can work while reports run. The gate
+  doesn't run the scripts in slow/, which time that on large contests.
 
 NOTES.md has the rules that must always hold, and the smaller ones.

@@ -3,6 +3,7 @@
 import error
 import format
 import json { Json }
+import serving
 import sql { Row }
 import server/db { Page, Tx }
 import server/http { Created }
@@ -86,8 +87,13 @@ pub fn find(edit tx: Tx, analyst: Analyst, id: Int) -> (Contest, Announcement) {
   (contests.find(edit tx, announcement.contest_id), announcement)
 }
 
-// Calls `visit` on each announcement that hasn't been withdrawn, oldest first.
-pub fn each_current(edit tx: Tx, analyst: Analyst, contest: Contest, visit: fn(Announcement)) {
+// Calls `visit` on the announcements that haven't been withdrawn, a few at a time and oldest first.
+pub fn each_current(
+  edit tx: Tx,
+  analyst: Analyst,
+  contest: Contest,
+  visit: fn([Announcement]) fails error.Error,
+) {
   rows = access.announcements(analyst)
   ids = tx.all<Int>(
     "select id from {rows} where contest_id = {contest.id} and withdrawn_by is null order by id"
@@ -101,7 +107,7 @@ pub fn each_possible_part(
   edit tx: Tx,
   analyst: Analyst,
   whole: Announcement,
-  visit: fn(Announcement),
+  visit: fn([Announcement]) fails error.Error,
 ) {
   database.plan_for_values(edit tx)
   ids = tx.all<Int>("""
@@ -114,11 +120,19 @@ pub fn each_possible_part(
 }
 
 // They're read a few at a time, since each may list every station in the country.
-fn each_with_id(edit tx: Tx, analyst: Analyst, ids: [Int], visit: fn(Announcement)) {
+fn each_with_id(
+  edit tx: Tx,
+  analyst: Analyst,
+  ids: [Int],
+  visit: fn([Announcement]) fails error.Error,
+) {
   rows = access.announcements(analyst)
   for few in ids.chunks(50) {
-    loaded = tx.all<Announcement>("select * from {rows} where id = any({few}) order by id")
-    for announcement in loaded { visit(announcement) }
+    visit(
+      serving.yielding(
+        () => tx.all<Announcement>("select * from {rows} where id = any({few}) order by id")
+      )
+    )
   }
 }
 

@@ -259,9 +259,3 @@ pub Migrations is db.Schema {
 pub fn plan_for_values(edit tx: Tx) {
   _ = tx.one<Text>("select set_config('plan_cache_mode', 'force_custom_plan', true)")
 }
-
-// Lets this transaction compute between statements for as long as its request may last. Postgres
-// would end it after 3 s, to free the locks of a server that has frozen, so only use it for reads.
-pub fn allow_long_pauses(edit tx: Tx) {
-  _ = tx.one<Text>("select set_config('idle_in_transaction_session_timeout', '30s', true)")
-}

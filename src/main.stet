@@ -18,13 +18,18 @@ import ./reconciliation
 import ./announcements
 import ./reports
 import ./entries
+import ./long_reads
 import ./moves
 import ./rules/comparison
 import ./sheets
+import ./stations
 import ./traces
 
 // The search for slips can take seconds, so it never runs on a core that serves requests.
 claim before comparison.compare(_, _, _) inside http.Request.compute { true }
+
+// A route that loads a whole contest leaves connections for everyone else.
+claim before stations.load_all(_, _, _) inside long_reads.run { true }
 
 fn add_routes(edit router: http.Router<Login>) {
   accounts.add_routes(edit router)

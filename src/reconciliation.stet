@@ -1,14 +1,14 @@
-// Sets announcements beside the verified sheets. These routes are queries, which can't write, so a
+// Sets announcements beside the verified sheets. These routes are reads, which can't write, so a
 // suggestion can't alter anything that's recorded.
 import json { Json }
-import server/db { Tx }
+import serving
 import server/http
 import server/verbs { Verbs }
 import ./access { Analyst, Login }
 import ./announcements { Announcement }
 import ./contests { Contest }
-import ./database
 import ./fields
+import ./long_reads
 import ./reports { StationView }
 import ./rules/comparison { Comparison, Verdict }
 import ./rules/slips { Suggestion }
@@ -17,8 +17,8 @@ import ./stations
 
 pub fn add_routes(edit router: http.Router<Login>) {
   router.with(fields.nationwide, group => {
-    group.query("GET /announcements/:id/comparison", show_comparison)
-    group.query("GET /contests/:contest_id/gaps", show_gaps)
+    group.read("GET /announcements/:id/comparison", show_comparison)
+    group.read("GET /contests/:contest_id/gaps", show_gaps)
   })
 }
 
@@ -101,10 +101,21 @@ data ComparisonView is Json {
   unverified: List<StationView>,
 }
 
-fn show_comparison(analyst: Analyst, edit tx: Tx, id: Int) -> ComparisonView {
-  database.allow_long_pauses(edit tx)
-  (contest, announcement) = announcements.find(edit tx, analyst, id)
-  batch = stations.load_some(edit tx, analyst, contest, announcement.stations).stations
+fn show_comparison(analyst: Analyst, id: Int, request: http.Request) -> ComparisonView {
+  long_reads.run(tx => {
+    (contest, announcement) = announcements.find(edit tx, analyst, id)
+    batch = stations.load_some(edit tx, analyst, contest, announcement.stations).stations
+    request.compute(() => view_comparison(contest, announcement, batch))
+  })
+}
+
+fn view_comparison(
+  contest: Contest,
+  announcement: Announcement,
+  batch: [Station],
+) -> ComparisonView {
+  proved require totals.is_each_once(batch)
+
   found = comparison.compare(announcement.votes, batch)
   ComparisonView {
     announcement: announcement.heading,
@@ -191,18 +202,25 @@ fn Gaps.add(edit self, contest: Contest, announcement: Announcement, found: Comp
   }
 }
 
-fn show_gaps(analyst: Analyst, edit tx: Tx, contest_id: Int) -> Gaps {
-  database.allow_long_pauses(edit tx)
-  contest = contests.find(edit tx, contest_id)
-  register = stations.load_all(edit tx, analyst, contest)
+fn show_gaps(analyst: Analyst, contest_id: Int, request: http.Request) -> Gaps {
+  long_reads.run(tx => {
+    contest = contests.find(edit tx, contest_id)
+    register = stations.load_all(edit tx, analyst, contest)
 
-  var gaps = Gaps {}, announced = Set<Text>()
-  announcements.each_current(edit tx, analyst, contest, announcement => {
-    batch = register.batch(announcement.stations)
-    gaps.add(contest, announcement, comparison.compare(announcement.votes, batch))
-    announced.extend(announcement.stations)
+    var gaps = Gaps {}, announced = Set<Text>()
+    announcements.each_current(edit tx, analyst, contest, few => {
+      found = request.compute(
+        () => few.map(each => comparison.compare(each.votes, register.batch(each.stations)))
+      )
+      serving.yielding(() => {
+        for at, announcement in few {
+          gaps.add(contest, announcement, found[at])
+          announced.extend(announcement.stations)
+        }
+      })
+    })
+
+    codes = register.stations.map(station => station.code)
+    Gaps { ..gaps, unannounced_stations: codes.filter(code => not announced.has(code)) }
   })
-
-  codes = register.stations.map(station => station.code)
-  Gaps { ..gaps, unannounced_stations: codes.filter(code => not announced.has(code)) }
 }

@@ -7,6 +7,7 @@ import server/verbs { Verbs }
 import ./access { Analyst, Login }
 import ./contests { Contest }
 import ./fields { StationCode }
+import ./long_reads
 import ./rules/totals { Station }
 import ./rules/verification { Reason }
 import ./stations
@@ -14,8 +15,8 @@ import ./stations
 pub fn add_routes(edit router: http.Router<Login>) {
   router.query("GET /contests/:contest_id/stations/:code", show_station)
   router.with(fields.nationwide, group => {
-    group.query("GET /contests/:contest_id/report", show_report)
-    group.query("GET /contests/:contest_id/unverified", list_unverified)
+    group.read("GET /contests/:contest_id/report", show_report)
+    group.read("GET /contests/:contest_id/unverified", list_unverified)
   })
 }
 
@@ -97,9 +98,12 @@ fn report(contest: Contest, register: [Station]) -> Report {
   }
 }
 
-fn show_report(analyst: Analyst, edit tx: Tx, contest_id: Int) -> Report {
-  contest = contests.find(edit tx, contest_id)
-  report(contest, stations.load_all(edit tx, analyst, contest).stations)
+fn show_report(analyst: Analyst, contest_id: Int, request: http.Request) -> Report {
+  long_reads.run(tx => {
+    contest = contests.find(edit tx, contest_id)
+    register = stations.load_all(edit tx, analyst, contest)
+    request.compute(() => report(contest, register.stations))
+  })
 }
 
 // A verified station has figures, and any other has a reason and its ballots at stake.
@@ -169,8 +173,10 @@ pub fn unverified_among(contest: Contest, among: [Station]) -> List<StationView>
 
 data Unverified is Json { stations: List<StationView> }
 
-fn list_unverified(analyst: Analyst, edit tx: Tx, contest_id: Int) -> Unverified {
-  contest = contests.find(edit tx, contest_id)
-  register = stations.load_all(edit tx, analyst, contest)
-  Unverified { stations: unverified_among(contest, register.stations) }
+fn list_unverified(analyst: Analyst, contest_id: Int, request: http.Request) -> Unverified {
+  long_reads.run(tx => {
+    contest = contests.find(edit tx, contest_id)
+    register = stations.load_all(edit tx, analyst, contest)
+    request.compute(() => Unverified { stations: unverified_among(contest, register.stations) })
+  })
 }

@@ -1,5 +1,6 @@
 // Loads stations with their standing. That's worked out from the entries each time, and never
 // stored, so it can't be left behind when a sheet is set aside or the register is amended.
+import serving
 import server/db { Tx }
 import ./access { Analyst }
 import ./contests { Contest }
@@ -28,12 +29,14 @@ fn load(edit tx: Tx, analyst: Analyst, contest: Contest, only: [Text]?) -> Regis
   }
 
   database.plan_for_values(edit tx)
-  Register(
-    tx.all<Listed>("select * from {wanted} order by code"),
-    tx.all<Text>("select station from {sheets}"),
-    tx.all<Filed>("""
-      select sheet.station, entry.station as named, sheet_id, clerk_id, votes, rejected
-      from {access.all_entries(analyst)} join {sheets} on sheet.id = entry.sheet_id
-      """),
+  serving.yielding(
+    () => Register(
+      tx.all<Listed>("select * from {wanted} order by code"),
+      tx.all<Text>("select station from {sheets}"),
+      tx.all<Filed>("""
+        select sheet.station, entry.station as named, sheet_id, clerk_id, votes, rejected
+        from {access.all_entries(analyst)} join {sheets} on sheet.id = entry.sheet_id
+        """),
+    )
   )
 }

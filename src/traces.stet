@@ -1,15 +1,15 @@
 // Sets announcements beside each other, to find the level of collation at which a gap arose. These
-// routes are queries, so nothing that they infer is saved.
+// routes are reads, so nothing that they infer is saved.
 import format
 import json { Json }
-import server/db { Tx }
+import serving
 import server/http
 import server/verbs { Verbs }
 import ./access { Analyst, Login }
 import ./announcements { Announcement }
 import ./contests { Contest }
-import ./database
 import ./fields
+import ./long_reads
 import ./reconciliation
 import ./rules/collation { Announced, Collation }
 import ./rules/register { Register }
@@ -18,8 +18,8 @@ import ./stations
 
 pub fn add_routes(edit router: http.Router<Login>) {
   router.with(fields.nationwide, group => {
-    group.query("GET /announcements/:id/trace", show_trace)
-    group.query("GET /contests/:contest_id/origins", list_origins)
+    group.read("GET /announcements/:id/trace", show_trace)
+    group.read("GET /contests/:contest_id/origins", list_origins)
   })
 }
 
@@ -85,17 +85,27 @@ data TraceView is Json {
   votes_in_question: Int,
 }
 
-fn show_trace(analyst: Analyst, edit tx: Tx, id: Int) -> TraceView {
-  database.allow_long_pauses(edit tx)
-  (contest, announcement) = announcements.find(edit tx, analyst, id)
-  register = stations.load_some(edit tx, analyst, contest, announcement.stations)
-  whole = place(register, announcement) else panic("a station never leaves the register")
+fn show_trace(analyst: Analyst, id: Int, request: http.Request) -> TraceView {
+  long_reads.run(tx => {
+    (contest, announcement) = announcements.find(edit tx, analyst, id)
+    register = stations.load_some(edit tx, analyst, contest, announcement.stations)
 
-  var inside = List<Announced>()
-  announcements.each_possible_part(edit tx, analyst, announcement, other => {
-    if place(register, other) is some(placed) { inside.push(placed) }
+    var inside = List<Announced>()
+    announcements.each_possible_part(edit tx, analyst, announcement, few => {
+      serving.yielding(() => inside.append(few.filter_map(other => place(register, other))))
+    })
+
+    request.compute(() => view_trace(contest, register, announcement, inside))
   })
+}
 
+fn view_trace(
+  contest: Contest,
+  register: Register,
+  announcement: Announcement,
+  take inside: List<Announced>,
+) -> TraceView {
+  whole = place(register, announcement) else panic("a station never leaves the register")
   found = Trace(register, Collation(register.stations.size, inside), whole)
   direct = register.pick(found.breakdown.direct)
   TraceView {
@@ -123,26 +133,30 @@ data OriginView is Json {
 
 data Origins is Json { origins: List<OriginView> }
 
-fn list_origins(analyst: Analyst, edit tx: Tx, contest_id: Int, request: http.Request) -> Origins {
-  database.allow_long_pauses(edit tx)
-  contest = contests.find(edit tx, contest_id)
-  register = stations.load_all(edit tx, analyst, contest)
+fn list_origins(analyst: Analyst, contest_id: Int, request: http.Request) -> Origins {
+  long_reads.run(tx => {
+    contest = contests.find(edit tx, contest_id)
+    register = stations.load_all(edit tx, analyst, contest)
 
-  var current = List<Announced>(), sources = Map<Int, Text>()
-  announcements.each_current(edit tx, analyst, contest, announcement => {
-    current.push(place(register, announcement) else panic("a station never leaves the register"))
-    sources[announcement.heading.id] = announcement.heading.source
+    var current = List<Announced>(), sources = Map<Int, Text>()
+    announcements.each_current(edit tx, analyst, contest, few => serving.yielding(() => {
+      for announcement in few {
+        current.push(
+          place(register, announcement) else panic("a station never leaves the register")
+        )
+        sources[announcement.heading.id] = announcement.heading.source
+      }
+    }))
+
+    collation = Collation(register.stations.size, current)
+    found = request.compute(() => tracing.origins(register, collation))
+    Origins {
+      origins: found.map(origin => OriginView {
+        announcement_id: origin.id,
+        source: sources.get(origin.id) else panic("each origin was loaded"),
+        verdict: origin.verdict,
+        votes_in_question: origin.votes_in_question,
+      }),
+    }
   })
-
-  // This can take seconds, for which the clerks' requests on this core shouldn't have to wait.
-  collation = Collation(register.stations.size, current)
-  found = request.compute(() => tracing.origins(register, collation))
-  Origins {
-    origins: found.map(origin => OriginView {
-      announcement_id: origin.id,
-      source: sources.get(origin.id) else panic("each origin was loaded"),
-      verdict: origin.verdict,
-      votes_in_question: origin.votes_in_question,
-    }),
-  }
 }
