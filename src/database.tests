@@ -104,6 +104,29 @@ test "the database keeps each sheet, station, ballot and role as it was recorded
   })
 }
 
+fn is_refused(statement: Sql) -> Bool { breaks("", statement) }
+
+test "the database refuses to put a contest back with its candidates reversed" {
+  scenes.with_d1_verified(team => {
+    expect is_refused("""
+      with d as (delete from contest where id = 1 returning *)
+      insert into contest select id, name, '\{Kofi,Ama,Yaw}' from d
+      """)
+    expect team.analyst.get("/contests/1/report").json_at("verified_votes")
+      == scenes.named([412, 98, 0])
+  })
+}
+
+test "the database refuses to put a clerk's account back as an analyst's" {
+  scenes.with_d1_verified(team => {
+    expect is_refused("""
+      with d as (delete from account where id = 3 returning *)
+      insert into account select id, name, 'analyst', token_hash from d
+      """)
+    expect team.clerks[0].get("/sheets/1/entries").status() == 403
+  })
+}
+
 // Records a move and carries it out. Returns the database's refusal, or "" if there's none.
 fn refusal_of_move(id: Int, from: Str, to: Str) -> Text {
   with db.Pool = db.new_pool(), db.Db = test_db.of_scene() {
