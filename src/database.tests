@@ -104,7 +104,15 @@ test "the database keeps each sheet, station, ballot and role as it was recorded
   })
 }
 
-fn is_refused(statement: Sql) -> Bool { breaks("", statement) }
+// Returns true if a rule or a constraint refuses it, and not just Postgres's grammar. A rule gives
+// 55000 for a `truncate`.
+fn is_refused(statement: Sql) -> Bool {
+  _ = execute(statement) catch error.Error(refusal) {
+    return refusal.code.starts_with("23") or refusal.code == "55000"
+  }
+
+  false
+}
 
 test "the database refuses to put a contest back with its candidates reversed" {
   scenes.with_d1_verified(team => {
@@ -127,13 +135,54 @@ test "the database refuses to put a clerk's account back as an analyst's" {
   })
 }
 
+// Every table but the library's and `quota`, which is only a count.
+const records: [Literal] = [
+  "account", "announcement", "contest", "entry", "sheet", "sheet_move", "station",
+]
+
+// The rules about updates only hold if no other row can take a row's place.
+test "the database lets no record be removed, put back or given another's id" {
+  with_records(() => {
+    // Each table now has a row that no foreign key protects.
+    expect refusal_of_move(3, "B", "C") == ""
+    expect is_allowed("insert into contest (name, candidates) values ('Empty', array['A', 'B'])")
+    expect is_allowed("insert into account (name, role) values ('Idle', 'clerk')")
+    expect is_allowed("insert into station values (1, 'D', 'Clinic', 700)")
+
+    // A table that's added later has to be listed.
+    found = test_db.rows("""
+      select tablename::text from pg_tables
+      where schemaname = 'public' and tablename !~ '^(st_.*|acted_once|quota)$' order by 1
+      """)
+    expect found.filter_map(columns => columns[0]) == records.map(name => "{name}")
+
+    var allowed = List<Text>()
+    for name in records {
+      rows = Sql.name(name)
+      newest: Sql = "ctid = (select ctid from {rows} r order by r desc limit 1)"
+      if not is_refused("truncate {rows} cascade") { allowed.push("truncate {name}") }
+      if not is_refused("with d as (delete from {rows} returning *) insert into {rows} table d") {
+        allowed.push("put back {name}")
+      }
+
+      if name != "station" and not is_refused("update {rows} set id = id + 100 where {newest}") {
+        allowed.push("renumber {name}")
+      }
+
+      if not is_refused("delete from {rows} where {newest}") { allowed.push("delete {name}") }
+    }
+
+    expect allowed == []
+  })
+}
+
 // Records a move and carries it out. Returns the database's refusal, or "" if there's none.
-fn refusal_of_move(id: Int, from: Str, to: Str) -> Text {
+fn refusal_of_move(id: Int, from: Str, to: Str, reason: Str = "Misfiled") -> Text {
   with db.Pool = db.new_pool(), db.Db = test_db.of_scene() {
     _ = db.execute(db.unchecked("""
       with recorded as (
         insert into sheet_move (sheet_id, from_station, to_station, analyst_id, reason)
-        values ({id}, {from}, {to}, 1, 'Misfiled'))
+        values ({id}, {from}, {to}, 1, {reason}))
       update sheet set station = {to} where id = {id}
       """)) catch error.Error(refusal) {
       return refusal.detail()
@@ -228,6 +277,29 @@ test "an entry that's saved without a station, before the upgrade or after, name
     expect kept.text_at("entries.0.station") == "B" and kept.text_at("entries.1.station") == "A"
     expect scenes.admin().get("/contests/1/stations/A").text_at("reason") == "awaiting_entries"
     expect breaks("entry_is_final", "update entry set station = 'A'")
+  })
+}
+
+test "the database refuses to reopen a sheet that was loaded as agreed" {
+  with_records(() => {
+    expect is_allowed("""
+      insert into sheet (contest_id, station, observer_id, media_type, picture, status)
+      values (1, 'C', 2, 'image/png', 'c', 'agreed')
+      """)
+    expect is_refused("update sheet set status = 'open' where station = 'C'")
+  })
+}
+
+test "the database doesn't take a blank for a reason" {
+  (reason, is_blank) = each(("", true), ("  ", true), ("Late", false))
+  with_records(() => {
+    expect is_blank == is_refused(
+      "update sheet set status = 'set_aside', set_aside_by = 1, set_aside_reason = {reason} where id = 2"
+    )
+    expect is_blank == is_refused(
+      "update announcement set withdrawn_by = 1, withdrawn_reason = {reason} where id = 2"
+    )
+    expect is_blank == (refusal_of_move(4, "B", "C", reason) != "")
   })
 }
 
