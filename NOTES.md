@@ -36,7 +36,8 @@
   right. Each amendment of the register is logged, and a station can't be removed from it.
   One that's added by mistake stays unverified, so give it 0 voters. Amendments aren't held to the
   limit of 100,000 stations.
-- A contest's candidates and an account's role never change. Work stands after a token is revoked.
+- A contest's candidates and an account's role never change, and neither is deleted, even by SQL.
+  Work stands after a token is revoked.
 - A sheet's figures are each candidate's votes and the rejected ballots. Announcements are compared
   on votes alone.
 - The two clerks have to agree on the same sheet, which then takes no more entries.

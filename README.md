@@ -277,6 +277,10 @@ The database refuses any insert, update or delete that breaks one of these, whoe
 - A sheet changes station only while it's open, and by a move that records who and why. A move is
   never changed or deleted.
 - A contest's candidates and an account's role never change, and account 1 has no stored token.
+- No contest, account, station, sheet, entry, move or announcement is deleted or given a new id, so
+  no other row can take its place. Their tables can't be truncated.
+
+Whoever owns the tables can still alter them or drop these rules, as the service's migrations do.
 
 That a contest's candidates have different names is checked whenever it's added or loaded.
 

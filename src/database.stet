@@ -250,6 +250,32 @@ pub Migrations is db.Schema {
         """,
     ),
     db_rules.drop("sheet_closes_on_agreement"),
+    // If a row could go or give up its id, another could take its place, past the rules for
+    // updates.
+    db_rules.on_delete("contest_is_kept", "contest", "false"),
+    db_rules.on_delete("account_is_kept", "account", "false"),
+    db_rules.on_update("contest_keeps_id", "contest", "new.id = old.id"),
+    db_rules.on_update("account_keeps_id", "account", "new.id = old.id"),
+    db_rules.on_update("sheet_keeps_id", "sheet", "new.id = old.id"),
+    db_rules.on_update("announcement_keeps_id", "announcement", "new.id = old.id"),
+    db_rules.on_update(
+      "sheet_never_reopens",
+      "sheet",
+      "old.status = 'open' or new.status <> 'open'",
+    ),
+    // These leave any rows that are already stored as they are.
+    db.step(
+      "move_reason_is_not_blank",
+      "alter table sheet_move add constraint reason_is_not_blank check (btrim(reason) <> '') not valid",
+    ),
+    db.step(
+      "setting_aside_reason_is_not_blank",
+      "alter table sheet add constraint reason_is_not_blank check (btrim(set_aside_reason) <> '') not valid",
+    ),
+    db.step(
+      "withdrawal_reason_is_not_blank",
+      "alter table announcement add constraint reason_is_not_blank check (btrim(withdrawn_reason) <> '') not valid",
+    ),
   ]
 }
 
