@@ -38,7 +38,6 @@ pub proof fn sum_by_parts(found: Breakdown, whole: Announced, count: Size, weigh
       + found.parts.sum(each => each.stations.sum(at => weight(at)))
 
   sum_over_register(whole.stations, count, weight)
-  prove every at in found.direct { whole.stations.has(at) }
   sum_over_register(found.direct, count, weight)
   prove every each in found.parts {
     each.stations.sum(at => weight(at))
