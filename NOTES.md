@@ -1,5 +1,10 @@
 # Notes
 
+## Open questions
+- Should `may_omit_unverified` be true of an `unexplained` announcement? One that has no votes for an
+  unverified station is now a gap if that station has an agreed sheet. The ticket doesn't name the
+  field, so it's still true there, where it points to the likely cause.
+
 ## Rules that must always hold
 1. A station counts only after two different clerks who both named it agree on every figure of one
    of its sheets.
@@ -61,7 +66,6 @@
   a trace once all of its direct stations are. An unverified one stops the search even with 0 voters.
 - Ranges are for each candidate alone, so an announcement that takes Ama's figure from one agreed
   sheet and Kofi's from another can still be `incomplete`.
-- `may_omit_unverified` is true even if the agreed sheets that were left out make it `unexplained`.
 - A station that's added twice fits where the differences aren't all zero, and are exactly its votes.
   So it also fits an announcement for that station alone, whose figures are all doubled.
 - A slip that fits only at some station of a batch still gives `possible_copying_error`, though it

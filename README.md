@@ -88,8 +88,8 @@ Only entries that named a sheet's present station count toward closing it, and t
 standing. The others stay on record, and count again if it's moved back. Their clerks get no second
 try. **Entries that were saved before the service recorded their `station` are taken to name their
 sheet's station at the upgrade,** even if it had been moved, so check any such sheet that has `moves`.
-An older build won't start on the upgraded database. Stop any that's still serving, since it would
-count every entry.
+With 200,000 entries, the upgrade held up clerks for 3 s. An older build won't start afterward. Stop
+any that's still serving, since it would count every entry.
 
 Wherever a moved sheet is shown, it has `moves`, oldest first, each with `from`, `to`, `analyst_id`
 and `reason`. Clerks don't get the `reason`, since it could quote a colleague's figures.
@@ -263,9 +263,10 @@ Traces and origins:
   one beneath it: a part, a part's part, and so on.
 
 Load:
-- Every search for slips runs in the library's call for long work, and so off the cores that serve
-  requests. Loading a whole contest always waits its turn among the reports. That other calls then
-  don't have to wait is only tested.
+- Every comparison and trace is worked out in the library's call for long work, and so off the cores
+  that serve requests. The totals, the unverified stations, gaps and origins wait their turn before
+  they load a contest. That comparisons and traces do too, and that other calls then don't have to
+  wait, are only tested.
 
 ### Checked at run time, and tested
 The database refuses any insert, update or delete that breaks one of these, whoever sends it:
