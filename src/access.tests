@@ -104,25 +104,13 @@ fn send_write(person: scenarios.TestClient, path: Str, number: Int) -> scenarios
   }
 }
 
-// Holds up every write that `send_write` makes for 2 s, as a large picture would hold up its own.
+// Holds up every write that `send_write` makes, as a large picture would hold up its own.
 fn hold_up_writes() {
-  with db.Pool = db.new_pool(), db.Db = test_db.of_scene() {
-    db.transaction_no_retry(tx => {
-      _ = tx.execute_and_count(
-        db.unchecked("lock table contest, station, sheet, entry, announcement in share mode")
-      )
-      _ = tx.execute_and_count(
-        db.unchecked("select id from account where id in (2, 3) for no key update")
-      )
-      _ = tx.execute_and_count(
-        db.unchecked(
-          "insert into account (id, name, role) values (8, 'Yaa', 'clerk'), (9, 'Yaa', 'clerk')"
-        )
-      )
-      scenarios.wait(2s)
-      tx.rollback()
-    })
-  }
+  scenes.hold_locks([
+    "lock table contest, station, sheet, entry, announcement in share mode",
+    "select id from account where id in (2, 3) for no key update",
+    "insert into account (id, name, role) values (8, 'Yaa', 'clerk'), (9, 'Yaa', 'clerk')",
+  ])
 }
 
 test "a token ends ahead of any later write, and one that it had begun isn't saved afterward" {

@@ -1,22 +1,10 @@
 import keys
 import tasks
-import server/db
 import server/scenarios
-import server/test_db
 import ./scenes { add_person, admin, test_keys }
 
 with scenarios
 with Keys, keys.KeyChecks = test_keys()
-
-// Every report reads the entries, so each takes until this ends.
-fn hold_up_reports() {
-  with db.Pool = db.new_pool(), db.Db = test_db.of_scene() {
-    db.transaction_no_retry(tx => {
-      _ = tx.execute_and_count(db.unchecked("lock table entry"))
-      scenarios.wait(2500ms)
-    })
-  }
-}
 
 test "more long reports than there are connections keep nobody else waiting, and all succeed" {
   set_time_limit(5m)
@@ -33,7 +21,7 @@ test "more long reports than there are connections keep nobody else waiting, and
     _ = team.announce(["A"], [152, 98, 4])
     analysts = List.filled_by(4, number => add_person("analyst {number}", :analyst))
     (_, statuses, waited) = tasks.all(
-      () => hold_up_reports(),
+      () => scenes.hold_locks(["lock table entry"]),  // Every report reads the entries.
       () => {
         scenarios.wait(400ms)
         tasks.map_index(16, i => analysts[i % 4].get(path).status())

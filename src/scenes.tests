@@ -1,6 +1,7 @@
 // Helpers for the tests that run the real server beside an empty database, on a simulated network.
 import json
 import keys { FakeKeys }
+import sql
 import server/db { Schema }
 import server/scenarios { Reply, TestClient, as_user }
 import server/test_db
@@ -145,4 +146,17 @@ pub fn Team.announce(self, stations: [Str], votes: [Int], contest_id: Int = 1) -
 
 pub fn Team.withdraw(self, announcement_id: Int) -> Reply {
   @analyst.post("/announcements/{announcement_id}/withdraw", `{"reason": "I mistyped it."}`)
+}
+
+// Keeps the locks that these statements take for 2.5 s, and then undoes them.
+pub fn hold_locks(statements: [Sql]) {
+  with db.Pool = db.new_pool(), db.Db = test_db.of_scene() {
+    db.transaction_no_retry(tx => {
+      // Postgres's own limit goes by the real clock, which a slow machine could run past.
+      _ = tx.execute_and_count(db.unchecked("set local idle_in_transaction_session_timeout = 0"))
+      for statement in statements { _ = tx.execute_and_count(db.unchecked(statement)) }
+      scenarios.wait(2500ms)
+      tx.rollback()
+    })
+  }
 }
