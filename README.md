@@ -100,7 +100,7 @@ times. A page of 1,000 sheets took 0.3 s with 50 moves each, and failed with 200
 
 With 41,000 stations and 13 candidates, adding an announcement, comparing it and reporting the totals
 each took under a second, even just after 400 small contests. The gaps report took up to 1.5 s with
-an announcement for each station, and about 40 ms more for each that covers them all. With 800 of
+an announcement for each station, and about 20 ms more for each that covers them all. With 2,000 of
 those it failed, since a request is stopped after 30 s. At the limits, each announcement that's hard
 to explain takes about 3 s.
 

@@ -95,7 +95,8 @@ fn by_station(take filed: List<Filed>) -> Map<Text, List<Entry>> {
   entries
 }
 
-// Returns the stations that have these codes, all of which have to be in the register.
+// Returns the stations that have these codes, all of which have to be in the register. They're in
+// its order, which is much quicker to copy and search than that of a large tally.
 pub fn Register.batch(self, codes: [Text]) -> List<Station> {
   claim is_each_once(result)
   claim every station in result { codes.has(station.code) and @stations.has(station) }
@@ -103,9 +104,7 @@ pub fn Register.batch(self, codes: [Text]) -> List<Station> {
     any station in result { station.code == code }
   }
 
-  Set.of(codes).keys().map(code => {
-    @stations[@positions.get(code) else panic("a station never leaves the register")]
-  })
+  @pick(@locate(codes) else panic("a station never leaves the register"))
 }
 
 // Some of a register's stations, each once and in its order. These take far less room than codes.

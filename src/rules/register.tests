@@ -34,7 +34,7 @@ test "a station counts once, however its rows repeat or mix with others" {
 }
 
 test "a batch has a station once, even if it's named twice" {
-  expect sample().batch(["C", "A", "C"]).map(station => station.code) == ["C", "A"]
+  expect sample().batch(["C", "A", "C"]).map(station => station.code) == ["A", "C"]
 }
 
 test "stations are located in the register's order, and only if it has them all" {
