@@ -1,40 +1,32 @@
 # Notes
 
-## Open questions
-- Should `may_omit_unverified` be true of an `unexplained` announcement? One that has no votes for an
-  unverified station is now a gap if that station has an agreed sheet. The ticket doesn't name the
-  field, so it's still true there, where it points to the likely cause.
-
 ## Rules that must always hold
-1. A station counts only after two different clerks who both named it agree on every figure of one
-   of its sheets.
-2. A station counts once, however many sheets, entries or announcements it has.
+1. A station counts, and a sheet closes as agreed, only after two different clerks who both named
+   that station agree on every figure of one sheet. Official figures never verify a station, or
+   change the verified totals or the lead, even if they agree with each other.
+2. A station counts once, however many sheets, entries or announcements it has. In a trace it's in
+   exactly one part or is direct, so every candidate's `inherited` plus `introduced` is the
+   comparison's `difference`.
 3. A clerk never sees the figures that another clerk entered, or an analyst's words about them.
-4. Nothing alters the figures of an entry or an announcement, least of all a suggested explanation.
-5. A lead is called safe only when it exceeds the registered voters at all unverified stations.
-6. No difference is hidden. An announcement matches only if all of its stations are verified, and
+4. An entry that names another station than its sheet's is never saved, and tells the clerk nothing
+   about a colleague's figures.
+5. Nothing alters the figures of an entry or an announcement, least of all a suggested explanation.
+6. A lead is called safe only when it exceeds the registered voters at all unverified stations, and
+   can't be tied or lost, whether each of those ends up with one of its agreed sheets or with any
+   result that its registered voters allow.
+7. No difference is hidden. An announcement matches only if all of its stations are verified, and
    every candidate's figure is the same as ours. A suggestion gives exactly the announced figures in
    its rows, and a difference that nothing accounts for is reported as unexplained.
-7. A sheet is closed as agreed only by the agreement that would count it.
-8. Setting a sheet aside and withdrawing an announcement each need a reason, and can't be undone.
-9. Once a token has ended, nothing more is saved with it, even by a request that had already begun.
-   Its holder can't keep it from ending.
-10. A safe lead can't be tied or lost, whether each unverified station ends up with one of its
-    agreed sheets or with any result that its registered voters allow.
-11. An entry that names another station than its sheet's is never saved, and tells the clerk nothing
-    about a colleague's figures.
-12. In a trace, each station counts once: in exactly one part, or directly. For every candidate,
-    `inherited` plus `introduced` is the comparison's `difference`.
-13. No gap is lost between levels. If the gaps report calls an announcement unexplained or a possible
-    copying error, origins lists it or one beneath it: a part, a part's part, and so on.
-14. Official figures that agree with each other never verify a station, or change the verified totals
-    or the lead.
-15. A sheet is filed under exactly one station at a time, and never leaves its contest.
-16. A sheet changes station only by a move that stays on record, with who made it and why. A refused
-    move changes nothing.
-17. An announcement is never `incomplete` if a difference lies outside its stations' ranges, and
-    origins then lists it or one beneath it, unless it's withdrawn.
-18. No report makes a clerk's or an observer's call fail, or wait for seconds.
+8. No gap is lost. An announcement is never `incomplete` if a difference lies outside its stations'
+   ranges. If it's `unexplained` or a `possible_copying_error`, and isn't withdrawn, origins lists it
+   or one beneath it: a part, a part's part, and so on.
+9. A sheet is filed under exactly one station at a time, and never leaves its contest. It changes
+   station only by a move that stays on record, with who made it and why. A refused move changes
+   nothing.
+10. Setting a sheet aside and withdrawing an announcement each need a reason, and can't be undone.
+11. Once a token has ended, nothing more is saved with it, even by a request that had already begun.
+    Its holder can't keep it from ending.
+12. No report makes a clerk's or an observer's call fail, or wait for seconds.
 
 ## Other rules
 - Two clerks are two accounts. Admins are trusted to give each person one, and to keep the register

@@ -148,7 +148,8 @@ agreed sheet can cause or hide such a gap until it's set aside.**
 | `possible_copying_error` | Suggestions account exactly for every difference |
 | `unexplained` | Nothing accounts for the rows marked `is_gap`, or there are `excess_votes` beyond the unverified stations' voters |
 
-`may_omit_unverified` says that the announcement has no votes at all for its unverified stations.
+`may_omit_unverified` says that the announcement has no votes at all for its unverified stations. It
+can be true of an `unexplained` announcement, as when one of those stations has an agreed sheet.
 
 A suggestion is `swapped_digits`, `swapped_rows`, `omitted_station` or `repeated_station`, which is
 one that was added twice. It says whether the slip `fits_subtotal`, counts the stations at any one of
