@@ -5,34 +5,30 @@ import ./scenes { admin, test_keys, with_server }
 with scenarios
 with Keys, keys.KeyChecks = test_keys()
 
-fn contest_of(candidates: [Str], codes: [Str] = ["A"], voters: Int = 500) -> Text {
-  stations = codes.map(code => {
-    json.object().put("code", code).put("name", "Chapel").put("registered_voters", voters).finish()
-  })
-
-  """
-    \{"name": "Ho West", "candidates": {json.encode(candidates)}, "stations": [{stations.join(",")}]}
-    """
+fn post_contest(candidates: [Text], codes: [Str] = ["A"], voters: Int = 500) -> scenarios.Reply {
+  scenes.post_contest(candidates, codes.map(code => scenes.Listing {
+    code,
+    registered_voters: voters,
+  }))
 }
 
 test "a contest needs a name of its own, and at least two different candidates" {
   with_server(() => {
-    expect admin().post("/contests", contest_of(["Ama"])).status() == 400
-    expect admin().post("/contests", contest_of(["Ama", " "])).status() == 400
-    expect admin().post("/contests", contest_of(["Ama", "AMA"])).text_at("field") == "candidates[1]"
-    expect admin().post("/contests", contest_of(["Ama", "Kofi"])).status() == 201
-    expect admin().post("/contests", contest_of(["Ama", "Yaw"])).text_at("code") == "name_taken"
+    expect post_contest(["Ama"]).status() == 400
+    expect post_contest(["Ama", " "]).status() == 400
+    expect post_contest(["Ama", "AMA"]).text_at("field") == "candidates[1]"
+    expect post_contest(["Ama", "Kofi"]).status() == 201
+    expect post_contest(["Ama", "Yaw"]).text_at("code") == "name_taken"
   })
 }
 
 test "a register with a mistake in it is refused whole" {
   with_server(() => {
-    names: List<Str> = ["Ama", "Kofi"]
-    expect admin().post("/contests", contest_of(names, [])).status() == 400
-    expect admin().post("/contests", contest_of(names, ["A", "a"])).status() == 400
-    expect admin().post("/contests", contest_of(names, ["A", "A"])).text_at("field")
-      == "stations[1]"
-    expect admin().post("/contests", contest_of(names, voters: -1)).status() == 400
+    names: List<Text> = ["Ama", "Kofi"]
+    expect post_contest(names, []).status() == 400
+    expect post_contest(names, ["A", "a"]).status() == 400
+    expect post_contest(names, ["A", "A"]).text_at("field") == "stations[1]"
+    expect post_contest(names, voters: -1).status() == 400
     expect admin().get("/contests").int_at("items.size") == 0
   })
 }

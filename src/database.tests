@@ -115,7 +115,7 @@ fn is_refused(statement: Sql) -> Bool {
 }
 
 test "the database refuses to put a contest back with its candidates reversed" {
-  scenes.with_d1_verified(team => {
+  scenes.with_ama_ahead(team => {
     expect is_refused("""
       with d as (delete from contest where id = 1 returning *)
       insert into contest select id, name, '\{Kofi,Ama,Yaw}' from d
@@ -126,7 +126,7 @@ test "the database refuses to put a contest back with its candidates reversed" {
 }
 
 test "the database refuses to put a clerk's account back as an analyst's" {
-  scenes.with_d1_verified(team => {
+  scenes.with_ama_ahead(team => {
     expect is_refused("""
       with d as (delete from account where id = 3 returning *)
       insert into account select id, name, 'analyst', token_hash from d

@@ -7,8 +7,8 @@ import ./scenes { set_up, test_keys, with_server }
 with scenarios
 with Keys, keys.KeyChecks = test_keys()
 
-// Runs a scene in which sheet 1 is waiting to be entered.
-fn with_sheet(scene: fn(scenes.Team)) {
+// Runs a scene in which sheet 1 is filed under A, and waiting to be entered.
+fn with_sheet_at_a(scene: fn(scenes.Team)) {
   with_server(() => {
     team = set_up()
     expect scenes.submit(team.observer, "A", "chapel").int_at("id") == 1
@@ -21,7 +21,7 @@ fn queue_size(clerk: scenarios.TestClient) -> Int {
 }
 
 test "a sheet stays open until two different clerks agree on every figure" {
-  with_sheet(team => {
+  with_sheet_at_a(team => {
     [efua, kwame, adjoa] = team.clerks else panic("there are three clerks")
     expect scenes.enter(efua, 1, [152, 98, 4]).text_at("sheet_status") == "open"
     expect scenes.enter(efua, 1, [152, 98, 4]).text_at("code") == "already_entered"
@@ -41,7 +41,7 @@ test "a sheet stays open until two different clerks agree on every figure" {
 }
 
 test "a sheet closes just when its station comes to count" {
-  with_sheet(team => {
+  with_sheet_at_a(team => {
     // The same figures on another copy confirm nothing.
     other_copy = scenes.submit(team.observer, "A", "another photo").int_at("id")
     _ = scenes.enter(team.clerks[2], other_copy, [152, 98, 4])
@@ -60,7 +60,7 @@ test "a sheet closes just when its station comes to count" {
 }
 
 test "an entry gives each candidate one figure, in any order" {
-  with_sheet(team => {
+  with_sheet_at_a(team => {
     for body in [
       `{"station": "A", "votes": {"Ama": 1, "Kofi": 2}, "rejected": 0}`,
       `{"station": "A", "votes": {"Ama": 1, "Kofi": 2, "Yao": 3}, "rejected": 0}`,
@@ -82,7 +82,7 @@ test "an entry gives each candidate one figure, in any order" {
 
 test "a second photo of D1's paper, filed under D2, doesn't verify D2" {
   (code_on_paper, status) = each(("", 400), (`"station": "D1", `, 409))
-  scenes.with_d1_verified(team => {
+  scenes.with_ama_ahead(team => {
     _ = scenes.admin()
       .put("/contests/1/stations/D2", `{"name": "Market", "registered_voters": 700}`)
     id = scenes.submit(team.observer, "D2", "another photo of D1").int_at("id")
@@ -95,7 +95,7 @@ test "a second photo of D1's paper, filed under D2, doesn't verify D2" {
 }
 
 test "an entry needs a station, in the form of a code" {
-  with_sheet(team => {
+  with_sheet_at_a(team => {
     figures = `"votes": {"Ama": 1, "Kofi": 2, "Yaw": 3}, "rejected": 0`
     malformed = ["null", "1", `""`, `"a"`, `"A "`, `["A"]`, "\"{"A".repeat(33)}\""]
     for body in malformed.map(code => "\{\"station\": {code}, {figures}}") + ["\{{figures}}"] {
@@ -106,7 +106,7 @@ test "an entry needs a station, in the form of a code" {
 }
 
 test "an entry for another station saves nothing, and the clerk keeps their try" {
-  scenes.with_d1_verified(team => {
+  scenes.with_ama_ahead(team => {
     id = scenes.submit(team.observer, "D2", "market").int_at("id")
     efua = team.clerks[0].with_header("idempotency-key", "k")
     refused = scenes.enter(efua, id, [20, 70, 0], rejected: 0, station: "D1")
@@ -119,7 +119,7 @@ test "an entry for another station saves nothing, and the clerk keeps their try"
 }
 
 test "an entry for another station gets the same reply, whether or not its figures would match" {
-  scenes.with_d1_verified(team => {
+  scenes.with_ama_ahead(team => {
     id = scenes.submit(team.observer, "D2", "market").int_at("id")
     _ = scenes.enter(team.clerks[0], id, [20, 70, 0], rejected: 0, station: "D2")
     matching = scenes.enter(team.clerks[1], id, [20, 70, 0], rejected: 0, station: "D9")
@@ -133,7 +133,7 @@ test "an entry for another station gets the same reply, whether or not its figur
 }
 
 test "a clerk who sends a wrong code and the right one twice, all at once, has one entry" {
-  with_sheet(team => {
+  with_sheet_at_a(team => {
     codes = simulate(only: [], () => tasks.map(["B", "A", "A"], station => {
       reply = scenes.enter(team.clerks[0], 1, [152, 98, 4], station: station)
       if reply.status() == 201 { "taken" } else { reply.text_at("code") }
@@ -146,7 +146,7 @@ test "a clerk who sends a wrong code and the right one twice, all at once, has o
 }
 
 test "a sheet that's set aside takes no entries" {
-  with_sheet(team => {
+  with_sheet_at_a(team => {
     expect scenes.set_aside(team.analyst, 1).status() == 204
     expect queue_size(team.clerks[0]) == 0
     expect scenes.enter(team.clerks[0], 1, [1, 2, 3]).text_at("code") == "sheet_closed"
@@ -154,7 +154,7 @@ test "a sheet that's set aside takes no entries" {
 }
 
 test "when three clerks each send an entry twice at once, two entries close the sheet" {
-  with_sheet(team => {
+  with_sheet_at_a(team => {
     statuses = tasks.map_index(6, i => scenes.enter(team.clerks[i / 2], 1, [152, 98, 4]).status())
     expect statuses.sorted() == [201, 201, 409, 409, 409, 409]
 
@@ -165,7 +165,7 @@ test "when three clerks each send an entry twice at once, two entries close the 
 }
 
 test "a sheet that's set aside while clerks are closing it stays set aside" {
-  with_sheet(team => {
+  with_sheet_at_a(team => {
     _ = scenes.enter(team.clerks[0], 1, [152, 98, 4])
     statuses = simulate(only: [], () => tasks.map_index(3, i => {
       reply = if i == 0 {
@@ -186,7 +186,7 @@ test "a sheet that's set aside while clerks are closing it stays set aside" {
 }
 
 test "a clerk's retry is one entry, even if a reply is lost" {
-  with_sheet(team => {
+  with_sheet_at_a(team => {
     efua = team.clerks[0].with_header("idempotency-key", "k")
     _ = simulate(only: [:lost_reply], () => scenes.enter(efua, 1, [152, 98, 4]))
     expect scenes.enter(efua, 1, [152, 98, 4]).text_at("sheet_status") == "open"
@@ -195,7 +195,7 @@ test "a clerk's retry is one entry, even if a reply is lost" {
 }
 
 test "the database refuses to change or delete an entry" {
-  with_sheet(team => {
+  with_sheet_at_a(team => {
     _ = scenes.enter(team.clerks[0], 1, [152, 98, 4])
     with db.Pool = db.new_pool(), db.Db = test_db.of_scene() {
       expect db.execute(db.unchecked("delete from entry where id = 2")) == 0

@@ -2,22 +2,14 @@ import keys
 import tasks
 import server/scenarios { Reply }
 import server/test_db
-import ./scenes { Team, admin, test_keys }
+import ./scenes { Team, admin, reason_at, test_keys }
 
 with scenarios
 with Keys, keys.KeyChecks = test_keys()
 
-// Runs a scene with just Ama and Kofi, and stations D1 to D3. Sheet 1 is filed under D1.
-fn with_sheet(scene: fn(Team)) {
-  scenes.with_server(() => {
-    contest = """
-      \{"name": "Ho West", "candidates": ["Ama", "Kofi"], "stations": [
-        \{"code": "D1", "name": "Chapel", "registered_voters": 700},
-        \{"code": "D2", "name": "Market", "registered_voters": 700},
-        \{"code": "D3", "name": "School", "registered_voters": 700}]}
-      """
-    expect admin().post("/contests", contest).status() == 201
-    team = scenes.hire_team()
+// Runs a scene with stations D1 to D3, in which sheet 1 is filed under D1.
+fn with_sheet_at_d1(scene: fn(Team)) {
+  scenes.with_stations([700; 3], team => {
     expect scenes.submit(team.observer, "D1", "market").int_at("id") == 1
     scene(team)
   })
@@ -45,7 +37,7 @@ fn filing() -> List<List<Text?>> {
 }
 
 test "a sheet that's moved to its right station can be entered, and counts there" {
-  with_sheet(team => {
+  with_sheet_at_d1(team => {
     refused = scenes.enter(team.clerks[0], 1, [150, 230], station: "D2")
     expect is_conflict(refused, "wrong_station")
     expect scenes.move(team.analyst, 1, "D2").status() == 204
@@ -63,7 +55,7 @@ test "a sheet that's moved to its right station can be entered, and counts there
 }
 
 test "a moved sheet keeps its id, picture, observer, time and place in the queue" {
-  with_sheet(team => {
+  with_sheet_at_d1(team => {
     before = team.analyst.get("/contests/1/sheets")
     _ = scenes.submit(team.observer, "D3", "school")
     scenarios.wait(5s)
@@ -89,12 +81,8 @@ fn status_after(clerk: scenarios.TestClient, votes: [Int], station: Str) -> Text
   scenes.enter(clerk, 1, votes, rejected: 3, station: station).text_at("sheet_status")
 }
 
-fn reason_at(station: Str) -> Text {
-  admin().get("/contests/1/stations/{station}").text_at("reason")
-}
-
 test "a second photo of D1's paper doesn't verify D2 by a wrong move and one clerk" {
-  with_sheet(team => {
+  with_sheet_at_d1(team => {
     _ = team.agree("D1", [412, 98], rejected: 3)
     _ = status_after(team.clerks[0], [412, 98], "D1")
     expect scenes.move(team.analyst, 1, "D2").status() == 204
@@ -107,7 +95,7 @@ test "a second photo of D1's paper doesn't verify D2 by a wrong move and one cle
 }
 
 test "an entry from before a move is kept but doesn't count, and its clerk gets no second try" {
-  with_sheet(team => {
+  with_sheet_at_d1(team => {
     [efua, kwame, adjoa] = team.clerks else panic("there are three clerks")
     expect status_after(efua, [150, 230], "D1") == "open"
     expect scenes.move(team.analyst, 1, "D2").status() == 204
@@ -128,7 +116,7 @@ test "an entry from before a move is kept but doesn't count, and its clerk gets 
 }
 
 test "an entry counts again when its sheet is moved back to the station that it named" {
-  with_sheet(team => {
+  with_sheet_at_d1(team => {
     expect status_after(team.clerks[0], [150, 230], "D1") == "open"
     expect scenes.move(team.analyst, 1, "D2").status() == 204
     expect status_after(team.clerks[1], [151, 230], "D2") == "open"
@@ -144,7 +132,7 @@ test "an entry counts again when its sheet is moved back to the station that it 
 }
 
 test "a moved sheet counts toward its observer's copies at the new station, and not the old" {
-  with_sheet(team => {
+  with_sheet_at_d1(team => {
     for station in ["D1", "D2"] { submit_copies(team, station, 19) }
     expect scenes.move(team.analyst, 1, "D2").status() == 204
 
@@ -167,7 +155,7 @@ test "a moved sheet counts toward its observer's copies at the new station, and 
 }
 
 test "a refused move changes nothing" {
-  with_sheet(team => {
+  with_sheet_at_d1(team => {
     other_contest = scenes.add_contest("President")
     z9 = `{"name": "Clinic", "registered_voters": 700}`
     expect admin().put("/contests/{other_contest}/stations/Z9", z9).status() == 204
@@ -198,7 +186,7 @@ test "a refused move changes nothing" {
 
 test "a closed sheet is refused as such, whichever station is asked for" {
   status = each("set_aside", "agreed")
-  with_sheet(team => {
+  with_sheet_at_d1(team => {
     if status == "set_aside" {
       _ = scenes.set_aside(team.analyst, 1)
     } else {
@@ -217,7 +205,7 @@ test "a closed sheet is refused as such, whichever station is asked for" {
 
 // Esi is account 6, and the admin is account 1.
 test "a moved sheet is shown with its moves, oldest first, and others are shown as before" {
-  with_sheet(team => {
+  with_sheet_at_d1(team => {
     _ = scenes.submit(team.observer, "D3", "school")
     never_moved = team.analyst.get("/contests/1/sheets").json_at("items.1")
     expect not never_moved.contains("moves")
@@ -241,7 +229,7 @@ test "a moved sheet is shown with its moves, oldest first, and others are shown 
 }
 
 test "a clerk sees that a sheet was moved, but can't read a colleague's figures in the reason" {
-  with_sheet(team => {
+  with_sheet_at_d1(team => {
     _ = scenes.enter(team.clerks[0], 1, [150, 230], station: "D1")
     reason = "Efua typed 150 and 230, which are D2's."
     expect scenes.move(team.analyst, 1, "D2", reason).status() == 204
@@ -261,7 +249,7 @@ fn quotas_match_sheets() -> Bool {
 }
 
 test "moves of one sheet that are sent at once leave an unbroken record" {
-  with_sheet(team => {
+  with_sheet_at_d1(team => {
     statuses = simulate(only: [], () => tasks.map(["D2", "D3", "D2"], station => {
       scenes.move(team.analyst, 1, station).status()
     }))
@@ -281,7 +269,7 @@ test "moves of one sheet that are sent at once leave an unbroken record" {
 
 test "when two moves and an upload race for an observer's last copy, one gets it" {
   set_time_limit(5m)
-  with_sheet(team => {
+  with_sheet_at_d1(team => {
     _ = scenes.submit(team.observer, "D3", "school")
     submit_copies(team, "D2", 19)
     replies = simulate(only: [], () => tasks.map_index(3, i => {
@@ -296,7 +284,7 @@ test "when two moves and an upload race for an observer's last copy, one gets it
 }
 
 test "a sheet that's moved as a clerk is closing it is either moved or agreed, and not both" {
-  with_sheet(team => {
+  with_sheet_at_d1(team => {
     _ = scenes.enter(team.clerks[0], 1, [150, 230], station: "D1")
     replies = simulate(only: [], () => tasks.map_index(2, i => {
       if i == 0 { return scenes.move(team.analyst, 1, "D2") }
@@ -314,7 +302,7 @@ test "a sheet that's moved as a clerk is closing it is either moved or agreed, a
 }
 
 test "a sheet that's set aside as it's being moved gives back its copy once" {
-  with_sheet(team => {
+  with_sheet_at_d1(team => {
     replies = simulate(only: [], () => tasks.map_index(2, i => {
       if i == 0 { scenes.move(team.analyst, 1, "D2") } else { scenes.set_aside(admin(), 1) }
     }))
@@ -326,7 +314,7 @@ test "a sheet that's set aside as it's being moved gives back its copy once" {
 }
 
 test "an analyst's retry is one move, even if a reply is lost" {
-  with_sheet(team => {
+  with_sheet_at_d1(team => {
     esi = team.analyst.with_header("idempotency-key", "k")
     _ = simulate(only: [:lost_reply], () => scenes.move(esi, 1, "D2"))
     expect scenes.move(esi, 1, "D2").status() == 204

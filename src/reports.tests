@@ -1,13 +1,11 @@
 import keys
 import server/scenarios { Reply }
-import ./scenes { admin, named, set_up, test_keys, with_d1_verified, with_server }
+import ./scenes { admin, named, reason_at, set_up, test_keys, with_ama_ahead, with_server }
 
 with scenarios
 with Keys, keys.KeyChecks = test_keys()
 
 fn get_report() -> Reply { admin().get("/contests/1/report") }
-
-fn reason_at(code: Str) -> Text { admin().get("/contests/1/stations/{code}").text_at("reason") }
 
 fn at_stake_at(code: Str) -> Int {
   admin().get("/contests/1/stations/{code}").int_at("ballots_at_stake")
@@ -77,7 +75,7 @@ test "a sheet with more ballots than voters can't make a lead safe" {
 
 test "a lead isn't safe while an agreed sheet would overturn it" {
   has_second_sheet = each(false, true)
-  with_d1_verified(team => {
+  with_ama_ahead(team => {
     _ = team.agree("D2", [20, 900, 0], rejected: 0)
     if has_second_sheet { _ = team.agree("D2", [20, 70, 0], rejected: 0) }
     expect reason_at("D2")
@@ -87,7 +85,7 @@ test "a lead isn't safe while an agreed sheet would overturn it" {
 }
 
 test "an overfull sheet's ballots are at stake until the register is corrected" {
-  with_d1_verified(team => {
+  with_ama_ahead(team => {
     _ = team.agree("D2", [20, 900, 0], rejected: 0)
     expect at_stake_at("D2") == 920
     before = get_report()
@@ -105,7 +103,7 @@ test "an overfull sheet's ballots are at stake until the register is corrected" 
 
 test "an overfull sheet leaves a lead safe if its votes and rejected ballots couldn't tie it" {
   (rejected, at_stake, is_safe) = each((1, 313, true), (2, 314, false))
-  with_d1_verified(team => {
+  with_ama_ahead(team => {
     _ = team.agree("D2", [13, 299, 0], rejected: rejected)
     expect get_report().int_at("ballots_at_stake") == at_stake
     expect get_report().json_at("lead.is_safe") == "{is_safe}"
@@ -113,7 +111,7 @@ test "an overfull sheet leaves a lead safe if its votes and rejected ballots cou
 }
 
 test "the larger of two agreed sheets is at stake until it's set aside" {
-  with_d1_verified(team => {
+  with_ama_ahead(team => {
     larger = team.agree("D2", [20, 900, 0], rejected: 0)
     _ = team.agree("D2", [20, 70, 0], rejected: 0)
     expect at_stake_at("D2") == 920 and get_report().int_at("ballots_at_stake") == 920
@@ -126,7 +124,7 @@ test "the larger of two agreed sheets is at stake until it's set aside" {
 }
 
 test "figures that no two clerks agree on put nothing more at stake" {
-  with_d1_verified(team => {
+  with_ama_ahead(team => {
     id = scenes.submit(team.observer, "D2", "market").int_at("id")
     _ = scenes.enter(team.clerks[0], id, [20, 900, 0], rejected: 0, station: "D2")
     _ = scenes.enter(team.clerks[1], id, [20, 70, 0], rejected: 0, station: "D2")
@@ -137,7 +135,7 @@ test "figures that no two clerks agree on put nothing more at stake" {
 }
 
 test "the ballots at stake add up, and don't excuse an announcement with more votes than voters" {
-  with_d1_verified(team => {
+  with_ama_ahead(team => {
     _ = team.agree("D2", [20, 900, 0], rejected: 0)
     _ = admin().put("/contests/1/stations/D3", `{"name": "Clinic", "registered_voters": 50}`)
     expect get_report().int_at("unverified_voters") == 150

@@ -1,5 +1,5 @@
 // Helpers for the tests that run the real server beside an empty database, on a simulated network.
-import json
+import json { Json }
 import keys { FakeKeys }
 import sql
 import server/db { Schema }
@@ -30,15 +30,24 @@ pub fn add_person(name: Str, role: Role) -> TestClient {
   with_token(name, admin().post("/accounts/{id}/token", "").text_at("token"))
 }
 
-// Adds a contest whose three stations have 1,000, 800 and 100 voters, and returns its id.
+// A ballot of two has no Yaw.
+const ballot: List<Text> = ["Ama", "Kofi", "Yaw"]
+
+pub data Listing { code: Text, name: Text = "Chapel", registered_voters: Int }
+data NewContest is Json { name: Text, candidates: List<Text>, stations: List<Listing> }
+
+pub fn post_contest(candidates: [Text], stations: [Listing], name: Str = "Ho West") -> Reply {
+  admin().post("/contests", json.encode(NewContest { name, candidates, stations }))
+}
+
+// Adds a contest for all three candidates, with stations A to C, and returns its id.
 pub fn add_contest(name: Str = "Ho West") -> Int {
-  body = """
-    \{"name": "{name}", "candidates": ["Ama", "Kofi", "Yaw"], "stations": [
-      \{"code": "A", "name": "Chapel", "registered_voters": 1000},
-      \{"code": "B", "name": "School", "registered_voters": 800},
-      \{"code": "C", "name": "Market", "registered_voters": 100}]}
-    """
-  admin().post("/contests", body).int_at("id")
+  stations = [
+    Listing { code: "A", name: "Chapel", registered_voters: 1_000 },
+    Listing { code: "B", name: "School", registered_voters: 800 },
+    Listing { code: "C", name: "Market", registered_voters: 100 },
+  ]
+  post_contest(ballot, stations, name).int_at("id")
 }
 
 // `content` tells one picture from another.
@@ -56,10 +65,12 @@ pub fn move(analyst: TestClient, sheet_id: Int, station: Str, reason: Str = "Mis
   analyst.post("/sheets/{sheet_id}/move", body)
 }
 
-// A ballot of two has no Yaw.
+pub fn reason_at(station: Str) -> Text {
+  admin().get("/contests/1/stations/{station}").text_at("reason")
+}
+
 pub fn named(votes: [Int]) -> Text {
-  names: List<Text> = ["Ama", "Kofi", "Yaw"]
-  json.encode(Map.of_pairs(List.filled_by(votes.size, row => (names[row], votes[row]))))
+  json.encode(Map.of_pairs(List.filled_by(votes.size, row => (ballot[row], votes[row]))))
 }
 
 // `station` is the code that the clerk reads on the paper.
@@ -76,13 +87,13 @@ pub fn enter(
 
 pub data Team { observer: TestClient, clerks: List<TestClient>, analyst: TestClient }
 
-// Adds contest 1, and the people who work on it.
+// Adds contest 1 with stations A to C, and the people who work on it.
 pub fn set_up() -> Team {
   _ = add_contest()
   hire_team()
 }
 
-pub fn hire_team() -> Team {
+fn hire_team() -> Team {
   Team {
     observer: add_person("abena", :observer),
     clerks: ["efua", "kwame", "adjoa"].map(name => add_person(name, :clerk)),
@@ -90,34 +101,33 @@ pub fn hire_team() -> Team {
   }
 }
 
-// Runs a scene in which D1 is verified and puts Ama ahead by 314. D2 has 100 voters, and no sheet.
-pub fn with_d1_verified(scene: fn(Team)) {
+// Runs a scene in which contest 1's stations are D1, D2 and so on, and have these voters.
+pub fn with_stations(voters: [Int], candidate_count: Size = 2, scene: fn(Team)) {
   with_server(() => {
-    contest = """
-      \{"name": "Ho West", "candidates": ["Ama", "Kofi", "Yaw"], "stations": [
-        \{"code": "D1", "name": "Chapel", "registered_voters": 700},
-        \{"code": "D2", "name": "Market", "registered_voters": 100}]}
-      """
-    expect admin().post("/contests", contest).status() == 201
-    team = hire_team()
-    _ = team.agree("D1", [412, 98, 0], rejected: 3)
+    stations = List.filled_by(voters.size, at => Listing {
+      code: "D{at + 1}",
+      registered_voters: voters[at],
+    })
+
+    expect post_contest(ballot[..candidate_count], stations).status() == 201
+    scene(hire_team())
+  })
+}
+
+// Like `with_stations`, but D1 has an agreed sheet with these votes and 3 rejected ballots.
+pub fn with_d1_agreed(voters: [Int], votes: [Int], scene: fn(Team)) {
+  with_stations(voters, votes.size, team => {
+    _ = team.agree("D1", votes, rejected: 3)
     scene(team)
   })
 }
 
-// Runs a scene with just Ama and Kofi, in which D1 to D3 are verified and add up to 867, 449. D4
-// has no sheet.
+// Runs a scene in which D1 is verified and puts Ama ahead by 314. D2 has 100 voters, and no sheet.
+pub fn with_ama_ahead(scene: fn(Team)) { with_d1_agreed([700, 100], [412, 98, 0], scene) }
+
+// Runs a scene in which D1 to D3 are verified and add up to 867, 449. D4 has no sheet.
 pub fn with_four_stations(scene: fn(Team)) {
-  with_server(() => {
-    contest = """
-      \{"name": "Ho West", "candidates": ["Ama", "Kofi"], "stations": [
-        \{"code": "D1", "name": "Chapel", "registered_voters": 700},
-        \{"code": "D2", "name": "Market", "registered_voters": 700},
-        \{"code": "D3", "name": "School", "registered_voters": 700},
-        \{"code": "D4", "name": "Clinic", "registered_voters": 700}]}
-      """
-    expect admin().post("/contests", contest).status() == 201
-    team = hire_team()
+  with_stations([700; 4], team => {
     _ = team.agree("D1", [412, 98])
     _ = team.agree("D2", [150, 230])
     _ = team.agree("D3", [305, 121])

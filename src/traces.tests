@@ -187,21 +187,6 @@ test "what doesn't exist can't be traced, and a contest with no announcements ha
   })
 }
 
-// Runs a scene with just Ama and Kofi, in which D1 has an agreed sheet at 412/98, and D2 has none.
-fn with_d1_agreed(d1_voters: Int, d2_voters: Int, scene: fn(Team)) {
-  scenes.with_server(() => {
-    contest = """
-      \{"name": "Ho West", "candidates": ["Ama", "Kofi"], "stations": [
-        \{"code": "D1", "name": "Chapel", "registered_voters": {d1_voters}},
-        \{"code": "D2", "name": "Market", "registered_voters": {d2_voters}}]}
-      """
-    expect scenes.admin().post("/contests", contest).status() == 201
-    team = scenes.hire_team()
-    _ = team.agree("D1", [412, 98], rejected: 3)
-    scene(team)
-  })
-}
-
 // Returns the verdict, the gaps, the excess votes and the votes in question of one that has no
 // parts.
 fn judgment(team: Team, id: Int) -> (Text, Text, Int, Int) {
@@ -217,7 +202,7 @@ fn judgment(team: Team, id: Int) -> (Text, Text, Int, Int) {
 }
 
 test "a second copy that differs only in rejected ballots doesn't make a gap vanish" {
-  with_d1_agreed(700, 700, team => {
+  scenes.with_d1_agreed(voters: [700, 700], votes: [412, 98], team => {
     _ = team.agree("D1", [412, 98], rejected: 8)
     _ = team.agree("D2", [100, 50], rejected: 3)
     (single, batch) = (add(team, ["D1"], [50, 600]), add(team, ["D1", "D2"], [150, 650]))
@@ -237,7 +222,7 @@ test "a second copy that differs only in rejected ballots doesn't make a gap van
 }
 
 test "a difference has to lie within the sum of its unverified stations' ranges" {
-  with_d1_agreed(700, 100, team => {
+  scenes.with_d1_agreed(voters: [700, 100], votes: [412, 98], team => {
     other_copy = team.agree("D1", [400, 110], rejected: 3)
     for (votes, verdict, is_gap, in_question) in [
       ([400, 98], "incomplete", "false/false", 0),
@@ -256,7 +241,7 @@ test "a difference has to lie within the sum of its unverified stations' ranges"
 }
 
 test "an overfull sheet doesn't hide a gap, and what was flagged stays flagged" {
-  with_d1_agreed(500, 700, team => {
+  scenes.with_d1_agreed(voters: [500, 700], votes: [412, 98], team => {
     expect judgment(team, add(team, ["D1"], [10, 480])) == ("unexplained", "true/true", 0, 784)
     expect judgment(team, add(team, ["D1"], [412, 98])) == ("unexplained", "false/false", 10, 10)
     expect team.analyst.get("/contests/1/stations/D1").json_at("is_verified") == "false"
@@ -264,7 +249,7 @@ test "an overfull sheet doesn't hide a gap, and what was flagged stays flagged" 
 }
 
 test "a station whose agreed votes were left out is a gap, though no figure differs" {
-  with_d1_agreed(500, 700, team => {
+  scenes.with_d1_agreed(voters: [500, 700], votes: [412, 98], team => {
     _ = team.agree("D2", [100, 50])
     id = add(team, ["D1", "D2"], [100, 50])
     expect judgment(team, id) == ("unexplained", "true/true", 0, 510)
