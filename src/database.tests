@@ -20,7 +20,7 @@ fn with_records(scene: fn()) {
     for content in ["school", "another photo"] { _ = scenes.submit(team.observer, "B", content) }
     _ = scenes.enter(team.clerks[0], 3, [411, 300, 13], station: "B")
     _ = scenes.enter(team.clerks[1], 3, [411, 300, 13], rejected: 3, station: "B")
-    _ = team.withdraw(team.announce(["A"], [1, 2, 3]).int_at("id"))
+    _ = team.withdraw(team.announce(["A"], [1, 2, 3]))
     _ = team.announce(["A"], [152, 98, 4])
     scene()
   })

@@ -170,8 +170,7 @@ fn Model.move(edit self, team: Team, id: Int, on_paper: Str) {
 fn Model.announce(edit self, team: Team, contest: Int, batch: [Code], votes: [Int; 3]) {
   @announced.push(Announced { contest, batch, votes })
   codes = batch.map(code => code.written())
-  reply = team.announce(codes.map(code => code[..]), votes, contest)
-  expect reply.int_at("id") == @announced.size
+  expect team.announce(codes.map(code => code[..]), votes, contest) == @announced.size
 }
 
 fn Model.act(edit self, team: Team, action: Action) {

@@ -1,7 +1,7 @@
 import keys
 import server/scenarios { Reply }
 import server/test_db
-import ./scenes { Team, named, set_up, test_keys, with_server }
+import ./scenes { Team, column, named, set_up, test_keys, with_server }
 
 with scenarios
 with Keys, keys.KeyChecks = test_keys()
@@ -17,7 +17,7 @@ fn with_two_verified(scene: fn(Team)) {
 }
 
 fn announce_and_compare(team: Team, codes: [Str], votes: [Int]) -> Reply {
-  team.analyst.get("/announcements/{team.announce(codes, votes).int_at("id")}/comparison")
+  team.comparison(team.announce(codes, votes))
 }
 
 test "an announcement is compared with just the stations that it covers" {
@@ -67,7 +67,7 @@ test "a comparison is incomplete until its last station is verified" {
     expect early.json_at("may_omit_unverified") == "true"
 
     _ = team.agree("C", [40, 31, 1])
-    later = team.analyst.get("/announcements/1/comparison")
+    later = team.comparison(1)
     expect later.text_at("verdict") == "possible_copying_error"
     expect later.json_at("suggestions.0.stations") == `["C"]`
   })
@@ -79,9 +79,9 @@ fn recorded() -> List<List<Text?>> {
 
 test "a suggestion alters no recorded number" {
   with_two_verified(team => {
-    id = team.announce(["A"], [125, 98, 4]).int_at("id")
+    id = team.announce(["A"], [125, 98, 4])
     before = recorded()
-    found = team.analyst.get("/announcements/{id}/comparison")
+    found = team.comparison(id)
     expect found.text_at("suggestions.0.kind") == "swapped_digits"
     expect found.int_at("rows.0.announced") == 125 and found.int_at("rows.0.verified") == 152
     expect team.analyst.get("/contests/1/report").json_at("verified_votes") == named([563, 398, 17])
@@ -110,12 +110,89 @@ test "the gaps report sorts every announcement by its verdict" {
 test "the gaps report leaves out what's withdrawn, and what belongs to another contest" {
   with_two_verified(team => {
     _ = scenes.add_contest("President")
-    id = team.announce(["A"], [999, 98, 4]).int_at("id")
+    id = team.announce(["A"], [999, 98, 4])
     expect team.analyst.get("/contests/1/gaps").json_at("unannounced_stations") == `["B","C"]`
     expect team.analyst.get("/contests/2/gaps").json_at("unannounced_stations") == `["A","B","C"]`
 
     _ = team.withdraw(id)
     gaps = team.analyst.get("/contests/1/gaps")
     expect gaps.json_at("unexplained") == "[]" and gaps.int_at("unannounced_stations.size") == 3
+  })
+}
+
+// ## Ranges
+
+// Returns the verdict, the gaps, the excess votes and the votes in question of an announcement that
+// has no parts, whose comparison and trace have to agree.
+fn judgment(team: Team, id: Int) -> (Text, Text, Int, Int) {
+  (compared, traced) = (team.comparison(id), team.trace(id))
+  expect traced.text_at("verdict") == compared.text_at("verdict")
+  expect column(traced, "is_gap") == column(compared, "is_gap")
+  (
+    compared.text_at("verdict"),
+    column(compared, "is_gap"),
+    compared.int_at("excess_votes"),
+    traced.int_at("votes_in_question"),
+  )
+}
+
+test "a second copy that differs only in rejected ballots doesn't make a gap vanish" {
+  scenes.with_d1_agreed(voters: [700, 700], votes: [412, 98], team => {
+    _ = team.agree("D1", [412, 98], rejected: 8)
+    _ = team.agree("D2", [100, 50], rejected: 3)
+    (single, batch) = (team.announce(["D1"], [50, 600]), team.announce(["D1", "D2"], [150, 650]))
+    gaps = team.analyst.get("/contests/1/gaps")
+    for at, id in [single, batch] {
+      found = team.comparison(id)
+      expect found.text_at("verdict") == "unexplained" and found.int_at("excess_votes") == 0
+      expect column(found, "difference") == "50/600" and column(found, "is_gap") == "true/true"
+      expect gaps.int_at("unexplained.{at}.announcement_id") == id
+    }
+
+    expect team.trace(batch).text_at("verdict") == "adds_up"
+    expect team.origins() == [(single, "unexplained", 864)]
+    expect judgment(team, team.announce(["D1"], [412, 280]))
+      == ("unexplained", "false/true", 0, 182)
+    expect judgment(team, team.announce(["D1"], [412, 98])) == ("incomplete", "false/false", 0, 0)
+  })
+}
+
+test "a difference has to lie within the sum of its unverified stations' ranges" {
+  scenes.with_d1_agreed(voters: [700, 100], votes: [412, 98], team => {
+    other_copy = team.agree("D1", [400, 110], rejected: 3)
+    for (votes, verdict, is_gap, in_question) in [
+      ([400, 98], "incomplete", "false/false", 0),
+      ([512, 210], "incomplete", "false/false", 0),
+      ([399, 98], "unexplained", "true/false", 1),
+      ([513, 98], "unexplained", "true/false", 1),
+      ([412, 211], "unexplained", "false/true", 1),
+    ] {
+      expect judgment(team, team.announce(["D1", "D2"], votes)) == (verdict, is_gap, 0, in_question)
+    }
+
+    expect scenes.set_aside(team.analyst, other_copy).status() == 204
+    found = team.comparison(1)
+    expect found.text_at("verdict") == "unexplained" and column(found, "difference") == "-12/0"
+  })
+}
+
+test "an overfull sheet doesn't hide a gap, and what was flagged stays flagged" {
+  scenes.with_d1_agreed(voters: [500, 700], votes: [412, 98], team => {
+    expect judgment(team, team.announce(["D1"], [10, 480])) == ("unexplained", "true/true", 0, 784)
+    expect judgment(team, team.announce(["D1"], [412, 98]))
+      == ("unexplained", "false/false", 10, 10)
+    expect team.analyst.get("/contests/1/stations/D1").json_at("is_verified") == "false"
+  })
+}
+
+test "a station whose agreed votes were left out is a gap, though no figure differs" {
+  scenes.with_d1_agreed(voters: [500, 700], votes: [412, 98], team => {
+    _ = team.agree("D2", [100, 50])
+    id = team.announce(["D1", "D2"], [100, 50])
+    expect judgment(team, id) == ("unexplained", "true/true", 0, 510)
+    expect team.comparison(id).json_at("may_omit_unverified") == "true"
+    expect team.analyst.get("/contests/1/gaps").json_at("unexplained.0.rows")
+      == `[{"candidate":"Ama","announced":100,"verified":100,"difference":0,"is_gap":true},`
+        + `{"candidate":"Kofi","announced":50,"verified":50,"difference":0,"is_gap":true}]`
   })
 }

@@ -142,7 +142,7 @@ test "the ballots at stake add up, and don't excuse an announcement with more vo
     expect get_report().int_at("ballots_at_stake") == 970
 
     _ = team.announce(["D1", "D2"], [432, 998, 0])
-    found = team.analyst.get("/announcements/1/comparison")
+    found = team.comparison(1)
     expect found.text_at("verdict") == "unexplained" and found.int_at("excess_votes") == 820
     expect found.int_at("unverified.0.ballots_at_stake") == 920
   })

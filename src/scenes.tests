@@ -85,6 +85,20 @@ pub fn enter(
   clerk.post("/sheets/{sheet_id}/entries", body)
 }
 
+pub fn post_announcement(
+  analyst: TestClient,
+  stations: [Str],
+  votes: [Int],
+  contest_id: Int = 1,
+) -> Reply {
+  analyst.post(
+    "/contests/{contest_id}/announcements",
+    """
+      \{"source": "Returning officer", "stations": {json.encode(stations)}, "votes": {named(votes)}}
+      """,
+  )
+}
+
 pub data Team { observer: TestClient, clerks: List<TestClient>, analyst: TestClient }
 
 // Adds contest 1 with stations A to C, and the people who work on it.
@@ -145,17 +159,39 @@ pub fn Team.agree(self, station: Str, votes: [Int], contest_id: Int = 1, rejecte
   id
 }
 
-pub fn Team.announce(self, stations: [Str], votes: [Int], contest_id: Int = 1) -> Reply {
-  @analyst.post(
-    "/contests/{contest_id}/announcements",
-    """
-      \{"source": "Returning officer", "stations": {json.encode(stations)}, "votes": {named(votes)}}
-      """,
-  )
+// Adds an announcement, and returns its id.
+pub fn Team.announce(self, stations: [Str], votes: [Int], contest_id: Int = 1) -> Int {
+  post_announcement(@analyst, stations, votes, contest_id).int_at("id")
 }
 
 pub fn Team.withdraw(self, announcement_id: Int) -> Reply {
   @analyst.post("/announcements/{announcement_id}/withdraw", `{"reason": "I mistyped it."}`)
+}
+
+pub fn Team.comparison(self, announcement_id: Int) -> Reply {
+  @analyst.get("/announcements/{announcement_id}/comparison")
+}
+
+pub fn Team.trace(self, announcement_id: Int) -> Reply {
+  @analyst.get("/announcements/{announcement_id}/trace")
+}
+
+// Returns each one's id, verdict and votes in question.
+pub fn Team.origins(self) -> List<(Int, Text, Int)> {
+  reply = @analyst.get("/contests/1/origins")
+  List.filled_by(
+    reply.int_at("origins.size"),
+    at => (
+      reply.int_at("origins.{at}.announcement_id"),
+      reply.text_at("origins.{at}.verdict"),
+      reply.int_at("origins.{at}.votes_in_question"),
+    ),
+  )
+}
+
+// Returns a field of Ama's and Kofi's rows in a comparison or a trace, as in "160/340".
+pub fn column(reply: Reply, field: Str) -> Text {
+  reply.json_at("rows.0.{field}") + "/" + reply.json_at("rows.1.{field}")
 }
 
 // Keeps the locks that these statements take for 2.5 s, and then undoes them.
