@@ -153,6 +153,25 @@ test "a sheet that's set aside takes no entries" {
   })
 }
 
+test "two clerks who disagree start afresh once the sheet is set aside and sent again" {
+  scenes.with_stations([700; 3], team => {
+    first = scenes.submit(team.observer, "D1", "chapel").int_at("id")
+    _ = scenes.enter(team.clerks[0], first, [412, 98], rejected: 3, station: "D1")
+    _ = scenes.enter(team.clerks[1], first, [421, 98], rejected: 3, station: "D1")
+    expect scenes.reason_at("D1") == "clerks_disagree"
+    _ = scenes.set_aside(team.analyst, first)
+    expect scenes.reason_at("D1") == "no_sheet"
+
+    second = scenes.submit(team.observer, "D1", "chapel").int_at("id")
+    statuses = team.clerks[..2].map(clerk => {
+      scenes.enter(clerk, second, [412, 98], rejected: 3, station: "D1").text_at("sheet_status")
+    })
+
+    expect statuses == ["open", "agreed"]
+    expect team.analyst.get("/contests/1/stations/D1").json_at("is_verified") == "true"
+  })
+}
+
 test "when three clerks each send an entry twice at once, two entries close the sheet" {
   with_sheet_at_a(team => {
     statuses = tasks.map_index(6, i => scenes.enter(team.clerks[i / 2], 1, [152, 98, 4]).status())

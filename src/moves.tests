@@ -154,6 +154,27 @@ test "a moved sheet counts toward its observer's copies at the new station, and 
   })
 }
 
+test "a full quota is refused after a bad file and before a duplicate, in words for its caller" {
+  with_sheet_at_d1(team => {
+    submit_copies(team, "D1", 19)
+    for (station, status) in [("D1", 415), ("D9", 404)] {
+      path = "/contests/1/stations/{station}/sheets"
+      expect team.observer.post(path, "plain text", :text).status() == status
+    }
+
+    again = scenes.submit(team.observer, "D1", "market")
+    expect is_conflict(again, "too_many_copies")
+    expect again.text_at("error") == "you've already sent 20 copies for this station"
+    expect is_conflict(scenes.submit(team.observer, "D2", "market"), "duplicate_picture")
+
+    added = scenes.submit(team.observer, "D2", "school")
+    expect added.status() == 201
+    moved = scenes.move(team.analyst, added.int_at("id"), "D1")
+    expect is_conflict(moved, "too_many_copies")
+    expect moved.text_at("error") == "its observer already has 20 copies at that station"
+  })
+}
+
 test "a refused move changes nothing" {
   with_sheet_at_d1(team => {
     other_contest = scenes.add_contest("President")

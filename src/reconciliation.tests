@@ -60,6 +60,34 @@ test "a station that's added twice is a possible copying error" {
   })
 }
 
+test "a station that's announced alone may be repeated, but two omitted stations are unexplained" {
+  scenes.with_d1_agreed(voters: [700; 3], votes: [412, 98], team => {
+    _ = team.agree("D2", [150, 230], rejected: 3)
+    _ = team.agree("D3", [305, 122], rejected: 3)
+
+    doubled = announce_and_compare(team, ["D1"], [824, 196])
+    expect doubled.text_at("verdict") == "possible_copying_error"
+    expect doubled.json_at("suggestions")
+      == `[{"kind":"repeated_station","candidates":["Ama","Kofi"],`
+        + `"fits_subtotal":false,"station_count":1,"stations":["D1"]}]`
+
+    short = announce_and_compare(team, ["D1", "D2", "D3"], [412, 98])
+    expect short.text_at("verdict") == "unexplained" and short.json_at("suggestions") == "[]"
+    expect column(short, "difference") == "-455/-352"
+  })
+}
+
+test "an unverified station stops a match and the search for slips, even if it has no voters" {
+  scenes.with_d1_agreed(voters: [700, 0, 700], votes: [412, 98], team => {
+    same = announce_and_compare(team, ["D1", "D2"], [412, 98])
+    expect same.text_at("verdict") == "incomplete" and same.int_at("excess_votes") == 0
+
+    swapped = announce_and_compare(team, ["D1", "D2"], [142, 98])
+    expect swapped.text_at("verdict") == "unexplained" and swapped.json_at("suggestions") == "[]"
+    expect column(swapped, "is_gap") == "true/false"
+  })
+}
+
 test "a comparison is incomplete until its last station is verified" {
   with_two_verified(team => {
     early = announce_and_compare(team, ["A", "B", "C"], [563, 398, 17])

@@ -123,6 +123,20 @@ test "the larger of two agreed sheets is at stake until it's set aside" {
   })
 }
 
+test "conflicting sheets that are both overfull are settled one fault at a time" {
+  scenes.with_d1_agreed(voters: [500, 700, 700], votes: [412, 98], team => {
+    second = team.agree("D1", [412, 98], rejected: 8)
+    expect reason_at("D1") == "sheets_conflict" and at_stake_at("D1") == 518
+
+    _ = scenes.set_aside(team.analyst, second)
+    expect reason_at("D1") == "more_ballots_than_voters" and at_stake_at("D1") == 513
+
+    _ = admin().put("/contests/1/stations/D1", `{"name": "Chapel", "registered_voters": 513}`)
+    station = admin().get("/contests/1/stations/D1")
+    expect station.json_at("is_verified") == "true" and station.json_at("votes") == named([412, 98])
+  })
+}
+
 test "figures that no two clerks agree on put nothing more at stake" {
   with_ama_ahead(team => {
     id = scenes.submit(team.observer, "D2", "market").int_at("id")

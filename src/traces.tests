@@ -117,6 +117,26 @@ test "a part may be omitted, repeated or have its rows swapped" {
   })
 }
 
+test "one omission may fit both a direct station and a part, while the comparison is incomplete" {
+  scenes.with_stations([700; 3], team => {
+    _ = team.agree("D2", [412, 98], rejected: 3)
+    d1 = team.announce(["D1"], [412, 98])
+    both = team.announce(["D1", "D2"], [412, 98])
+
+    found = team.trace(both)
+    expect found.text_at("verdict") == "possible_copying_error"
+    expect found.int_at("votes_in_question") == 510 and not found.contains("excess_votes")
+    expect found.json_at("suggestions")
+      == `[{"kind":"omitted_station","candidates":["Ama","Kofi"],"fits_subtotal":false,`
+        + `"station_count":1,"stations":["D2"],"part_count":1,"parts":`
+        + "[{d1}]}]"
+
+    compared = team.comparison(both)
+    expect compared.text_at("verdict") == "incomplete" and compared.json_at("suggestions") == "[]"
+    expect compared.json_at("may_omit_unverified") == "true"
+  })
+}
+
 test "a direct station may be repeated" {
   with_four_stations(team => {
     total = team.announce(["D1", "D2", "D3"], [1_017, 679])
