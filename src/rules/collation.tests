@@ -1,3 +1,5 @@
+import ./samples { stations_in }
+
 // Numbers these from 1, as if they were added in this order.
 fn numbered(batches: [Positions]) -> List<Announced> {
   List.filled_by(batches.size, at => Announced { id: at + 1, stations: batches[at], votes: [] })
@@ -31,10 +33,6 @@ test "one that's skipped doesn't stand in the way of another" {
 
 // Each bit says whether one of six stations is covered.
 type Cover = Int where 1 <= it < 64
-
-fn stations_in(cover: Int) -> Positions {
-  List.filled_by(6, at => Size(at)).filter(at => ((cover >> at) & 1) == 1)
-}
 
 test "parts are those of a plain search" (whole: Cover, current: List<Cover>) {
   var ids = List<Int>(), left = Int(whole)
