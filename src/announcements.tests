@@ -1,6 +1,5 @@
 import keys
 import server/scenarios
-import server/test_db
 import ./scenes { named, post_announcement, set_up, test_keys, with_server }
 
 with scenarios
@@ -31,20 +30,5 @@ test "a withdrawn announcement keeps its figures, and says why" {
     expect kept.json_at("votes") == named([563, 398, 17])
       and kept.json_at("stations") == `["B","A"]`
     expect kept.text_at("withdrawn_reason") == "I mistyped it."
-  })
-}
-
-test "the database refuses to change an announcement's figures, or to delete it" {
-  with_server(() => {
-    expect post_announcement(set_up().analyst, ["A"], [1, 2, 3]).status() == 201
-    with db.Pool = db.new_pool(), db.Db = test_db.of_scene() {
-      expect db.execute(db.unchecked("update announcement set votes[1] = 1")) == 1
-      statement: Sql = each(
-        "update announcement set votes[1] = 9",
-        "update announcement set stations[1] = 'B'",
-        "delete from announcement",
-      )
-      expect db.execute(db.unchecked(statement)) fails error.Error { status: 500, .. }
-    }
   })
 }

@@ -32,9 +32,53 @@ fn execute(statement: Sql) -> Int {
 
 fn is_allowed(statement: Sql) -> Bool { execute(statement) == 1 }
 
-fn breaks(rule: Str, statement: Sql) -> Bool {
-  _ = execute(statement) catch error.Error(refusal) { return refusal.detail().contains(rule) }
+// Returns true if it's refused by the rule or the constraint that has exactly this name.
+fn breaks(name: Str, statement: Sql) -> Bool {
+  _ = execute(statement) catch error.Error(refusal) {
+    detail: Text = refusal.detail()
+    return (refusal.status == 500 and detail == "it broke the rule {name}")
+      or detail == "a value is invalid (violates {name})"
+  }
+
   false
+}
+
+// Returns true if any rule or constraint refuses it, and not just Postgres's grammar. A rule gives
+// 55000 for a `truncate`.
+fn is_refused(statement: Sql) -> Bool {
+  _ = execute(statement) catch error.Error(refusal) {
+    return refusal.code.starts_with("23") or refusal.code == "55000"
+  }
+
+  false
+}
+
+// Returns a statement that records a move, and carries it out.
+fn move(id: Int, from: Str, to: Str, reason: Str = "Misfiled") -> Sql {
+  """
+    with recorded as (
+      insert into sheet_move (sheet_id, from_station, to_station, analyst_id, reason)
+      values ({id}, {from}, {to}, 1, {reason}))
+    update sheet set station = {to} where id = {id}
+    """
+}
+
+test "the database refuses to change or delete an entry" {
+  with_records(() => {
+    expect execute("delete from entry where sheet_id = 4") == 0
+    expect breaks("entry_is_final", "update entry set rejected = 0 where sheet_id = 3")
+    expect breaks("entry_is_kept", "delete from entry where sheet_id = 3")
+    expect scenes.admin().get("/sheets/3/entries").int_at("entries.0.rejected") == 2
+  })
+}
+
+test "the database refuses to change an announcement's figures, or to delete it" {
+  with_records(() => {
+    expect is_allowed("update announcement set votes[1] = 152 where id = 2")
+    expect breaks("announcement_is_final", "update announcement set votes[1] = 9 where id = 2")
+    expect breaks("announcement_is_final", "update announcement set stations[1] = 'B' where id = 2")
+    expect breaks("announcement_is_kept", "delete from announcement where id = 2")
+  })
 }
 
 test "the database refuses to bring back a sheet, or to set one aside without a reason" {
@@ -85,9 +129,10 @@ test "the database refuses to undo a withdrawal, or to take one without a reason
 
 test "the database refuses to close a sheet that isn't agreed, or to open one that is" {
   with_records(() => {
-    expect breaks("sheet_closes_on_agreement", "update sheet set status = 'agreed' where id = 3")
-    expect breaks("sheet_closes_on_agreement", "update sheet set status = 'agreed' where id = 4")
-    expect breaks("sheet_closes_on_agreement", "update sheet set status = 'open' where id = 2")
+    rule = "sheet_closes_on_agreement_at_station"
+    expect breaks(rule, "update sheet set status = 'agreed' where id = 3")
+    expect breaks(rule, "update sheet set status = 'agreed' where id = 4")
+    expect breaks(rule, "update sheet set status = 'open' where id = 2")
     expect is_allowed("update sheet set status = 'agreed' where id = 2")
   })
 }
@@ -102,16 +147,6 @@ test "the database keeps each sheet, station, ballot and role as it was recorded
     expect breaks("role_is_final", "update account set role = 'clerk' where name = 'esi'")
     expect is_allowed("update contest set name = 'Ho Central'")
   })
-}
-
-// Returns true if a rule or a constraint refuses it, and not just Postgres's grammar. A rule gives
-// 55000 for a `truncate`.
-fn is_refused(statement: Sql) -> Bool {
-  _ = execute(statement) catch error.Error(refusal) {
-    return refusal.code.starts_with("23") or refusal.code == "55000"
-  }
-
-  false
 }
 
 test "the database refuses to put a contest back with its candidates reversed" {
@@ -144,7 +179,7 @@ const records: [Literal] = [
 test "the database lets no record be removed, put back or given another's id" {
   with_records(() => {
     // Each table now has a row that no foreign key protects.
-    expect refusal_of_move(3, "B", "C") == ""
+    expect is_allowed(move(3, "B", "C"))
     expect is_allowed("insert into contest (name, candidates) values ('Empty', array['A', 'B'])")
     expect is_allowed("insert into account (name, role) values ('Idle', 'clerk')")
     expect is_allowed("insert into station values (1, 'D', 'Clinic', 700)")
@@ -176,60 +211,90 @@ test "the database lets no record be removed, put back or given another's id" {
   })
 }
 
-// Records a move and carries it out. Returns the database's refusal, or "" if there's none.
-fn refusal_of_move(id: Int, from: Str, to: Str, reason: Str = "Misfiled") -> Text {
-  with db.Pool = db.new_pool(), db.Db = test_db.of_scene() {
-    _ = db.execute(db.unchecked("""
-      with recorded as (
-        insert into sheet_move (sheet_id, from_station, to_station, analyst_id, reason)
-        values ({id}, {from}, {to}, 1, {reason}))
-      update sheet set station = {to} where id = {id}
-      """)) catch error.Error(refusal) {
-      return refusal.detail()
-    }
-  }
-
-  ""
-}
-
 test "the database lets a sheet change station only while it's open, and by a move on record" {
   with_records(() => {
     expect breaks("sheet_moves_on_record", "update sheet set station = 'C' where id = 4")
-    expect refusal_of_move(4, "A", "C").contains("sheet_moves_on_record")
-    expect refusal_of_move(4, "B", "B").contains("move_changes_station")
+    expect breaks("sheet_moves_on_record", move(4, "A", "C"))
+    expect breaks("move_changes_station", move(4, "B", "B"))
     for id in [1, 2] {
-      refusal = refusal_of_move(id, "A", "C")
-      expect refusal.contains("closed_sheet_stays_at_station")
+      expect breaks("closed_sheet_stays_at_station", move(id, "A", "C"))
     }
 
     // Neither another sheet's move nor an earlier one of its own will do.
-    expect refusal_of_move(4, "B", "C") == ""
+    expect is_allowed(move(4, "B", "C"))
     expect breaks("sheet_moves_on_record", "update sheet set station = 'C' where id = 3")
-    expect refusal_of_move(4, "C", "B") == ""
+    expect is_allowed(move(4, "C", "B"))
     expect breaks("sheet_moves_on_record", "update sheet set station = 'C' where id = 4")
   })
 }
 
 test "the database refuses to close a sheet on an entry that named another station" {
   with_records(() => {
-    expect refusal_of_move(3, "B", "C") == ""
+    expect is_allowed(move(3, "B", "C"))
     yaa = scenes.add_person("yaa", :clerk)
     expect scenes.enter(yaa, 3, [411, 300, 13], station: "C").status() == 201
-    expect breaks("sheet_closes_on_agreement", "update sheet set status = 'agreed' where id = 3")
+    expect breaks(
+      "sheet_closes_on_agreement_at_station",
+      "update sheet set status = 'agreed' where id = 3",
+    )
   })
 }
 
 test "the database keeps each move as it was recorded, and each sheet in its contest" {
   with_records(() => {
     _ = scenes.add_contest("President")
-    expect refusal_of_move(4, "B", "C") == ""
+    expect is_allowed(move(4, "B", "C"))
     expect breaks("move_is_final", "update sheet_move set reason = 'Blurred'")
     expect breaks("move_is_kept", "delete from sheet_move")
     expect breaks("sheet_stays_in_contest", "update sheet set contest_id = 2 where id = 4")
   })
 }
 
-test "a database from before those rules is upgraded, and its count goes on" {
+test "the database refuses to reopen a sheet that was loaded as agreed" {
+  with_records(() => {
+    expect is_allowed("""
+      insert into sheet (contest_id, station, observer_id, media_type, picture, status)
+      values (1, 'C', 2, 'image/png', 'c', 'agreed')
+      """)
+    expect breaks("sheet_never_reopens", "update sheet set status = 'open' where station = 'C'")
+  })
+}
+
+test "the database doesn't take a blank for a reason" {
+  (reason, is_blank) = each(("", true), ("  ", true), ("Late", false))
+  with_records(() => {
+    statements: List<Sql> = [
+      "update sheet set status = 'set_aside', set_aside_by = 1, set_aside_reason = {reason} where id = 2",
+      "update announcement set withdrawn_by = 1, withdrawn_reason = {reason} where id = 2",
+      move(4, "B", "C", reason),
+    ]
+    for statement in statements {
+      expect if is_blank { breaks("reason_is_not_blank", statement) } else { is_allowed(statement) }
+    }
+  })
+}
+
+test "the database refuses a stored token for the first admin" {
+  with_records(() => {
+    expect breaks(
+      "first_admin_has_no_stored_token",
+      "update account set token_hash = 'hash' where id = 1",
+    )
+    expect is_allowed("update account set token_hash = 'hash' where id = 2")
+  })
+}
+
+// ## Upgrades
+// Steps are only ever added at the end, so an old database is one that has run the first few.
+
+// This ends with announcement_is_kept. It has no quotas or moves, and no rules about sheets or
+// withdrawals.
+const first_version: List<db.Step> = Migrations.steps[..12]
+
+// This has moves, and ends just before add_entry_station.
+const before_entries_named_stations: List<db.Step> = Migrations.steps[..32]
+
+test "the first version's database is upgraded, and its count goes on" {
   old_rows: Sql = """
     insert into contest (name, candidates) values ('Ho West', array['Ama', 'Kofi', 'Yaw']);
     insert into station values (1, 'A', 'Chapel', 1000), (1, 'B', 'School', 800);
@@ -242,7 +307,7 @@ test "a database from before those rules is upgraded, and its count goes on" {
       (contest_id, analyst_id, source, stations, votes, withdrawn_by, withdrawn_reason)
     values (1, 1, 'EC', array['A'], array[1, 2, 3], 1, 'Late')
     """
-  test_db.run(main.main, Migrations.steps[..12], inserts: [old_rows], () => {
+  test_db.run(main.main, first_version, inserts: [old_rows], () => {
     for station in ["B", "A"] {
       expect scenes.move(scenes.admin(), 2, station).status() == 204
     }
@@ -266,7 +331,7 @@ test "an entry that's saved without a station, before the upgrade or after, name
     insert into sheet_move (sheet_id, from_station, to_station, analyst_id, reason)
     values (1, 'A', 'B', 1, 'Misfiled')
     """
-  test_db.run(main.main, Migrations.steps[..32], inserts: [old_rows], () => {
+  test_db.run(main.main, before_entries_named_stations, inserts: [old_rows], () => {
     expect scenes.move(scenes.admin(), 1, "A").status() == 204
     _ = scenes.add_person("efua", :clerk)
     expect is_allowed(
@@ -277,38 +342,5 @@ test "an entry that's saved without a station, before the upgrade or after, name
     expect kept.text_at("entries.0.station") == "B" and kept.text_at("entries.1.station") == "A"
     expect scenes.admin().get("/contests/1/stations/A").text_at("reason") == "awaiting_entries"
     expect breaks("entry_is_final", "update entry set station = 'A'")
-  })
-}
-
-test "the database refuses to reopen a sheet that was loaded as agreed" {
-  with_records(() => {
-    expect is_allowed("""
-      insert into sheet (contest_id, station, observer_id, media_type, picture, status)
-      values (1, 'C', 2, 'image/png', 'c', 'agreed')
-      """)
-    expect is_refused("update sheet set status = 'open' where station = 'C'")
-  })
-}
-
-test "the database doesn't take a blank for a reason" {
-  (reason, is_blank) = each(("", true), ("  ", true), ("Late", false))
-  with_records(() => {
-    expect is_blank == is_refused(
-      "update sheet set status = 'set_aside', set_aside_by = 1, set_aside_reason = {reason} where id = 2"
-    )
-    expect is_blank == is_refused(
-      "update announcement set withdrawn_by = 1, withdrawn_reason = {reason} where id = 2"
-    )
-    expect is_blank == (refusal_of_move(4, "B", "C", reason) != "")
-  })
-}
-
-test "the database refuses a stored token for the first admin" {
-  with_records(() => {
-    expect breaks(
-      "first_admin_has_no_stored_token",
-      "update account set token_hash = 'hash' where id = 1",
-    )
-    expect is_allowed("update account set token_hash = 'hash' where id = 2")
   })
 }

@@ -1,7 +1,6 @@
 import keys
 import tasks
 import server/scenarios
-import server/test_db
 import ./scenes { set_up, test_keys, with_server }
 
 with scenarios
@@ -210,22 +209,5 @@ test "a clerk's retry is one entry, even if a reply is lost" {
     _ = simulate(only: [:lost_reply], () => scenes.enter(efua, 1, [152, 98, 4]))
     expect scenes.enter(efua, 1, [152, 98, 4]).text_at("sheet_status") == "open"
     expect team.analyst.get("/sheets/1/entries").int_at("entries.size") == 1
-  })
-}
-
-test "the database refuses to change or delete an entry" {
-  with_sheet_at_a(team => {
-    _ = scenes.enter(team.clerks[0], 1, [152, 98, 4])
-    with db.Pool = db.new_pool(), db.Db = test_db.of_scene() {
-      expect db.execute(db.unchecked("delete from entry where id = 2")) == 0
-      expect db.execute(db.unchecked("update entry set rejected = 0")) fails error.Error {
-        status: 500,
-        ..,
-      }
-
-      expect db.execute(db.unchecked("delete from entry")) fails error.Error { status: 500, .. }
-    }
-
-    expect team.analyst.get("/sheets/1/entries").int_at("entries.0.rejected") == 2
   })
 }
