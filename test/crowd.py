@@ -6,7 +6,8 @@ import threading
 import time
 from concurrent.futures import ThreadPoolExecutor
 
-from service import add_person, admin
+from contests import Contest
+from service import add_person
 
 
 @contextlib.contextmanager
@@ -30,10 +31,7 @@ def repeating(steps):
 
 class Crowd:
     def __init__(self, observers, clerks):
-        self.codes = [f"C{number:04}" for number in range(2_000)]
-        register = [{"code": code, "name": code, "registered_voters": 700} for code in self.codes]
-        contest = {"name": "Ho West", "candidates": ["Ama", "Kofi"], "stations": register}
-        self.contest = admin.ok("POST", "/contests", contest)["id"]
+        self.contest = Contest("Ho West", [f"C{number:04}" for number in range(2_000)])
         self.observers = [add_person("observer") for _ in range(observers)]
         self.clerks = [add_person("clerk") for _ in range(clerks)]
         self.numbers = itertools.count()
@@ -59,12 +57,12 @@ class Crowd:
 
     def upload(self, observer):
         number = next(self.numbers)
-        path = f"/contests/{self.contest}/stations/{self.codes[number % len(self.codes)]}/sheets"
-        self.call(observer, "POST", path, f"%PDF-{number}".encode())
+        code = self.contest.codes[number % len(self.contest.codes)]
+        self.call(observer, *self.contest.upload(code, str(number).encode()))
         time.sleep(0.05)
 
     def enter(self, clerk):
-        if queue := self.call(clerk, "GET", f"/contests/{self.contest}/queue").get("items"):
+        if queue := self.call(clerk, "GET", f"{self.contest.path}/queue").get("items"):
             sheet = random.choice(queue)
             entry = {"station": sheet["station"], "votes": {"Ama": 412, "Kofi": 98}, "rejected": 3}
             self.call(clerk, "POST", f"/sheets/{sheet['id']}/entries", entry)

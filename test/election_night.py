@@ -3,7 +3,8 @@
 import random
 from concurrent.futures import ThreadPoolExecutor
 
-from service import PORT, add_person, admin, running
+from contests import Contest
+from service import PORT, add_person, running
 
 CANDIDATES = ["Ama", "Kofi", "Yaw"]
 draw = random.Random(1)
@@ -15,11 +16,11 @@ received = list(posted)[:-3]
 
 
 def subtotal(codes):
-    return {name: sum(posted[code][name] for code in codes) for name in CANDIDATES}
+    return [sum(posted[code][name] for code in codes) for name in CANDIDATES]
 
 
 def submit(code):
-    return observer.ok("POST", f"/contests/1/stations/{code}/sheets", f"%PDF-{code}".encode())["id"]
+    return observer.ok(*contest.upload(code))["id"]
 
 
 def enter(job):
@@ -33,8 +34,7 @@ def enter(job):
 
 
 with running(), running(PORT + 1), ThreadPoolExecutor(24) as pool:
-    register = [{"code": code, "name": code, "registered_voters": 750} for code in posted]
-    admin.ok("POST", "/contests", {"name": "Ho West", "candidates": CANDIDATES, "stations": register})
+    contest = Contest("Ho West", list(posted), CANDIDATES, voters=750)
     observer, analyst = add_person("observer"), add_person("analyst", PORT + 1)
     clerks = [add_person("clerk", PORT + number % 2) for number in range(4)]
     careless_clerk = clerks[0]
@@ -42,10 +42,10 @@ with running(), running(PORT + 1), ThreadPoolExecutor(24) as pool:
     sheets = list(pool.map(submit, received))
     jobs = [(code, sheet, clerk) for code, sheet in zip(received, sheets) for clerk in clerks]
     assert sum(pool.map(enter, jobs)) == len(received)
-    assert all(clerk.ok("GET", "/contests/1/queue")["items"] == [] for clerk in clerks)
+    assert all(clerk.ok("GET", f"{contest.path}/queue")["items"] == [] for clerk in clerks)
 
-    totals = subtotal(received)
-    assert analyst.ok("GET", "/contests/1/report") == {
+    totals = contest.by_name(subtotal(received))
+    assert analyst.ok("GET", f"{contest.path}/report") == {
         "verified_votes": totals,
         "verified_stations": 197,
         "unverified_stations": 3,
@@ -54,7 +54,6 @@ with running(), running(PORT + 1), ThreadPoolExecutor(24) as pool:
         "lead": {"leader": "Ama", "margin": totals["Ama"] - totals["Kofi"], "is_safe": True},
     }
 
-    official = {"source": "Collation centre", "stations": received, "votes": subtotal(received[1:])}
-    analyst.ok("POST", "/contests/1/announcements", official)
-    likeliest = analyst.ok("GET", "/announcements/1/comparison")["suggestions"][0]
+    added = analyst.ok(*contest.announcement("Collation centre", received, subtotal(received[1:])))["id"]
+    likeliest = analyst.ok("GET", f"/announcements/{added}/comparison")["suggestions"][0]
     assert (likeliest["kind"], likeliest["stations"]) == ("omitted_station", ["D0000"])

@@ -2,14 +2,11 @@
 """Moves a full page of sheets on two copies of the server at once, and lists them with their moves."""
 from concurrent.futures import ThreadPoolExecutor
 
-from service import PORT, add_person, admin, run_sql, running, timed
+from contests import Contest
+from service import PORT, add_person, run_sql, running, timed
 
 codes = [f"{number:032}" for number in range(1_000)]
 REASON = "\N{BALLOT BOX WITH BALLOT}" * 200
-
-
-def submit(code):
-    return observer.ok("POST", f"/contests/1/stations/{code}/sheets", f"%PDF-{code}".encode())["id"]
 
 
 def swap_with_neighbour(at):
@@ -18,17 +15,16 @@ def swap_with_neighbour(at):
 
 
 with running(), running(PORT + 1), ThreadPoolExecutor(8) as pool:
-    register = [{"code": code, "name": code, "registered_voters": 750} for code in codes]
-    admin.ok("POST", "/contests", {"name": "Ho West", "candidates": ["Ama", "Kofi"], "stations": register})
+    contest = Contest("Ho West", codes, voters=750)
     analysts = [add_person("analyst"), add_person("analyst", PORT + 1)]
     observer, clerk = add_person("observer"), add_person("clerk")
-    sheets = [submit(code) for code in codes]
+    sheets = [observer.ok(*contest.upload(code))["id"] for code in codes]
     list(pool.map(swap_with_neighbour, range(len(codes))))
     assert run_sql("select count(*) from quota where copies = 1") == f"{len(codes)}\n"
 
-    moves = [{"from": code, "to": codes[at ^ 1], "analyst_id": 2 + at % 2} for at, code in enumerate(codes)]
-    listed = timed("GET", "/contests/1/sheets?limit=1000")["items"]
+    moves = [{"from": code, "to": codes[at ^ 1], "analyst_id": analysts[at % 2].id} for at, code in enumerate(codes)]
+    listed = timed("GET", f"{contest.path}/sheets?limit=1000")["items"]
     assert [sheet["station"] for sheet in listed] == [move["to"] for move in moves]
     assert [sheet["moves"] for sheet in listed] == [[{**move, "reason": REASON}] for move in moves]
-    queue = timed("GET", "/contests/1/queue?limit=1000", client=clerk)["items"]
+    queue = timed("GET", f"{contest.path}/queue?limit=1000", client=clerk)["items"]
     assert [sheet["moves"] for sheet in queue] == [[move] for move in moves]

@@ -3,19 +3,19 @@
 import os
 from concurrent.futures import ThreadPoolExecutor
 
-from service import add_person, admin, running
+from contests import Contest
+from service import add_person, running
 
 codes = [f"D{number:04}" for number in range(12)]
 scan = os.urandom((20 << 20) - 10)
 
 
 def submit(code):
-    return observers[code].ok("POST", f"/contests/1/stations/{code}/sheets", f"%PDF-{code}".encode() + scan)["id"]
+    return observers[code].ok(*contest.upload(code, scan))["id"]
 
 
 with running(), ThreadPoolExecutor(len(codes)) as pool:
-    register = [{"code": code, "name": code, "registered_voters": 750} for code in codes]
-    admin.ok("POST", "/contests", {"name": "Ho West", "candidates": ["Ama", "Kofi"], "stations": register})
+    contest = Contest("Ho West", codes, voters=750)
     observers = {code: add_person("observer") for code in codes}
 
     # A picture that's stored and then rolled back uses up an id.

@@ -11,8 +11,8 @@ PORT = int(os.environ["PORT"])
 
 
 class Client:
-    def __init__(self, token=ADMIN_TOKEN, port=PORT):
-        self.token, self.port = token, port
+    def __init__(self, token=ADMIN_TOKEN, port=PORT, id=None):
+        self.token, self.port, self.id = token, port, id
 
     def call(self, method, path, body=None):
         """Returns the status and the body, which is decoded if it's JSON."""
@@ -31,12 +31,12 @@ class Client:
         return reply
 
 
-admin = Client()
+admin = Client(id=1)
 
 
 def add_person(role, port=PORT):
     account = admin.ok("POST", "/accounts", {"name": role, "role": role})["id"]
-    return Client(admin.ok("POST", f"/accounts/{account}/token")["token"], port)
+    return Client(admin.ok("POST", f"/accounts/{account}/token")["token"], port, account)
 
 
 def timed(method, path, body=None, client=admin, limit=float("inf")):
@@ -53,20 +53,6 @@ def run_sql(statements):
     """Returns the rows, as text."""
     command = ["psql", "-XqtA", os.environ["DATABASE_URL"], "-c", statements]
     return subprocess.run(command, check=True, stdout=subprocess.PIPE, text=True).stdout
-
-
-def verify_and_announce_every_station(contest, votes):
-    """This would take many minutes by HTTP. Account 2 is an observer, and 3 and 4 are clerks."""
-    run_sql(f"""
-        insert into sheet (contest_id, station, observer_id, media_type, picture, status)
-          select contest_id, code, 2, 'application/pdf', code::bytea, 'agreed'
-          from station where contest_id = {contest};
-        insert into entry (sheet_id, clerk_id, votes, rejected)
-          select id, clerk, array{votes}, 2
-          from sheet, generate_series(3, 4) clerk where contest_id = {contest};
-        insert into announcement (contest_id, analyst_id, source, stations, votes)
-          select contest_id, 1, 'Presiding officer', array[code], array{votes}
-          from station where contest_id = {contest}""")
 
 
 @contextlib.contextmanager

@@ -4,28 +4,26 @@ import itertools
 import os
 import time
 
+from contests import NATIONAL_CODES, Contest
 from crowd import Crowd, repeating
-from service import Client, admin, run_sql, running, timed
+from service import Client, add_person, run_sql, running, timed
 
-codes = [f"P{number:06}" for number in range(41_000)]
 numbers = itertools.count()
 scan = os.urandom(1_000_000)
 
 
 def upload(client):
-    code = codes[next(numbers)]
-    return client.call("POST", f"/contests/1/stations/{code}/sheets", f"%PDF-{code}".encode() + scan)[0]
+    return client.call(*contest.upload(contest.codes[next(numbers)], scan))[0]
 
 
 def end_token(method, connections):
     """Returns the admin's reply."""
-    account = admin.ok("POST", "/accounts", {"name": "Abena", "role": "observer"})["id"]
-    thief = Client(admin.ok("POST", f"/accounts/{account}/token")["token"])
-    count_saved = f"select count(*) from sheet where observer_id = {account}"
+    thief = add_person("observer")
+    count_saved = f"select count(*) from sheet where observer_id = {thief.id}"
     statuses = []
     with repeating([lambda: statuses.append(upload(thief))] * connections):
         time.sleep(2)
-        reply = timed(method, f"/accounts/{account}/token", limit=10)
+        reply = timed(method, f"/accounts/{thief.id}/token", limit=10)
         saved = int(run_sql(count_saved))
         assert upload(thief) == 401
         time.sleep(1)
@@ -36,8 +34,7 @@ def end_token(method, connections):
 
 
 with running():
-    register = [{"code": code, "name": code, "registered_voters": 700} for code in codes]
-    admin.ok("POST", "/contests", {"name": "President", "candidates": ["Ama", "Kofi"], "stations": register})
+    contest = Contest("President", NATIONAL_CODES)
     with Crowd(observers=1, clerks=4).at_work(limit=10):
         end_token("DELETE", 12)
         assert upload(Client(end_token("POST", 12)["token"])) == 201
