@@ -10,9 +10,8 @@ import server/db { Tx }
 import server/http { SignedIn, Staff }
 import server/tables
 import server/verbs
-import ./moves { StoredMove }
 import ./rules/verification { Entry }
-import ./sheets { Sheet }
+import ./sheets { Sheet, StoredMove }
 
 // ## Callers
 

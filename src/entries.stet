@@ -9,9 +9,8 @@ import server/verbs { Verbs }
 import ./access { Analyst, Clerk, Login }
 import ./contests
 import ./fields { Paging, StationCode }
-import ./moves { SheetView }
 import ./rules/verification { Count }
-import ./sheets { Sheet }
+import ./sheets { Sheet, SheetView }
 
 pub fn add_routes(edit router: http.Router<Login>) {
   router.query("GET /contests/:contest_id/queue", list_queue)
@@ -27,7 +26,7 @@ fn list_queue(clerk: Clerk, edit tx: Tx, contest_id: Int, paging: Paging) -> Pag
     and not exists (select 1 from {access.own_entries(clerk)} own where own.sheet_id = sheet.id)
     """)
   page = tx.page<Sheet>(waiting, "id", paging.page())
-  moves.view_page(edit tx, :clerk, page)
+  sheets.view_page(edit tx, :clerk, page)
 }
 
 // `station` is the code as the clerk reads it on the paper.
@@ -95,5 +94,5 @@ fn list_entries(analyst: Analyst, edit tx: Tx, id: Int) -> SheetEntries {
     rejected: entry.rejected,
   })
 
-  SheetEntries { sheet: moves.view_all(edit tx, :analyst, [sheet])[0], entries }
+  SheetEntries { sheet: sheets.view_all(edit tx, :analyst, [sheet])[0], entries }
 }

@@ -1,13 +1,10 @@
 // An analyst moves a sheet that was filed under the wrong station. Each move stays on record.
 import error
-import format
 import json { Json }
-import sql { Row }
-import server/db { Page, Tx }
+import server/db { Tx }
 import server/http
 import server/verbs { Verbs }
-import ./access { Analyst, Login, Role }
-import ./database
+import ./access { Analyst, Login }
 import ./fields { Name, StationCode }
 import ./sheets { Sheet }
 
@@ -53,44 +50,4 @@ fn destination(sheet: Sheet, listed: Text?) -> Text {
   }
 
   to
-}
-
-pub data Move is Json, Row { from: Text, to: Text, analyst_id: Int, reason: Text? }
-pub data StoredMove is Row { id: Int, sheet_id: Int, move: Move }
-
-// A sheet that was never moved has no `moves`.
-pub data SheetView is Json { sheet: format.Flat<Sheet>, moves: List<Move>? }
-
-// Returns the sheets as a caller with this role is shown them.
-pub fn view_all(edit tx: Tx, viewer: Role, listed: [Sheet]) -> List<SheetView> {
-  database.plan_for_values(edit tx)
-  attach(
-    listed,
-    tx.all<StoredMove>("select * from {access.moves_of(listed, viewer)} moves order by id"),
-  )
-}
-
-pub fn view_page(edit tx: Tx, viewer: Role, page: Page<Sheet>) -> Page<SheetView> {
-  Page { items: view_all(edit tx, viewer, page.items), next: page.next }
-}
-
-spec fn own_moves(sheet_id: Int, stored: [StoredMove]) -> [Move] {
-  stored.filter(each => each.sheet_id == sheet_id).map(each => each.move)
-}
-
-fn attach(listed: [Sheet], stored: [StoredMove]) -> List<SheetView> {
-  // Each sheet keeps its place, and has all of its own moves, in order, and no others.
-  claim result.size == listed.size and every at in 0..listed.size {
-    result[at].sheet.value == listed[at]
-      and (result[at].moves else []) == own_moves(listed[at].id, stored)
-  }
-
-  var by_sheet = Map<Int, List<Move>>()
-  for at, each in stored {
-    invariant every id: Int { (by_sheet.get(id) else []) == own_moves(id, stored[..at]) }
-
-    by_sheet.get_or_insert(each.sheet_id, []).push(each.move)
-  }
-
-  listed.map(sheet => SheetView { sheet: format.Flat(sheet), moves: by_sheet.get(sheet.id) })
 }
