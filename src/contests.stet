@@ -105,6 +105,14 @@ fn list_stations(
   tx.page<Listing>(access.stations().where("contest_id = {contest.id}"), "code", paging.page())
 }
 
+// Returns the code if it's in this contest's register. Text that isn't a code never is.
+pub fn find_station(edit tx: Tx, contest_id: Int, given: Text) -> Text? {
+  code = try StationCode.of(given)
+  tx.one<Text>(
+    "select code from {access.stations()} where contest_id = {contest_id} and code = {code}"
+  )
+}
+
 data Amendment is Json { name: Name, registered_voters: Count }
 
 // Adds a station that the register left out, or corrects one.

@@ -5,7 +5,9 @@ import server/db { Tx }
 import server/http
 import server/verbs { Verbs }
 import ./access { Analyst, Login }
-import ./fields { Name, StationCode }
+import ./contests
+import ./fields { Name }
+import ./quotas
 import ./sheets { Sheet }
 
 pub fn add_routes(edit router: http.Router<Login>) {
@@ -17,22 +19,15 @@ data NewMove is Json { station: Text, reason: Name }
 
 fn move_sheet(analyst: Analyst, edit tx: Tx, id: Int, new: NewMove) {
   sheet = error.found(tx.find<Sheet>(access.sheets_to_review(analyst), id))
-  to = destination(sheet, find_station(edit tx, sheet.contest_id, new.station))
+  to = destination(sheet, contests.find_station(edit tx, sheet.contest_id, new.station))
 
   tx.must_change("update {access.sheets_to_review(analyst)} set station = {to} where id = {id}")
-  sheets.transfer_copy(edit tx, analyst, sheet, to)
+  quotas.transfer_copy(edit tx, analyst, sheet.quota(), to)
   tx.execute("""
     insert into {access.moves_to_record(analyst)}
       (sheet_id, from_station, to_station, analyst_id, reason)
     values ({id}, {sheet.station}, {to}, {analyst.id}, {new.reason})
     """)
-}
-
-fn find_station(edit tx: Tx, contest_id: Int, given: Text) -> Text? {
-  code = try StationCode.of(given)
-  tx.one<Text>(
-    "select code from {access.stations()} where contest_id = {contest_id} and code = {code}"
-  )
 }
 
 // `listed` is the station that was asked for, if it's in the register of the sheet's contest.

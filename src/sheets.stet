@@ -5,12 +5,12 @@ import json { Json }
 import sql { Row }
 import server/db { Page, Tx }
 import server/http { Created, SignedIn }
-import server/row
 import server/verbs { Verbs }
 import ./access { Analyst, Login, Observer, Role }
 import ./contests
 import ./database
 import ./fields { Added, Justification, Paging, StationCode }
+import ./quotas { Quota }
 
 pub fn add_routes(edit router: http.Router<Login>) {
   router.with(http.Options { max_body: 20 << 20 }, group => {
@@ -38,6 +38,11 @@ pub data Sheet is Json, Row {
   set_aside_reason: Text?,
 }
 
+// Returns the quota that it counts toward, unless it's set aside.
+pub fn Sheet.quota(self) -> Quota {
+  Quota { contest_id: @contest_id, station: @station, observer_id: @observer_id }
+}
+
 fn media_type_of(file: [u8]) -> Str? {
   match file {
     [0xff, 0xd8, 0xff, ..] => "image/jpeg"
@@ -48,9 +53,6 @@ fn media_type_of(file: [u8]) -> Str? {
   }
 }
 
-// One observer's quota at one station.
-const max_copies = 20
-
 fn submit(
   observer: Observer,
   edit tx: Tx,
@@ -58,28 +60,11 @@ fn submit(
   code: StationCode,
   picture: http.Body,
 ) -> Created<Added> {
-  _ = error.found(
-    tx.one<Text>(
-      "select code from {access.stations()} where contest_id = {contest_id} and code = {code}"
-    )
-  )
+  _ = error.found(contests.find_station(edit tx, contest_id, code))
   media_type =
     media_type_of(picture.bytes) else fail error.new(415, "send a JPEG, PNG, WebP or PDF")
 
-  // Counting the sheets would make this conflict with uploads at other stations, and each conflict
-  // stores a picture again. Changing a row of its own reads nothing that they write.
-  copies = row.required(tx.execute_one<Int>("""
-    insert into {access.own_quotas(observer)} (contest_id, station, observer_id, copies)
-    values ({contest_id}, {code}, {observer.id}, 1)
-    on conflict (contest_id, station, observer_id) do update set copies = quota.copies + 1
-    returning copies
-    """))
-  if copies > max_copies {
-    fail error.conflict(
-      "you've already sent {max_copies} copies for this station",
-      code: "too_many_copies",
-    )
-  }
+  quotas.add_copy(edit tx, observer, contest_id, code)
 
   // If one picture were filed under two stations, its votes would count twice.
   added = tx.execute_one<Added>("""
@@ -130,43 +115,7 @@ fn set_aside(analyst: Analyst, edit tx: Tx, id: Int, given: Justification) {
     set status = 'set_aside', set_aside_by = {analyst.id}, set_aside_reason = {given.reason}
     where id = {id}
     """)
-  release_copy(edit tx, analyst, sheet)
-}
-
-// Stops counting a sheet toward its observer's quota at `sheet.station`.
-fn release_copy(edit tx: Tx, analyst: Analyst, sheet: Sheet) {
-  tx.execute("""
-    update {access.quotas_to_adjust(analyst)} set copies = copies - 1
-    where contest_id = {sheet.contest_id} and station = {sheet.station}
-      and observer_id = {sheet.observer_id}
-    """)
-}
-
-// Counts a sheet toward its observer's quota at `to` instead, or fails with 409 if that's full.
-pub fn transfer_copy(edit tx: Tx, analyst: Analyst, sheet: Sheet, to: Str) {
-  quotas = access.quotas_to_adjust(analyst)
-
-  // Both are locked in order, or moves in opposite directions could deadlock.
-  _ = tx.all<Int>("""
-    select copies from {quotas}
-    where contest_id = {sheet.contest_id} and station in ({sheet.station}, {to})
-      and observer_id = {sheet.observer_id}
-    order by station for update
-    """)
-
-  release_copy(edit tx, analyst, sheet)
-  copies = row.required(tx.execute_one<Int>("""
-    insert into {quotas} (contest_id, station, observer_id, copies)
-    values ({sheet.contest_id}, {to}, {sheet.observer_id}, 1)
-    on conflict (contest_id, station, observer_id) do update set copies = quota.copies + 1
-    returning copies
-    """))
-  if copies > max_copies {
-    fail error.conflict(
-      "its observer already has {max_copies} copies at that station",
-      code: "too_many_copies",
-    )
-  }
+  quotas.release_copy(edit tx, analyst, sheet.quota())
 }
 
 // ## How a sheet is shown
