@@ -1,7 +1,7 @@
 // Puts a contest's stored rows together, so that each station is there once with its own standing.
 import sql { Row }
 import ./totals { Lead, Station, is_each_once, verified_votes, votes_at }
-import ./verification { Count, Entry, Figures }
+import ./verification { Count, Entry, Figures, most_ballots }
 
 pub data Listed is Row { code: Text, name: Text, registered_voters: Count }
 
@@ -60,8 +60,8 @@ pub fn Register.new(listed: [Listed], with_sheet: [Text], take filed: List<Filed
   // Its largest agreed sheet is what a safe lead has to allow for, and they all give its ranges.
   claim every station in result.stations {
     if station.standing is :unverified(pending) {
-      verification.is_most_agreed(pending.agreed_ballots, entries_at(station.code, old filed))
-        and verification.is_all_agreed(pending.agreed_votes, entries_at(station.code, old filed))
+      verification.is_most_agreed(most_ballots(pending.agreed), entries_at(station.code, old filed))
+        and verification.is_all_agreed(pending.agreed, entries_at(station.code, old filed))
     }
   }
 

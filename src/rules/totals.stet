@@ -1,5 +1,5 @@
 // Adds up the verified stations, and says whether the others could change the lead.
-import ./verification { Count, Standing }
+import ./verification { Count, Standing, most_ballots }
 
 pub data Station { code: Text, name: Text, registered: Count, standing: Standing }
 
@@ -8,7 +8,7 @@ pub data Station { code: Text, name: Text, registered: Count, standing: Standing
 pub fn Station.ballots_at_stake(self) -> Int {
   match @standing {
     :verified(_) => 0
-    :unverified(pending) => max(Int(@registered), pending.agreed_ballots)
+    :unverified(pending) => max(Int(@registered), pending.agreed_ballots())
   }
 }
 
@@ -33,11 +33,8 @@ pub spec fn unverified_voters(stations: [Station]) -> Int {
 
 pub spec fn at_stake(station: Station) -> Int {
   :unverified(pending) = station.standing else return 0
-  if pending.agreed_ballots > station.registered {
-    pending.agreed_ballots
-  } else {
-    station.registered
-  }
+  ballots = most_ballots(pending.agreed)
+  if ballots > station.registered { ballots } else { station.registered }
 }
 
 pub spec fn ballots_at_stake(stations: [Station]) -> Int {
@@ -86,12 +83,12 @@ fn add_up_row(stations: [Station], row: Size) -> Int {
 // their highest, or from 0 to its voters if it has none. A verified station has no more to add.
 pub spec fn lowest_at(station: Station, row: Int) -> Int {
   :unverified(pending) = station.standing else return 0
-  pending.agreed_votes.map(votes => Int(votes.get(row) else 0)).min() else 0
+  pending.agreed.map(sheet => Int(sheet.votes.get(row) else 0)).min() else 0
 }
 
 pub spec fn highest_at(station: Station, row: Int) -> Int {
   :unverified(pending) = station.standing else return 0
-  pending.agreed_votes.map(votes => Int(votes.get(row) else 0)).max() else Int(station.registered)
+  pending.agreed.map(sheet => Int(sheet.votes.get(row) else 0)).max() else Int(station.registered)
 }
 
 // Returns how far these votes lie outside the sum of the unverified stations' ranges.
@@ -109,7 +106,7 @@ pub fn distance_from_ranges(votes: Int, stations: [Station], row: Size) -> Int {
     invariant high == stations[..at].sum(each => highest_at(each, row))
 
     :unverified(pending) = station.standing else continue
-    figures = pending.agreed_votes.map(agreed => Int(agreed[row]))
+    figures = pending.agreed.map(sheet => Int(sheet.votes[row]))
     low += figures.min() else 0
     high += figures.max() else Int(station.registered)
   }

@@ -14,9 +14,8 @@ pub Entry is Row
 
 pub type Standing = verified(Figures) | unverified(Pending)
 
-// `agreed_ballots` is the ballots on the station's largest agreed sheet, or 0 if it has none.
-// `agreed_votes` has the votes on each of its agreed sheets.
-pub data Pending { reason: Reason, agreed_ballots: Int = 0, agreed_votes: List<List<Count>> = [] }
+// `agreed` has the figures on the station's agreed sheets, which conflict or are overfull.
+pub data Pending { reason: Reason, agreed: List<Figures> = [] }
 
 pub type Reason =
   | no_sheet
@@ -28,6 +27,20 @@ pub type Reason =
 pub Reason is Json
 
 fn Figures.ballots(self) -> Int { @votes.sum() + @rejected }
+
+pub spec fn most_ballots(sheets: [Figures]) -> Int {
+  last = sheets.last() else return 0
+  max(last.votes.sum() + last.rejected, most_ballots(sheets[..sheets.size - 1]))
+}
+
+// Returns the ballots on the station's largest agreed sheet, or 0 if it has none.
+pub fn Pending.agreed_ballots(self) -> Int {
+  claim result == most_ballots(@agreed)
+
+  var most = 0
+  for figures in @agreed { most = max(most, figures.ballots()) }
+  most
+}
 
 // Returns true if another clerk read the same figures from the same sheet.
 fn is_confirmed(entry: Entry, entries: [Entry]) -> Bool {
@@ -85,16 +98,11 @@ pub spec fn is_most_agreed(ballots: Int, entries: [Entry]) -> Bool {
     })
 }
 
-// Returns true if `listed` has the votes on every agreed sheet, and no others.
-pub spec fn is_all_agreed(listed: [List<Count>], entries: [Entry]) -> Bool {
+// Returns true if `listed` has the figures on every agreed sheet, and no others.
+pub spec fn is_all_agreed(listed: [Figures], entries: [Entry]) -> Bool {
   every entry in entries {
-    if two_clerks_agree(entries, entry.figures) { listed.has(entry.figures.votes) }
-  }
-    and every votes in listed {
-      any entry in entries {
-        two_clerks_agree(entries, entry.figures) and entry.figures.votes == votes
-      }
-    }
+    if two_clerks_agree(entries, entry.figures) { listed.has(entry.figures) }
+  } and every figures in listed { two_clerks_agree(entries, figures) }
 }
 
 // Returns true if a sheet with these entries needs no more.
@@ -129,50 +137,31 @@ pub fn standing(registered: Count, has_sheet: Bool, entries: [Entry]) -> Standin
 
   claim if result is :unverified(pending) {
     is_true_reason(pending.reason, registered, has_sheet, entries)
-      and is_most_agreed(pending.agreed_ballots, entries)
-      and is_all_agreed(pending.agreed_votes, entries)
+      and is_most_agreed(most_ballots(pending.agreed), entries)
+      and is_all_agreed(pending.agreed, entries)
   }
 
-  agreed = entries.first_where(entry => is_confirmed(entry, entries))
-    else return :unverified(Pending { reason: why_not_agreed(has_sheet, entries) })
-
-  if entries.any(entry => entry.figures != agreed.figures and is_confirmed(entry, entries)) {
-    return :unverified(Pending {
-      reason: :sheets_conflict,
-      agreed_ballots: most_agreed(entries),
-      agreed_votes: all_agreed(entries),
-    })
+  var agreed = all_agreed(entries)
+  reason: Reason = match agreed.size {
+    0 => why_not_agreed(has_sheet, entries)
+    1 if agreed[0].ballots() <= registered => return :verified(agreed.remove(0))
+    1 => :more_ballots_than_voters
+    else => :sheets_conflict
   }
 
-  agreed_ballots = agreed.figures.ballots()
-  if agreed_ballots > registered {
-    return :unverified(Pending {
-      reason: :more_ballots_than_voters,
-      agreed_ballots,
-      agreed_votes: [agreed.figures.votes],
-    })
-  }
-
-  :verified(agreed.figures)
+  :unverified(Pending { reason, agreed })
 }
 
-fn most_agreed(entries: [Entry]) -> Int {
-  claim is_most_agreed(result, entries)
-
-  var most = 0
-  for entry in entries {
-    if is_confirmed(entry, entries) { most = max(most, entry.figures.ballots()) }
-  }
-
-  most
-}
-
-fn all_agreed(entries: [Entry]) -> List<List<Count>> {
+// Sheets that have the same figures are listed once, so any two that are listed conflict.
+fn all_agreed(entries: [Entry]) -> List<Figures> {
   claim is_all_agreed(result, entries)
+  claim every at in 0..result.size {
+    every earlier in 0..at { result[earlier] != result[at] }
+  }
 
-  var listed = List<List<Count>>()
+  var listed = List<Figures>()
   for entry in entries {
-    if is_confirmed(entry, entries) { listed.push_unique(entry.figures.votes) }
+    if not listed.has(entry.figures) and is_confirmed(entry, entries) { listed.push(entry.figures) }
   }
 
   listed
@@ -230,7 +219,7 @@ pub proof fn open_sheet_never_changes_the_count(
   claim match standing(registered, has_other_sheet, others) {
     :verified(figures) => standing(registered, true, together) == :verified(figures)
     :unverified(without) => standing(registered, true, together) is :unverified(pending)
-      and pending.agreed_ballots == without.agreed_ballots
+      and most_ballots(pending.agreed) == most_ballots(without.agreed)
   }
 
   // Its entries confirm nothing, so the same figures are agreed with it as without.

@@ -1,10 +1,12 @@
+fn sheet(take votes: List<Count>, rejected: Count = 2) -> Figures { Figures { votes, rejected } }
+
 fn entry(sheet_id: Int, clerk_id: Int, take votes: List<Count>, rejected: Count = 2) -> Entry {
-  Entry { sheet_id, clerk_id, figures: Figures { votes, rejected } }
+  Entry { sheet_id, clerk_id, figures: sheet(votes, rejected) }
 }
 
 fn with_100_voters(entries: [Entry]) -> Standing { standing(100, true, entries) }
 
-const counted = Standing.verified(Figures { votes: [60, 30], rejected: 2 })
+const counted = Standing.verified(sheet([60, 30]))
 
 test "a station waits for a sheet, and then for two clerks" {
   expect standing(100, false, []) == :unverified(Pending { reason: :no_sheet })
@@ -35,21 +37,17 @@ test "a second agreed sheet changes nothing, unless its figures differ" {
   expect with_100_voters(first + [entry(2, 1, [60, 30]), entry(2, 3, [60, 30])]) == counted
   expect with_100_voters(first + [entry(2, 1, [50, 40])]) == counted
   expect with_100_voters(first + [entry(2, 1, [50, 40]), entry(2, 3, [50, 40])])
-    == :unverified(Pending {
-      reason: :sheets_conflict,
-      agreed_ballots: 92,
-      agreed_votes: [[60, 30], [50, 40]],
-    })
+      is :unverified(pending)
+    and pending == Pending { reason: :sheets_conflict, agreed: [sheet([60, 30]), sheet([50, 40])] }
+    and pending.agreed_ballots() == 92
 }
 
 test "every voter may vote, but there can't be one ballot more" {
   entries = [entry(1, 1, [60, 30]), entry(1, 2, [60, 30])]
   expect standing(92, true, entries) == counted
-  expect standing(91, true, entries) == :unverified(Pending {
-    reason: :more_ballots_than_voters,
-    agreed_ballots: 92,
-    agreed_votes: [[60, 30]],
-  })
+  expect standing(91, true, entries) is :unverified(pending)
+    and pending == Pending { reason: :more_ballots_than_voters, agreed: [sheet([60, 30])] }
+    and pending.agreed_ballots() == 92
 }
 
 test "the largest agreed sheet is found in any order, and figures that aren't agreed play no part" {
@@ -59,6 +57,6 @@ test "the largest agreed sheet is found in any order, and figures that aren't ag
   expect with_100_voters(each(small + large + unconfirmed, unconfirmed + large + small))
       is :unverified(pending)
     and pending.reason == :sheets_conflict
-    and pending.agreed_ballots == 503
-    and pending.agreed_votes.sorted() == [[1, 2], [60, 30]]
+    and pending.agreed_ballots() == 503
+    and pending.agreed.map(figures => figures.votes).sorted() == [[1, 2], [60, 30]]
 }
