@@ -75,9 +75,9 @@ data Listing is Json, Row { code: StationCode, name: Name, registered_voters: Co
 data NewStation is Row { contest_id: Int, listing: Listing }
 
 type Candidates = List<Name> where 2 <= it.size <= 40
-type Register = List<Listing> where 1 <= it.size <= max_stations
+type Listings = List<Listing> where 1 <= it.size <= max_stations
 
-data NewContest is Json { name: Name, candidates: Candidates, stations: Register }
+data NewContest is Json { name: Name, candidates: Candidates, stations: Listings }
 
 // The whole register comes with the contest, since a lead could look safe against half of one.
 fn add_contest(admin: Admin, edit tx: Tx, new: NewContest) -> Created<Added> {

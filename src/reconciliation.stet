@@ -58,6 +58,7 @@ fn view_rows(contest: Contest, announced: [Int], found: Comparison) -> List<RowV
   })
 }
 
+// In a reply, "subtotal" is the name for the expected figures.
 pub data SuggestionView is Json {
   kind: Literal,
   candidates: List<Text>,
@@ -84,9 +85,9 @@ pub fn view_suggestion(
       :swapped_rows(first, second) => [names[first], names[second]]
       :swapped_digits(row) => [names[row]]
     },
-    fits_subtotal: suggestion.fits_subtotal,
+    fits_subtotal: suggestion.fits_expected,
     station_count: suggestion.station_count,
-    stations: suggestion.examples.map(at => batch[at].code),
+    stations: suggestion.station_positions.map(at => batch[at].code),
   }
 }
 

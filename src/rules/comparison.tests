@@ -1,7 +1,7 @@
 import ./samples { missing, verified }
 import ./verification { Count }
 
-// The subtotal is 563, 398, 17.
+// They add up to 563, 398, 17.
 fn batch() -> List<Station> { [verified("A", [152, 98, 4]), verified("B", [411, 300, 13])] }
 
 test "the same total doesn't match if the candidates' figures differ" {
@@ -77,13 +77,15 @@ test "a slip may fit at a part that has more votes than any station could" {
   parts = [part_with(7, [98_000_000_000, 5, 0]), part_with(9, [100_000_000_000, 0, 0])]
   [found] = compare([189_000_000_563, 403, 17], batch(), parts).suggestions else panic("one fits")
   expect found.slip == :swapped_digits(0) and found.part_ids == [7]
-  expect found.fits_subtotal and found.station_count == 0
+  expect found.fits_expected and found.station_count == 0
 }
 
 test "parts and stations that a slip fits are counted apart, and twenty parts are named" {
   parts = List.filled_by(30, at => part_with(at + 1, [152, 98, 4]))
   found = compare([563 + 29 * 152, 398 + 29 * 98, 17 + 29 * 4], batch(), parts).suggestions[0]
-  expect found.slip == :omitted_station and found.station_count == 1 and found.examples == [0]
+  expect found.slip == :omitted_station
+    and found.station_count == 1
+    and found.station_positions == [0]
   expect found.part_count == 30 and found.part_ids == List.filled_by(20, at => at + 1)
 }
 
@@ -125,15 +127,15 @@ test "an official's one mistake is traced to its station" (
     expect found.verdict == :matches and found.suggestions.is_empty()
   } else {
     expect found.verdict == :possible_copying_error
-    expect found.suggestions.any(each => each.slip == slip and each.examples.has(at))
+    expect found.suggestions.any(each => each.slip == slip and each.station_positions.has(at))
   }
 
   // It's judged just the same if the sheets are parts.
   parts = List.filled_by(3, id => part_with(id, sheets[id].map(votes => Int(votes))))
   traced = compare(announced, [], parts)
   expect traced.verdict == found.verdict and traced.is_gap == found.is_gap
-  expect traced.suggestions.map(each => (each.slip, each.fits_subtotal, each.part_count))
-    == found.suggestions.map(each => (each.slip, each.fits_subtotal, each.station_count))
+  expect traced.suggestions.map(each => (each.slip, each.fits_expected, each.part_count))
+    == found.suggestions.map(each => (each.slip, each.fits_expected, each.station_count))
 }
 
 // Returns the most differing rows, from `row` on, that some of these slips account for without

@@ -1,5 +1,5 @@
 // Looks for the copying errors that would account for a difference. A difference is an announced
-// figure less the verified one, and there's one for each row of the ballot. In a trace, each part
+// figure less the expected one, and there's one for each row of the ballot. In a trace, each part
 // stands as one more verified station.
 part proofs/slips
 
@@ -71,9 +71,9 @@ pub spec fn Slip.accounts_at(self, station: Station, differences: [Int]) -> Bool
   station.standing is :verified(figures) and @accounts_for(figures.votes, differences)
 }
 
-// A subtotal isn't a station, so it can't be the one that was omitted or repeated.
-pub spec fn Slip.accounts_in_subtotal(self, subtotal: [Int], differences: [Int]) -> Bool {
-  self is not :omitted_station | :repeated_station and @accounts_for(subtotal, differences)
+// The expected figures aren't a station's, so they can't be what was omitted or repeated.
+pub spec fn Slip.accounts_in_expected(self, expected: [Int], differences: [Int]) -> Bool {
+  self is not :omitted_station | :repeated_station and @accounts_for(expected, differences)
 }
 
 // What the differences have to be like for a slip to account for them, whatever the votes were.
@@ -137,16 +137,16 @@ fn is_digit_swap(recorded: Int, copied: Int) -> Bool {
 }
 
 // In a large batch, a small difference can fit thousands of stations by chance.
-const max_examples = 20
+const max_named = 20
 
-// A slip, and where it could have been made: in copying the subtotal, or at any one of
-// `station_count` stations or `part_count` parts. `examples` has the positions of the first of
-// those stations, and `part_ids` has the first of those parts.
+// A slip, and where it could have been made: in copying the expected figures, or at any one of
+// `station_count` stations or `part_count` parts. It names the first few of each, the stations by
+// their positions among those that were searched.
 pub data Suggestion {
   slip: Slip,
-  fits_subtotal: Bool,
+  fits_expected: Bool,
   station_count: Int,
-  examples: List<Size>,
+  station_positions: List<Size>,
   part_count: Int = 0,
   part_ids: List<Int> = [],
 }
@@ -156,24 +156,24 @@ pub spec fn Suggestion.is_true(
   self,
   stations: [Station],
   parts: [Announced],
-  subtotal: [Int],
+  expected: [Int],
   differences: [Int],
 ) -> Bool {
-  (@fits_subtotal or @examples.size > 0 or @part_ids.size > 0)
-    and @is_located(stations, parts, subtotal, differences)
+  (@fits_expected or @station_positions.size > 0 or @part_ids.size > 0)
+    and @is_located(stations, parts, expected, differences)
 }
 
 pub spec fn Suggestion.is_located(
   self,
   stations: [Station],
   parts: [Announced],
-  subtotal: [Int],
+  expected: [Int],
   differences: [Int],
 ) -> Bool {
-  @fits_subtotal == @slip.accounts_in_subtotal(subtotal, differences)
+  @fits_expected == @slip.accounts_in_expected(expected, differences)
     and @station_count == stations.count(station => @slip.accounts_at(station, differences))
-    and @examples.size == min(@station_count, 20)
-    and every at in @examples {
+    and @station_positions.size == min(@station_count, 20)
+    and every at in @station_positions {
       at < stations.size and @slip.accounts_at(stations[at], differences)
     }
     and @part_count == parts.count(each => @slip.accounts_for(each.votes, differences))
@@ -187,32 +187,32 @@ pub spec fn Slip.fits_somewhere(
   self,
   stations: [Station],
   parts: [Announced],
-  subtotal: [Int],
+  expected: [Int],
   differences: [Int],
 ) -> Bool {
-  @accounts_in_subtotal(subtotal, differences)
+  @accounts_in_expected(expected, differences)
     or stations.any(station => @accounts_at(station, differences))
     or parts.any(each => @accounts_for(each.votes, differences))
 }
 
-// `subtotal` is the sum of the stations' and the parts' votes. Slips that cover more rows come
+// `expected` is the sum of the stations' and the parts' votes. Slips that cover more rows come
 // first.
 pub fn suggest(
   stations: [Station],
   parts: [Announced],
-  subtotal: [Int],
+  expected: [Int],
   differences: [Int],
 ) -> List<Suggestion> {
-  claim every found in result { found.is_true(stations, parts, subtotal, differences) }
+  claim every found in result { found.is_true(stations, parts, expected, differences) }
   claim every slip: Slip {
-    if slip.fits_somewhere(stations, parts, subtotal, differences) {
+    if slip.fits_somewhere(stations, parts, expected, differences) {
       result.any(found => found.slip == slip)
     }
   }
 
   slips_to_try(differences)
-    .map(slip => locate(slip, stations, parts, subtotal, differences))
-    .filter(found => found.fits_subtotal or found.station_count > 0 or found.part_count > 0)
+    .map(slip => locate(slip, stations, parts, expected, differences))
+    .filter(found => found.fits_expected or found.station_count > 0 or found.part_count > 0)
 }
 
 fn slips_to_try(differences: [Int]) -> List<Slip> {
@@ -250,29 +250,29 @@ fn locate(
   slip: Slip,
   stations: [Station],
   parts: [Announced],
-  subtotal: [Int],
+  expected: [Int],
   differences: [Int],
 ) -> Suggestion {
   claim result.slip == slip
   claim if slip.is_worth_trying(differences) {
-    result.is_located(stations, parts, subtotal, differences)
+    result.is_located(stations, parts, expected, differences)
   }
 
-  var station_count = 0, examples = List<Size>()
+  var station_count = 0, station_positions = List<Size>()
   for at, station in stations {
     if not slip.fits_at(station, differences) { continue }
     station_count += 1
-    if examples.size < max_examples { examples.push(at) }
+    if station_positions.size < max_named { station_positions.push(at) }
   }
 
   var part_count = 0, part_ids = List<Int>()
   for each in parts {
     if not slip.fits(each.votes, differences) { continue }
     part_count += 1
-    if part_ids.size < max_examples { part_ids.push(each.id) }
+    if part_ids.size < max_named { part_ids.push(each.id) }
   }
 
-  fits_subtotal =
-    slip is not :omitted_station | :repeated_station and slip.fits(subtotal, differences)
-  Suggestion { slip, fits_subtotal, station_count, examples, part_count, part_ids }
+  fits_expected =
+    slip is not :omitted_station | :repeated_station and slip.fits(expected, differences)
+  Suggestion { slip, fits_expected, station_count, station_positions, part_count, part_ids }
 }

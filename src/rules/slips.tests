@@ -26,32 +26,32 @@ test "digit swaps are just those that can be made by hand" {
   }
 }
 
-test "every digit swap in a large subtotal is found" (recorded: u32) {
+test "every digit swap in a large figure is found" (recorded: u32) {
   for copied in swaps_by_hand(recorded) { expect is_digit_swap(recorded, copied) }
 }
 
-// The subtotal is 563, 398, 17.
+// The stations add up to 563, 398, 17.
 fn suggestions_for(announced: [Int]) -> List<Suggestion> {
   stations = [verified("A", [152, 98, 4]), verified("B", [411, 300, 13])]
-  subtotal = [563, 398, 17]
-  suggest(stations, [], subtotal, List.filled_by(3, row => announced[row] - subtotal[row]))
+  expected = [563, 398, 17]
+  suggest(stations, [], expected, List.filled_by(3, row => announced[row] - expected[row]))
 }
 
-fn in_subtotal(slip: Slip) -> Suggestion {
-  Suggestion { slip, fits_subtotal: true, station_count: 0, examples: [] }
+fn in_expected(slip: Slip) -> Suggestion {
+  Suggestion { slip, fits_expected: true, station_count: 0, station_positions: [] }
 }
 
 fn at_station(slip: Slip, at: Size) -> Suggestion {
-  Suggestion { slip, fits_subtotal: false, station_count: 1, examples: [at] }
+  Suggestion { slip, fits_expected: false, station_count: 1, station_positions: [at] }
 }
 
-test "swapped digits are found in the subtotal, or in one station's figure" {
-  expect suggestions_for([563, 938, 17]) == [in_subtotal(:swapped_digits(1))]
+test "swapped digits are found in the expected figures, or in one station's figure" {
+  expect suggestions_for([563, 938, 17]) == [in_expected(:swapped_digits(1))]
   expect suggestions_for([512 + 411, 398, 17]) == [at_station(:swapped_digits(0), 0)]
 }
 
-test "swapped rows are found in the subtotal, or on one station's sheet" {
-  expect suggestions_for([17, 398, 563]) == [in_subtotal(:swapped_rows(0, 2))]
+test "swapped rows are found in the expected figures, or on one station's sheet" {
+  expect suggestions_for([17, 398, 563]) == [in_expected(:swapped_rows(0, 2))]
   expect suggestions_for([152 + 300, 98 + 411, 17]) == [at_station(:swapped_rows(0, 1), 1)]
 }
 
@@ -60,7 +60,7 @@ test "an omitted station has to account for every candidate's difference" {
   expect suggestions_for([411, 300, 17]) == []
 }
 
-test "a repeated station has to account for every difference, and can't be the subtotal" {
+test "a repeated station has to account for every difference, and can't be the whole batch" {
   expect suggestions_for([715, 496, 21]) == [at_station(:repeated_station, 0)]
   expect suggestions_for([715, 496, 17]) == []
   expect suggestions_for([1_126, 796, 34]) == []
@@ -78,5 +78,5 @@ test "nothing is suggested for a match, or for votes that were moved" {
 test "a slip that fits many stations counts them all, and names the first twenty" {
   stations = List.filled_by(30, at => verified("S{at}", [12, 5]))
   [found] = suggest(stations, [], [360, 150], [9, 0]) else panic("one slip fits")
-  expect found.station_count == 30 and found.examples.size == 20
+  expect found.station_count == 30 and found.station_positions.size == 20
 }

@@ -7,7 +7,7 @@ spec fn introduced(register: Register, whole: Announced, found: Breakdown, row: 
     - register.votes_in(found.direct, row)
 }
 
-// Returns true if its unverified stations, if any, could make up its differences.
+// An announcement is borne out if its unverified stations, if any, could make up its differences.
 spec fn is_borne_out(register: Register, announced: Announced, rows: Int) -> Bool {
   every row in 0..rows { difference(register, announced, row) >= 0 }
     and range_list(0, rows).sum(row => difference(register, announced, row))
@@ -17,7 +17,11 @@ spec fn is_borne_out(register: Register, announced: Announced, rows: Int) -> Boo
     }
 }
 
-proof fn flagged_unless_within(announced: [Int], stations: [totals.Station], parts: [Announced]) {
+proof fn flagged_unless_borne_out(
+  announced: [Int],
+  stations: [totals.Station],
+  parts: [Announced],
+) {
   require totals.is_each_once(stations)
 
   claim if comparison.compare(announced, stations, parts) returns found {
@@ -67,12 +71,7 @@ proof fn ranges_by_parts(register: Register, whole: Announced, found: Breakdown,
   )
 }
 
-proof fn sound_parts_make_a_sound_whole(
-  register: Register,
-  whole: Announced,
-  found: Breakdown,
-  rows: Size,
-) {
+proof fn borne_out_by_parts(register: Register, whole: Announced, found: Breakdown, rows: Size) {
   require found.counts_each_once(whole)
     and every at in whole.stations { at < register.stations.size }
   require every each in found.parts { is_borne_out(register, each, rows) }
@@ -120,7 +119,7 @@ proof fn flagged_is_not_borne_out(register: Register, whole: Announced, compared
 
   claim not is_borne_out(register, whole, whole.votes.size)
 
-  flagged_unless_within(whole.votes, register.pick(whole.stations), [])
+  flagged_unless_borne_out(whole.votes, register.pick(whole.stations), [])
   prove every row in 0..whole.votes.size {
     compared.differences[row] == difference(register, whole, row)
   }
@@ -140,12 +139,16 @@ proof fn gap_of_no_part_is_flagged(
   claim is_flagged(found.own) or is_borne_out(register, whole, rows)
 
   if not is_flagged(found.own) {
-    flagged_unless_within(whole.votes, register.pick(found.breakdown.direct), found.breakdown.parts)
+    flagged_unless_borne_out(
+      whole.votes,
+      register.pick(found.breakdown.direct),
+      found.breakdown.parts,
+    )
     prove every row in 0..rows {
       found.own.differences[row] == introduced(register, whole, found.breakdown, row)
     }
 
-    sound_parts_make_a_sound_whole(register, whole, found.breakdown, rows)
+    borne_out_by_parts(register, whole, found.breakdown, rows)
   }
 }
 
