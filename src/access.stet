@@ -66,14 +66,23 @@ fn admit_as(edit tx: Tx, caller: SignedIn<Login>, allowed: [Role]) -> Int {
   caller.id.account_id
 }
 
+data TokenLock is Row { lock_key: Int }
+
+// Returns the key of the advisory lock on an account's token. `hold_token` and `set_token` only
+// wait for each other if they use the same key, in every build that's serving. An advisory lock
+// belongs to the whole database, so the schema keeps another installation's accounts apart.
+fn token_lock(account_id: Int) -> sql.Rows<TokenLock> {
+  "select hashtextextended(current_schema(), {account_id}) as lock_key"
+}
+
 // Returns false if the token has ended. Otherwise, if this transaction can write, the token can't
 // end until it's over. A read takes no lock, so that a long report can't hold up a revocation.
 fn hold_token(edit tx: Tx, caller: SignedIn<Login>, hash: [u8; 32]) -> Bool {
   own = Accounts.writable(caller.owner())
   has_locked = tx.one<Bool>("""
     select case when current_setting('transaction_read_only')::bool then false
-      else pg_advisory_xact_lock_shared(hashtextextended(current_schema(), id)) is not null end
-    from {own} where token_hash = {hash}
+      else pg_advisory_xact_lock_shared(lock_key) is not null end
+    from {own}, {token_lock(caller.id.account_id)} token_lock where token_hash = {hash}
     """)
     else return false
 
@@ -86,7 +95,7 @@ fn hold_token(edit tx: Tx, caller: SignedIn<Login>, hash: [u8; 32]) -> Bool {
 // come later wait for it. That takes an advisory lock, which is granted in turn, since new sharers
 // of a row's lock can keep an update waiting forever.
 pub fn set_token(edit tx: Tx, admin: Admin, id: Int, hash: [u8; 32]?) {
-  _ = tx.one<Text>("select pg_advisory_xact_lock(hashtextextended(current_schema(), {id}))::text")
+  _ = tx.one<Text>("select pg_advisory_xact_lock(lock_key)::text from {token_lock(id)} token_lock")
   tx.must_change("update {accounts(admin)} set token_hash = {hash} where id = {id}")
 }
 
