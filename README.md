@@ -16,7 +16,8 @@ It listens on `HOST` (127.0.0.1) and `PORT` (8080). In production, put it behind
 handles TLS, and list its public names in `HOSTS`. Several copies can share a database.
 
 ## A first count
-This uses curl and jq. The official figure for Ama has two digits swapped.
+Once the service is listening, run this in the same shell. It needs curl 7.82 or later, and jq. It
+adds four accounts and a practice contest, none of which can be deleted.
 
 ```sh
 api() { token=$1 route=$2; shift 2; curl -sS "127.0.0.1:${PORT:-8080}$route" -H "Authorization: Bearer $token" "$@"; }
@@ -26,18 +27,31 @@ hire() {
 }
 abena=$(hire Abena observer) efua=$(hire Efua clerk) kwame=$(hire Kwame clerk) esi=$(hire Esi analyst)
 
-api "$ADMIN_TOKEN" /contests --json '{"name": "Ho West", "candidates": ["Ama", "Kofi"], "stations": [
+name="Practice $(openssl rand -hex 4)"
+contest=$(api "$ADMIN_TOKEN" /contests --json '{"name": "'"$name"'", "candidates": ["Ama", "Kofi"], "stations": [
   {"code": "D0101", "name": "Chapel", "registered_voters": 700},
-  {"code": "D0102", "name": "Market", "registered_voters": 250}]}'
+  {"code": "D0102", "name": "Market", "registered_voters": 250}]}' | jq .id)
 
-printf '%s' '%PDF- a stand-in for a scan' | api "$abena" /contests/1/stations/D0101/sheets --data-binary @-
-api "$efua" /sheets/1/entries --json '{"station": "D0101", "votes": {"Ama": 412, "Kofi": 98}, "rejected": 3}'
-api "$kwame" /sheets/1/entries --json '{"station": "D0101", "votes": {"Ama": 412, "Kofi": 98}, "rejected": 3}'
-api "$esi" /contests/1/announcements --json '{"source": "Returning officer", "stations": ["D0101"],
-  "votes": {"Ama": 142, "Kofi": 98}}'
+sheet=$(api "$abena" "/contests/$contest/stations/D0101/sheets" --data-binary '%PDF- a stand-in for a scan' | jq .id)
+for clerk in "$efua" "$kwame"; do
+  api "$clerk" "/sheets/$sheet/entries" --json '{"station": "D0101", "votes": {"Ama": 412, "Kofi": 98},
+    "rejected": 3}' | jq .sheet_status
+done
+announcement=$(api "$esi" "/contests/$contest/announcements" --json '{"source": "Returning officer",
+  "stations": ["D0101"], "votes": {"Ama": 142, "Kofi": 98}}' | jq .id)
 
-api "$esi" /announcements/1/comparison   # "verdict":"possible_copying_error", by "swapped_digits"
-api "$esi" /contests/1/report            # "lead":{"leader":"Ama","margin":314,"is_safe":true}
+api "$esi" "/announcements/$announcement/comparison" | jq -c '[.verdict, .suggestions[].kind]'
+api "$esi" "/contests/$contest/report" | jq -c .lead
+```
+
+It prints the lines below. The second clerk's entry closes the sheet, the official figure for Ama has
+two digits swapped, and the 250 voters at the missing station can't undo her lead.
+
+```text
+"open"
+"agreed"
+["possible_copying_error","swapped_digits"]
+{"leader":"Ama","margin":314,"is_safe":true}
 ```
 
 ## Routes
