@@ -29,43 +29,43 @@
 12. No report makes a clerk's or an observer's call fail, or wait for seconds.
 
 ## Other rules
+### Accounts and the register
 - Two clerks are two accounts. Admins are trusted to give each person one, and to keep the register
-  right. Each amendment of the register is logged, and a station can't be removed from it.
-  One that's added by mistake stays unverified, so give it 0 voters. Amendments aren't held to the
-  limit of 100,000 stations.
-- A contest's candidates and an account's role never change, and neither is deleted, even by SQL.
-  Work stands after a token is revoked.
-- A sheet's figures are each candidate's votes and the rejected ballots. Announcements are compared
-  on votes alone.
-- The two clerks have to agree on the same sheet, which then takes no more entries.
-- If the first two disagree, more clerks enter the sheet, until some two agree on every figure. No
-  clerk gets a second try, since that would let them guess at a match.
-- A closed sheet, or one that the clerk has already entered, is refused as such whichever station
-  the entry names.
-- A clerk may learn that their entry closed a sheet, and so that a colleague typed the same figures.
-- A station whose agreed sheet has more ballots than it has registered voters stays unverified. So
-  does one whose agreed sheets conflict, until an analyst sets aside those that are wrong.
-- A later copy that clerks haven't yet agreed on doesn't stop a verified station from counting.
-- A team with only two clerks settles a disagreement by setting the sheet aside and submitting it
-  again.
+  right.
+- Work stands after a token is revoked, and a report that it had already begun is still sent.
+- Amendments aren't held to the limit of 100,000 stations.
+
+### Sheets and entries
 - A contest refuses a file that it already has, even for another station, unless that was set aside.
-- A move with a bad reason, or a body that can't be read, gets 400 before any other refusal, as
-  setting aside does. A `station` that isn't in the form of a code is one that isn't in the register.
-- A running tally can be a part, since the figures can't tell us what an officer added up.
-- Announcements may overlap. Of two, the newer is the one with the higher id, whenever the officers
-  made them.
-- A comparison only looks for copying errors once all of an announcement's stations are verified, and
-  a trace once all of its direct stations are. An unverified one stops the search even with 0 voters.
+- A closed sheet, or one that the clerk has already entered, is refused as such whichever station
+  the entry names. A second try would let a clerk guess at a match.
+- A clerk may learn that their entry closed a sheet, and so that a colleague typed the same figures.
+
+### Moves
+- A sheet may be moved any number of times. It keeps its id, picture, observer, time, entries and
+  place in the queue, and counts toward its observer's copies at the new station alone.
+- An entry counts again if its sheet is moved back to the station that it named. A move gives its
+  clerk no second try.
+- A move is refused with the first of these: 400 for a bad reason or a body that can't be read, as in
+  setting aside; 404; 409 `sheet_closed`; 400 if `station` isn't in the register, or isn't a code at
+  all; 409 `same_station`; and 409 `too_many_copies`.
+- Wherever a moved sheet is shown, it has `moves`, oldest first, each with `from`, `to`, `analyst_id`
+  and `reason`. Clerks don't get the `reason`.
+
+### Reports
+- A tie for first place has no leader, and is never safe.
+- Announcements are compared on votes alone, and not on rejected ballots.
 - Ranges are for each candidate alone, so an announcement that takes Ama's figure from one agreed
   sheet and Kofi's from another can still be `incomplete`.
 - A station that's added twice fits where the differences aren't all zero, and are exactly its votes.
   So it also fits an announcement for that station alone, whose figures are all doubled.
-- A slip that fits only at some station of a batch still gives `possible_copying_error`, though it
-  may fit by chance.
 - A swap may be of any two digits. A figure under ten is read with a zero in front, so 7 can be 70.
 - Slips in different rows can explain an announcement together. Two slips in one row, such as two
   omitted stations, are left unexplained. Where suggestions share a row, those that leave the fewest
   gaps count toward the verdict. If two choices leave as few, the order of the ballot decides which
   rows are marked as gaps, though never the verdict.
-- The gaps report and origins aren't paged. README.md gives their limits.
-- A tie for first place has no leader, and is never safe.
+- A trace lists its parts by id, and has `excess_votes` only if a direct station is unverified. In
+  its suggestions, the subtotal is `expected` and the stations are the direct ones. Each also has
+  `part_count`, and `parts` with the 20 lowest ids.
+- Of origins with as many votes in question, the oldest comes first.
+- The gaps report and origins aren't paged.
