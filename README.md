@@ -202,7 +202,7 @@ request gets an answer.
 - A comparison shows the recorded figures under the right names, whatever it suggests. Its verdict,
   gaps and excess votes follow the rules above, and the gaps report files it under that verdict.
 - Each suggested slip gives exactly the announced figures in its rows. Once all the stations are
-  verified, every single slip of the four kinds that fits is suggested. That the verdict rests on the
+  verified, every slip of the four kinds that fits by itself is suggested. That the verdict rests on the
   best combination of them is only tested, as are the kind, candidates and stations that a reply names.
 - A trace has each station in exactly one part or as direct, and follows a comparison's rules for gaps
   and slips. Its parts, `expected`, `introduced` and `inherited` are as described above.
